@@ -11,7 +11,13 @@ pub data Step { before: Fingerprint?, after: Fingerprint?, moved_to: Text? = non
 
 pub type Steps = Map<Text, Step>
 
-pub type Fault = absent | occupied | taken_twice | filled_twice
+// Each message follows the path that's at fault.
+pub table Fault | message: Str {
+  absent        | "is absent from the previous revision"
+  occupied      | "is already in the previous revision"
+  taken_twice   | "is replaced, moved or withdrawn twice"
+  filled_twice  | "is listed twice"
+}
 
 pub data Invalid { line: Int, path: Text, fault: Fault }
 

@@ -1,0 +1,38 @@
+import ./samples { chain_of, file }
+
+test "each revision has its own contents" {
+  chain = chain_of("1 1 a\n2 2 b", ["1\nreplace 3 3 a\nadd 4 4 c", "2\nmove a -> d\nwithdraw b"])
+  expect chain.broken is none and chain.last() == 2
+  expect chain.contents_at(0) == Map.of_pairs([("a", file(1)), ("b", file(2))])
+  expect chain.contents_at(1) == Map.of_pairs([("a", file(3)), ("b", file(2)), ("c", file(4))])
+  expect chain.contents_at(2) == Map.of_pairs([("c", file(4)), ("d", file(3))])
+  expect chain.latest == chain.contents_at(2)
+}
+
+test "amendments go by their numbers, and not the order that they're given in" {
+  chain = chain_of("1 1 a", ["2\nmove b -> c", "1\nmove a -> b"])
+  expect chain.broken is none and chain.latest.keys() == ["c"]
+}
+
+test "replacing what's absent invalidates the chain from there on" {
+  chain = chain_of("1 1 a\n2 2 b", ["1\nwithdraw a", "2\nadd 5 5 c\nreplace 3 3 a", "3\nadd 4 4 d"])
+
+  expect chain.describe_break() == "amendment 2, line 3: a is absent from the previous revision"
+  expect chain.last() == 1 and chain.latest.keys() == ["b"]
+}
+
+test "a gap in the numbers breaks the chain" {
+  chain = chain_of("", ["1\nadd 1 1 a", each("3", "9223372036854775807")])
+  expect chain.describe_break() == "amendment 2 is missing"
+  expect chain.last() == 1
+}
+
+test "of two amendments with one number, neither is applied" {
+  chain = chain_of("", ["2\nadd 1 1 a", "1", "3", "2\nadd 1 1 b"])
+  expect chain.describe_break() == "amendment 2 was given more than once"
+  expect chain.last() == 1 and chain.latest.is_empty()
+}
+
+test "a manifest that lists a path twice defines no revision" {
+  expect chain_of("1 1 a\n1 1 ./a", []) fails steps.Invalid { line: 2, fault: :filled_twice, .. }
+}
