@@ -1,6 +1,7 @@
 // The revisions that a manifest and its amendments define, up to the first amendment that's
 // invalid.
 import ./documents { Amendment }
+import ./layouts { Layout }
 import ./names
 import ./steps { Contents, Steps }
 
@@ -13,6 +14,7 @@ pub type Chain {
   pub readonly revisions: List<Steps> = [],
   pub readonly latest: Contents = Map(),
   pub readonly broken: Break? = none,
+  layout: Layout = Layout.new(),
 }
 
 // The amendments may come in any order. Fails if the manifest itself is invalid.
@@ -38,6 +40,11 @@ pub fn build(manifest: Amendment, amendments: [Amendment]) -> Chain fails steps.
 
 fn Chain.amend(edit self, amendment: Amendment) {
   revision = steps.work_out(@latest, amendment.changes) catch invalid {
+    @broken = :invalid(invalid)
+    return
+  }
+
+  @layout.amend(amendment.changes) catch invalid {
     @broken = :invalid(invalid)
     return
   }

@@ -36,3 +36,21 @@ test "of two amendments with one number, neither is applied" {
 test "a manifest that lists a path twice defines no revision" {
   expect chain_of("1 1 a\n1 1 ./a", []) fails steps.Invalid { line: 2, fault: :filled_twice, .. }
 }
+
+test "a name can't be both a file and a folder" {
+  expect chain_of(each("1 1 a\n1 1 a/b/c", "1 1 a/b/c\n1 1 a/b"), []) fails steps.Invalid {
+    line: 2,
+    fault: :file_and_folder,
+    ..,
+  }
+
+  chain = chain_of("1 1 a/b\n1 1 a/c", ["1\nmove a/b -> a"])
+  expect chain.describe_break()
+    == "amendment 1, line 2: a would need one name to be both a file and a folder"
+  expect chain.latest.keys() == ["a/b", "a/c"]
+}
+
+test "a file can give way to a folder of its name, and the other way around" {
+  chain = chain_of("1 1 a\n1 1 a.txt", ["1\nmove a -> a/a", "2\nadd 2 2 a\nwithdraw a/a"])
+  expect chain.broken is none and chain.latest["a"] == file(2)
+}

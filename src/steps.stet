@@ -12,11 +12,12 @@ pub data Step { before: Fingerprint?, after: Fingerprint?, moved_to: Text? = non
 pub type Steps = Map<Text, Step>
 
 // Each message follows the path that's at fault.
-pub table Fault | message: Str {
-  absent        | "is absent from the previous revision"
-  occupied      | "is already in the previous revision"
-  taken_twice   | "is replaced, moved or withdrawn twice"
-  filled_twice  | "is listed twice"
+pub table Fault   | message: Str {
+  absent          | "is absent from the previous revision"
+  occupied        | "is already in the previous revision"
+  taken_twice     | "is replaced, moved or withdrawn twice"
+  filled_twice    | "is listed twice"
+  file_and_folder | "would need one name to be both a file and a folder"
 }
 
 pub data Invalid { line: Int, path: Text, fault: Fault }
