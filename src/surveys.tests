@@ -1,0 +1,59 @@
+import file_details
+import system { FakeDisk }
+
+// GNU cksum gives these for "a" and "b".
+const a = Entry.file(Fingerprint { checksum: 1220704766, size: 1 })
+const b = Entry.file(Fingerprint { checksum: 975775277, size: 1 })
+
+fn sample_disk() -> FakeDisk {
+  var disk = FakeDisk.new()
+  disk.write_file("e/.hidden", "a")
+  disk.write_file("e/logs/old/run", "b")
+  disk.write_file("outside/run", "b")
+  disk
+}
+
+with Fs, Disk, FileInfo, FileControl = sample_disk()
+
+fn sample_survey() -> Survey { Map.of_pairs([(".hidden", a), ("logs/old/run", b)]) }
+
+test "every file is found, and no folder" {
+  io.make_folders("e/empty")
+  expect survey("e") == sample_survey()
+  expect Fs.open_count() == 0
+}
+
+test "no link is followed, and no pipe is opened" {
+  file_details.make_symlink(each(".hidden", "../outside", "../outside/run", ".", "gone"), "e/link")
+  file_details.make_pipe("e/pipe", 0o644)
+  var expected = sample_survey()
+  expected["link"] = :link
+  expected["pipe"] = :special
+  expect survey("e") == expected
+}
+
+test "the folder itself may be named by a link" {
+  file_details.make_symlink("e", "current")
+  expect survey("current") == sample_survey()
+}
+
+test "there's no survey of a folder that can't be read in full" {
+  file_details.chmod(each("e", "e/.hidden", "e/logs", "e/logs/old/run"), 0)
+  expect survey("e") fails io.Error { reason: :denied, .. }
+}
+
+test "whichever call fails, the survey is right or there's none" {
+  call = each(0..60)
+  Fs.failing_calls = [call]
+  found: Survey? = survey("e") catch _ { none }
+  expect found is none or found == sample_survey()
+  if call == 0 { expect found is none }
+  if call == 59 { expect Fs.failing_calls != [] and found is not none }  // No call was left out.
+}
+
+test "a name that's swapped for a link or a pipe during the survey is never read through" {
+  turn = each(0..60)
+  Fs.simulate_swap_attack("e", turn)
+  _ = survey("e") catch _ {}  // The fake disk fails the test if the attack works.
+  if turn == 59 { expect not Fs.was_swapped() }  // No lookup was left out.
+}
