@@ -4,10 +4,13 @@ import io
 import system
 import ./chains { Chain }
 import ./documents { Amendment }
+import ./matching
 import ./reports
+import ./surveys
 
 // Checks a folder of test evidence against a manifest and its amendments.
 type Command =
+  | check(folder: cli.File, manifest: cli.File, amendments: List<cli.File>)  // check a folder
   | list(manifest: cli.File, amendments: List<cli.File>, ListOptions)  // print a revision's files
 
 data ListOptions {
@@ -44,6 +47,13 @@ fn read_chain(manifest: cli.File, amendments: [cli.File]) -> Chain {
   }
 }
 
+fn check(chain: Chain, folder: Path) -> u8 {
+  survey = surveys.survey(folder)
+  passes = matching.passes(chain, survey)
+  print(reports.check_report(chain, survey, passes))
+  if passes { passed } else { failed }
+}
+
 fn list(chain: Chain, revision: RevisionNumber?) -> u8 {
   is_beyond_last = revision is some(wanted) and wanted > chain.last()
   if (revision is none or is_beyond_last) and chain.describe_break() is some(reason) {
@@ -66,6 +76,7 @@ fn complain(exit_code: u8, message: Str) -> u8 {
 
 fn run(command: Command) -> u8 {
   match command {
+    :check(folder, manifest, amendments) => check(read_chain(manifest, amendments), folder.path())
     :list(manifest, amendments, options) => list(read_chain(manifest, amendments), options.revision)
   }
 }

@@ -1,5 +1,9 @@
 // These tests run the real main on a simulated machine.
-import server/scenarios { CommandResult, run_command, start_command, write_file }
+import sim
+import tasks
+import server/scenarios {
+  CommandResult, main_host, remove_file, run_command, start_command, write_file,
+}
 
 // The files hold "a", "b", "c" and "d", whose fingerprints here come from GNU cksum.
 const manifest = """
@@ -72,5 +76,105 @@ test "a reader that goes away ends the tool with 141" with scenarios {
     process = start_command("list m")
     process.close_output()
     expect process.wait_for_exit(1m) == 141
+  })
+}
+
+// Each fills the folder e with a revision.
+fn write_original() {
+  write_file("e/plan.txt", "a")
+  write_file("e/logs/run.log", "b")
+  write_file("e/draft.txt", "c")
+}
+
+fn write_latest() {
+  write_file("e/plan.txt", "d")
+  write_file("e/photo.png", "a")
+  write_file("e/logs/run-1.log", "b")
+}
+
+test "a folder at the latest revision passes" with scenarios {
+  with_documents(() => {
+    write_latest()
+    expect run_command("check e m a1 a2") == CommandResult {
+      stdout: """
+        Revisions
+          0: 5 differences
+          1: 3 differences
+          2: matches
+
+        PASS: the folder matches revision 2. The latest is 2.
+
+        """,
+    }
+  })
+}
+
+test "a folder that was never amended fails" with scenarios {
+  with_documents(() => {
+    write_original()
+    expect run_command("check e m a1 a2") == CommandResult {
+      exit_code: 1,
+      stdout: """
+        Revisions
+          0: matches
+          1: 2 differences
+          2: 5 differences
+
+        FAIL: the folder matches revision 0. The latest is 2.
+
+        """,
+    }
+  })
+}
+
+test "a broken chain fails, and the revisions before the break are still compared" with scenarios {
+  with_documents(() => {
+    write_original()
+    write_file("bad", "amendment 1\nreplace 1 1 photo.png\n")
+    expect run_command("check e m bad a2") == CommandResult {
+      exit_code: 1,
+      stdout: """
+        Broken chain
+          amendment 1, line 2: photo.png is absent from the previous revision
+
+        Revisions
+          0: matches
+
+        FAIL: the folder matches revision 0. The chain is broken at amendment 1.
+
+        """,
+    }
+  })
+}
+
+test "a folder that can't be read in full gets no verdict" with scenarios {
+  with_documents(() => {
+    write_latest()
+    write_file("e/locked/draft.txt", "c")
+    main_host().edit_disk(disk => { disk.denied = ["e/locked"] })
+    expect run_command("check e m a1 a2") == refusal("e/locked: access is denied")
+    expect run_command("check x m") == refusal("x: no such file or folder")
+    expect run_command("check m m") == refusal("m: it isn't a folder")
+  })
+}
+
+test "a withdrawn file that's moved about during the check doesn't slip past it" with scenarios {
+  with_documents(() => {
+    write_latest()
+    write_file("e/z/draft.txt", "c")
+    operation = each(1..=90)
+    (checked, moved) = sim.pause_at_file_operation(
+      operation,
+      1m,
+      () => run_command("check e m a1 a2"),
+      _ => {
+        _ = tasks.sleep(1s)
+        write_file(each("e/draft.txt", "e/logs/draft.txt"), "c")
+        remove_file("e/z/draft.txt")
+      },
+    )
+
+    if operation == 90 { expect moved is none }  // No operation was left out.
+    expect checked.exit_code is 1 | 2
   })
 }

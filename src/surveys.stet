@@ -1,8 +1,9 @@
-// Looks once at everything in the evidence folder, without following a link.
+// Reads each file in the evidence folder once, without following a link.
+import file_details
 import file_trees { WalkEntry }
 import io
 import system
-import unix { FileInfo }
+import unix { Metadata }
 import ./fingerprints { Fingerprint, Summer }
 
 // Only a regular file has a fingerprint, so nothing else can be taken for a required file.
@@ -11,44 +12,75 @@ pub type Entry = file(Fingerprint) | link | special
 // All that's in the folder, by path, apart from the folders themselves.
 pub type Survey = Map<Text, Entry>
 
+// What shows that a file or folder is still as it was. Unlike the time of modification, the time of
+// change can't be set back.
+data Stamp { device: Int, inode: Int, size: Int, changed: system.FileTime }
+
+fn stamp(metadata: Metadata) -> Stamp {
+  Stamp {
+    device: metadata.device,
+    inode: metadata.inode,
+    size: metadata.size,
+    changed: metadata.changed,
+  }
+}
+
 // Fails unless it could read everything, since what it missed might be a withdrawn file.
 pub fn survey(path: Path) -> Survey fails io.Error {
   top = io.Folder.open_to_read(path)
-  at_start = top.stat()
-  var found = Survey()
+  var found = Survey(), stamps = Map<Text, Stamp>()
+  stamps[""] = stamp(file_details.metadata_of(top))
+  each_entry(top, (name, metadata, entry) => {
+    stamps[name] = stamp(metadata)
+    match metadata.kind {
+      :folder => {}
+      :file => found[name] = :file(read_fingerprint(entry))
+      :link => found[name] = :link
+      :pipe | :socket | :char_device | :block_device | :unknown => found[name] = :special
+    }
+  })
+
+  fail_if_changed(top, stamps)
+  found
+}
+
+// A walk isn't a snapshot. It would miss a file that's moved to a folder that it has already left.
+fn fail_if_changed(top: io.Folder, stamps: Map<Text, Stamp>) {
+  var seen = 1  // the top folder
+  each_entry(top, (name, metadata, entry) => {
+    if stamps.get(name) != stamp(metadata) { fail file_trees.error_at(entry, :changed) }
+    seen += 1
+  })
+
+  if seen != stamps.size or stamps[""] != stamp(file_details.metadata_of(top)) {
+    fail top.error("", :changed)
+  }
+}
+
+// Visits everything below `top`, and fails at the first thing that can't be examined.
+fn each_entry(top: io.Folder, visit: fn(Str, Metadata, WalkEntry) fails io.Error) {
   file_trees.walk_in(top, entry => {
     name = system.decode_file_name(entry.relative_path)
     match entry.event {
-      :found(:folder) => {}
-      :found(:file) => found[name] = :file(read_fingerprint(entry))
-      :found(:link) => found[name] = :link
-      :found(:pipe | :socket | :char_device | :block_device) => found[name] = :special
-      :found(:unknown) => fail file_trees.error_at(entry, :unsupported)
-      :leaving(when_found) => fail_if_folder_changed(entry, when_found)
+      :found(_) => {
+        metadata = file_trees.metadata_of(entry) else fail file_trees.error_at(entry, :changed)
+        visit(name, metadata, entry)
+      }
+      :leaving(_) => {}
       :failed(reason) => fail file_trees.error_at(entry, reason)
     }
 
     :enter
-  })
-
-  if top.stat() != at_start { fail top.error("", :changed) }
-  found
+  }) catch e {
+    fail top.error(e.path, e.reason)
+  }  // A walk's paths leave out the folder's name.
 }
 
 fn read_fingerprint(entry: WalkEntry) -> Fingerprint {
-  // This refuses a link or a pipe that has taken the file's place since the folder was listed.
+  // This refuses a link that has taken the file's place since it was examined.
   file = file_trees.open_entry(entry) else fail file_trees.error_at(entry, :changed)
-  file.fail_if_changed(() => {
-    var summer = Summer.new()
-    file.read_with(piece => summer.add(piece))
-    summer.finish()
-  })
-}
-
-// A name that's added or moved while its folder is being walked could be missed.
-fn fail_if_folder_changed(entry: WalkEntry, when_found: unix.Metadata) {
-  match FileInfo.stat(:below(entry.folder, entry.name), false) {
-    :ok(now) => if now.changed != when_found.changed { fail file_trees.error_at(entry, :changed) }
-    :failed(reason) => fail file_trees.error_at(entry, reason)
-  }
+  if file.stat().kind is not :file { fail file_trees.error_at(entry, :changed) }
+  var summer = Summer.new()
+  file.read_with(piece => summer.add(piece))
+  summer.finish()
 }

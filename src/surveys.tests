@@ -1,4 +1,3 @@
-import file_details
 import system { FakeDisk }
 
 // GNU cksum gives these for "a" and "b".
@@ -43,17 +42,17 @@ test "there's no survey of a folder that can't be read in full" {
 }
 
 test "whichever call fails, the survey is right or there's none" {
-  call = each(0..60)
+  call = each(0..120)
   Fs.failing_calls = [call]
   found: Survey? = survey("e") catch _ { none }
   expect found is none or found == sample_survey()
   if call == 0 { expect found is none }
-  if call == 59 { expect Fs.failing_calls != [] and found is not none }  // No call was left out.
+  if call == 119 { expect Fs.failing_calls != [] and found is not none }  // No call was left out.
 }
 
 test "a name that's swapped for a link or a pipe during the survey is never read through" {
-  turn = each(0..60)
+  turn = each(0..120)
   Fs.simulate_swap_attack("e", turn)
   _ = survey("e") catch _ {}  // The fake disk fails the test if the attack works.
-  if turn == 59 { expect not Fs.was_swapped() }  // No lookup was left out.
+  if turn == 119 { expect not Fs.was_swapped() }  // No lookup was left out.
 }
