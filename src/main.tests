@@ -120,7 +120,42 @@ test "a folder that was never amended fails" with scenarios {
           1: 2 differences
           2: 5 differences
 
+        Differences from revision 2
+          draft.txt: still present, though amendment 2 withdrew it
+          logs/run-1.log: missing
+          logs/run.log: still present, though amendment 2 moved it to logs/run-1.log
+          photo.png: missing
+          plan.txt: outdated, still as in revision 0
+
         FAIL: the folder matches revision 0. The latest is 2.
+
+        """,
+    }
+  })
+}
+
+test "files that no revision explains are listed, and a name can't forge a verdict" with scenarios {
+  with_documents(() => {
+    write_latest()
+    write_file("e/plan.txt", "x")
+    write_file("e/x\nPASS", "x")
+    expect run_command("check e m a1 a2") == CommandResult {
+      exit_code: 1,
+      stdout: """
+        Revisions
+          0: 6 differences
+          1: 5 differences
+          2: 2 differences
+
+        Differences from revision 2
+          plan.txt: altered, with checksum 12738659 and size 1 in place of checksum 3758070155 and size 1
+          "x\\x0aPASS": not listed in any revision
+
+        Files that no revision explains
+          plan.txt: checksum 12738659 and size 1
+          "x\\x0aPASS": checksum 12738659 and size 1
+
+        FAIL: the folder matches no revision, and is closest to 2 (2 differences). The latest is 2.
 
         """,
     }

@@ -44,6 +44,18 @@ pub fn closest(counts: [Size]) -> Int {
   best
 }
 
+// For each path, the last revision whose step left it as the survey found it, if any did.
+pub fn last_arrivals(revisions: [Steps], survey: Survey) -> Map<Text, Int> {
+  var numbers = Map<Text, Int>()
+  for number, revision in revisions {
+    for path, step in revision {
+      if agrees(survey.get(path), step.after) { numbers[path] = number }
+    }
+  }
+
+  numbers
+}
+
 pub fn passes(chain: Chain, survey: Survey) -> Bool {
   chain.broken is none and count_differences(chain.revisions, survey).last() == 0
 }
