@@ -102,6 +102,10 @@ test "a folder at the latest revision passes" with scenarios {
           1: 3 differences
           2: matches
 
+        Amendments
+          1: carried out fully (2 done)
+          2: carried out fully (3 done)
+
         PASS: the folder matches revision 2. The latest is 2.
 
         """,
@@ -119,6 +123,10 @@ test "a folder that was never amended fails" with scenarios {
           0: matches
           1: 2 differences
           2: 5 differences
+
+        Amendments
+          1: never carried out (2 outstanding)
+          2: never carried out (3 outstanding)
 
         Differences from revision 2
           draft.txt: still present, though amendment 2 withdrew it
@@ -147,6 +155,11 @@ test "files that no revision explains are listed, and a name can't forge a verdi
           1: 5 differences
           2: 2 differences
 
+        Amendments
+          1: carried out partly (1 done, 1 outstanding)
+            still to replace: plan.txt
+          2: carried out fully (3 done)
+
         Differences from revision 2
           plan.txt: altered, with checksum 12738659 and size 1 in place of checksum 3758070155 and size 1
           "x\\x0aPASS": not listed in any revision
@@ -174,6 +187,9 @@ test "a broken chain fails, and the revisions before the break are still compare
 
         Revisions
           0: matches
+
+        Amendments
+          1 and later: invalid, so not judged
 
         FAIL: the folder matches revision 0. The chain is broken at amendment 1.
 

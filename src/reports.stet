@@ -3,7 +3,8 @@ import ./chains { Chain }
 import ./findings { Finding }
 import ./matching
 import ./names
-import ./steps { Contents }
+import ./progress { Outcome, Progress }
+import ./steps { Contents, Step }
 import ./surveys { Entry, Survey }
 
 // A revision's files, as a manifest.
@@ -17,6 +18,7 @@ pub fn check_report(chain: Chain, survey: Survey, passes: Bool) -> Text {
   sections = [
     section("Broken chain", if chain.describe_break() is some(reason) { [reason] } else { [] }),
     section("Revisions", revision_lines(counts)),
+    section("Amendments", amendment_lines(chain, survey, matching.closest(counts))),
     section(
       "Differences from revision {chain.last()}",
       findings.differences(chain, survey).map(finding_line),
@@ -48,6 +50,46 @@ fn revision_lines(counts: [Size]) -> List<Text> {
 }
 
 fn differences(count: Size) -> Text { count.with_noun("difference", "differences") }
+
+fn amendment_lines(chain: Chain, survey: Survey, closest: Int) -> List<Text> {
+  var lines = List<Text>()
+  for index, amendment in progress.judge(chain.revisions, survey, closest) {
+    number = index + 1
+    lines.push("{number}: {describe_progress(amendment)}")
+    if amendment.status is not :partly { continue }
+    for step in amendment.steps.sorted_by(step => step.path[..]) {
+      if step.outcome is not :outstanding { continue }
+      lines.push("  still to {verb(chain.revisions[number][step.path])}: {names.spell(step.path)}")
+    }
+  }
+
+  if chain.broken is not none {
+    lines.push("{chain.last() + 1} and later: invalid, so not judged")
+  }
+
+  lines
+}
+
+fn describe_progress(amendment: Progress) -> Text {
+  status = match amendment.status {
+    :fully => "carried out fully"
+    :partly => "carried out partly"
+    :not_at_all => "never carried out"
+  }
+
+  var tallies = List<Text>()
+  for outcome in Outcome.all {
+    count = amendment.steps.count(step => step.outcome == outcome)
+    if count > 0 { tallies.push("{count} {outcome.name}") }
+  }
+
+  tally = if tallies.is_empty() { "no changes" } else { tallies.join(", ") }
+  "{if amendment.is_presumed() { "presumably " } else { "" }}{status} ({tally})"
+}
+
+fn verb(step: Step) -> Str {
+  if step.after is none { "remove" } else if step.before is none { "add" } else { "replace" }
+}
 
 fn finding_line(finding: Finding) -> Text {
   explanation = match finding.problem {
