@@ -9,6 +9,8 @@
   previous revision", so every line is. Adding a file and replacing it takes two amendments.
 - **Was an amendment carried out, if the folder would look the same either way?** That happens when
   one amendment undoes another. Such a step counts neither for nor against it.
+- **May the documents be kept in the folder?** Yes. One that's named on the command line is left out
+  of the comparison, and the report says so, unless some revision lists its path.
 
 ## Rules that must always hold
 1. The check passes only if the folder holds exactly the files of the latest revision, and the whole

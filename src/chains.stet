@@ -62,6 +62,9 @@ fn apply(edit contents: Contents, revision: Steps) {
 // The number of the last valid revision.
 pub fn Chain.last(self) -> Int { @revisions.size - 1 }
 
+// Whether any valid revision has a file at `path`.
+pub fn Chain.ever_lists(self, path: Str) -> Bool { @revisions.any(revision => revision.has(path)) }
+
 pub fn Chain.contents_at(self, number: Int) -> Contents {
   require 0 <= number < @revisions.size
 

@@ -1,5 +1,6 @@
 // The command line: reads the documents, runs a command and chooses the exit code.
 import cli
+import file_details
 import io
 import system
 import ./chains { Chain }
@@ -47,10 +48,25 @@ fn read_chain(manifest: cli.File, amendments: [cli.File]) -> Chain {
   }
 }
 
-fn check(chain: Chain, folder: Path) -> u8 {
-  survey = surveys.survey(folder)
+fn identity(file: cli.File) -> (Int, Int) {
+  metadata = file_details.metadata(file.path(), true) else fail io.error(file.path(), :missing)
+  (metadata.device, metadata.inode)
+}
+
+fn check(folder: Path, manifest: cli.File, amendments: [cli.File]) -> u8 {
+  chain = read_chain(manifest, amendments)
+  identities = Set.of([identity(manifest)] + amendments.map(identity))
+
+  // The documents may be kept in the folder, where the last of them could never be listed.
+  var left_out = List<Text>()
+  survey = surveys.survey(folder, (path, metadata) => {
+    is_document = identities.has((metadata.device, metadata.inode)) and not chain.ever_lists(path)
+    if is_document { left_out.push(path) }
+    is_document
+  })
+
   passes = matching.passes(chain, survey)
-  print(reports.check_report(chain, survey, passes))
+  print(reports.check_report(chain, survey, left_out, passes))
   if passes { passed } else { failed }
 }
 
@@ -76,7 +92,7 @@ fn complain(exit_code: u8, message: Str) -> u8 {
 
 fn run(command: Command) -> u8 {
   match command {
-    :check(folder, manifest, amendments) => check(read_chain(manifest, amendments), folder.path())
+    :check(folder, manifest, amendments) => check(folder.path(), manifest, amendments)
     :list(manifest, amendments, options) => list(read_chain(manifest, amendments), options.revision)
   }
 }

@@ -229,3 +229,24 @@ test "a withdrawn file that's moved about during the check doesn't slip past it"
     expect checked.exit_code is 1 | 2
   })
 }
+
+test "the documents may be kept in the folder, but not copies of them" with scenarios {
+  with_documents(() => {
+    write_latest()
+    write_file("e/docs/m", manifest)
+    write_file("e/docs/a1", first_amendment)
+    checked = run_command("check e e/docs/m e/docs/a1 a2")
+    expect checked.exit_code == 0
+    expect checked.stdout.contains("Left out, as documents of this check\n  docs/a1\n  docs/m\n")
+    expect run_command("check e e/docs/m a1 a2").stdout.contains("docs/a1: not listed")
+  })
+}
+
+test "a document at a withdrawn path still fails the check" with scenarios {
+  with_documents(() => {
+    write_latest()
+    write_file("e/draft.txt", manifest)
+    checked = run_command("check e e/draft.txt a1 a2")
+    expect checked.exit_code == 1 and checked.stdout.contains("draft.txt: still present")
+  })
+}

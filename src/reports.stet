@@ -13,7 +13,7 @@ pub fn listing(contents: Contents) -> Text {
 }
 
 // The report of a check. Its last line is the verdict.
-pub fn check_report(chain: Chain, survey: Survey, passes: Bool) -> Text {
+pub fn check_report(chain: Chain, survey: Survey, left_out: [Text], passes: Bool) -> Text {
   counts = matching.count_differences(chain.revisions, survey)
   sections = [
     section("Broken chain", if chain.describe_break() is some(reason) { [reason] } else { [] }),
@@ -28,6 +28,7 @@ pub fn check_report(chain: Chain, survey: Survey, passes: Bool) -> Text {
       findings.unexplained(chain, survey)
         .map(path => "{names.spell(path)}: {describe(survey[path])}"),
     ),
+    section("Left out, as documents of this check", left_out.map(path => names.spell(path))),
     "{if passes { "PASS" } else { "FAIL" }}: {summary(chain, counts)}\n",
   ]
 

@@ -26,7 +26,9 @@ fn stamp(metadata: Metadata) -> Stamp {
 }
 
 // Fails unless it could read everything, since what it missed might be a withdrawn file.
-pub fn survey(path: Path) -> Survey fails io.Error {
+// `leaves_out` is asked about each regular file.
+pub fn survey(path: Path, leaves_out: fn(Str, Metadata) -> Bool = keep_all) -> Survey
+    fails io.Error {
   top = io.Folder.open_to_read(path)
   var found = Survey(), stamps = Map<Text, Stamp>()
   stamps[""] = stamp(file_details.metadata_of(top))
@@ -34,7 +36,7 @@ pub fn survey(path: Path) -> Survey fails io.Error {
     stamps[name] = stamp(metadata)
     match metadata.kind {
       :folder => {}
-      :file => found[name] = :file(read_fingerprint(entry))
+      :file => if not leaves_out(name, metadata) { found[name] = :file(read_fingerprint(entry)) }
       :link => found[name] = :link
       :pipe | :socket | :char_device | :block_device | :unknown => found[name] = :special
     }
@@ -43,6 +45,8 @@ pub fn survey(path: Path) -> Survey fails io.Error {
   fail_if_changed(top, stamps)
   found
 }
+
+pub fn keep_all(_path: Str, _metadata: Metadata) -> Bool { false }
 
 // A walk isn't a snapshot. It would miss a file that's moved to a folder that it has already left.
 fn fail_if_changed(top: io.Folder, stamps: Map<Text, Stamp>) {
