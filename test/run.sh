@@ -27,6 +27,59 @@ seq 300000 > 'folder/logs/run 1.log'
 expect_exit 0 "$PROGRAM" list manifest
 (cd folder && cksum empty 'logs/run 1.log' plan.txt) | diff - out
 
+# The checksums agree with cksum's, and the check changes nothing.
+find folder -printf '%p %s %C@\n' > before
+expect_exit 0 "$PROGRAM" check folder manifest
+find folder -printf '%p %s %C@\n' | diff before -
+
+# The folder may be named through a link, and a document may be a pipe.
+ln -s folder current
+expect_exit 0 "$PROGRAM" check current manifest
+cat manifest | expect_exit 0 "$PROGRAM" check folder/ /dev/stdin
+
+# A link to the right contents doesn't stand in for a file, or for a folder.
+mv folder/plan.txt folder/logs .
+ln -s ../plan.txt ../logs folder
+expect_exit 1 "$PROGRAM" check folder manifest
+expect_text out 'plan.txt: a symbolic link, where a regular file is required'
+expect_text out 'logs/run 1.log: missing'
+expect_text out 'logs: a symbolic link'
+rm folder/plan.txt folder/logs
+mv plan.txt logs folder
+
+# Nor does a pipe, which would hang whatever read it.
+rm folder/empty
+mkfifo folder/empty
+expect_exit 1 timeout 20 "$PROGRAM" check folder manifest
+expect_text out 'empty: a pipe, socket or device, where a regular file is required'
+
+# A withdrawn file has to go, even if all that's left is a dangling link.
+printf 'amendment 1\nwithdraw empty\n' > first
+rm folder/empty
+ln -s nowhere folder/empty
+expect_exit 1 "$PROGRAM" check folder manifest first
+expect_text out 'empty: still present, though amendment 1 withdrew it'
+rm folder/empty
+expect_exit 0 "$PROGRAM" check folder manifest first
+
+# A name needn't be UTF-8, and is the same whether a document has its bytes or escapes them.
+odd=$(printf 'caf\351')
+printf 'x' > "folder/$odd"
+expect_exit 1 "$PROGRAM" check folder manifest first
+expect_text out '"caf\xe9": not listed in any revision'
+for spelling in "$odd" '"caf\xe9"'; do
+  printf 'amendment 2\nadd %s %s\n' "$(printf 'x' | cksum)" "$spelling" > second
+  expect_exit 0 "$PROGRAM" check folder manifest first second
+done
+
+# The documents may be in the folder.
+mv manifest first second folder
+(cd folder && "$PROGRAM" check . manifest first second) > out
+expect_text out 'Left out, as documents of this check'
+
+# A report that was lost is no verdict.
+expect_exit 2 sh -c 'cd folder && "$PROGRAM" check . manifest first second > /dev/full'
+
 expect_exit 2 "$PROGRAM" list missing
 expect_text err 'no such file or folder'
 
