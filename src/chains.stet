@@ -1,9 +1,9 @@
 // The revisions that a manifest and its amendments define, up to the first amendment that's
 // invalid.
-import ./documents { Amendment }
+import ./documents { Action, Amendment }
 import ./layouts { Layout }
 import ./names
-import ./steps { Contents, Steps }
+import ./steps { Contents, Steps, expected, fills, takes }
 
 // Why the amendment after the last valid revision can't be applied.
 pub type Break = missing | repeated | invalid(steps.Invalid)
@@ -16,15 +16,66 @@ pub type Chain {
   pub readonly broken: Break? = none,
   layout: Layout = Layout.new(),
 }
+  claim every path: Text { @latest.get(path) == expected(@revisions, path) }
+
+// Whether the last of `revisions` is the one before it, changed just as `amendment` says.
+spec fn ends_with(revisions: [Steps], amendment: Amendment) -> Bool {
+  if revisions.is_empty() { return false }
+  before = revisions[..revisions.size - 1]
+  (every change in amendment.changes { is_applied(change.action, before, revisions) })
+    and every path: Text {
+      (any change in amendment.changes { fills(change.action, path) })
+        or expected(revisions, path)
+          == if (any change in amendment.changes { takes(change.action, path) }) {
+            none
+          } else {
+            expected(before, path)
+          }
+    }
+}
+
+spec fn is_applied(action: Action, before: [Steps], after: [Steps]) -> Bool {
+  match action {
+    :add(path, file) => expected(after, path) == file
+    :replace(path, file) => expected(before, path) is not none and expected(after, path) == file
+    :move(from, to) =>
+      expected(before, from) is not none and expected(after, to) == expected(before, from)
+    :withdraw(path) => expected(before, path) is not none
+  }
+}
 
 // The amendments may come in any order. Fails if the manifest itself is invalid.
 pub fn build(manifest: Amendment, amendments: [Amendment]) -> Chain fails steps.Invalid {
+  claim if succeeds {
+    result.revisions.size > 0 and ends_with(result.revisions[..1], manifest)
+  }
+
+  // Each later revision comes from the amendment of its number, so none follows an invalid one.
+  claim if succeeds {
+    every number in 1..result.revisions.size {
+      any amendment in amendments {
+        amendment.number == number and ends_with(result.revisions[..number + 1], amendment)
+      }
+    }
+  }
+
+  // No amendment is dropped without breaking the chain.
+  claim if succeeds and result.broken is none { result.revisions.size == amendments.size + 1 }
+
   var chain = Chain {}
   chain.amend(manifest)
   if chain.broken is some(:invalid(invalid)) { fail invalid }
 
   ordered = amendments.sorted_by(amendment => amendment.number)
   for at, amendment in ordered {
+    invariant chain.revisions.size > 0 and ends_with(chain.revisions[..1], manifest)
+    invariant chain.broken is not none or chain.revisions.size == at + 1
+    invariant chain.revisions.size <= at + 1
+    invariant every number in 1..chain.revisions.size {
+      ordered[number - 1].number == number
+        and ends_with(chain.revisions[..number + 1], ordered[number - 1])
+    }
+
     if chain.broken is not none { break }
     if amendment.number != chain.revisions.size {
       chain.broken = :missing
@@ -39,6 +90,15 @@ pub fn build(manifest: Amendment, amendments: [Amendment]) -> Chain fails steps.
 }
 
 fn Chain.amend(edit self, amendment: Amendment) {
+  require @broken is none
+  claim if @broken is none {
+    @revisions.size == (old @revisions).size + 1
+      and identical(@revisions[..@revisions.size - 1], old @revisions)
+      and ends_with(@revisions, amendment)
+  } else {
+    @broken is some(:invalid(_)) and identical(@revisions, old @revisions)
+  }
+
   revision = steps.work_out(@latest, amendment.changes) catch invalid {
     @broken = :invalid(invalid)
     return
@@ -54,6 +114,11 @@ fn Chain.amend(edit self, amendment: Amendment) {
 }
 
 fn apply(edit contents: Contents, revision: Steps) {
+  claim every path: Text {
+    contents.get(path)
+      == if revision.get(path) is some(step) { step.after } else { (old contents).get(path) }
+  }
+
   for path, step in revision {
     if step.after is some(file) { contents[path] = file } else { _ = contents.swap_remove(path) }
   }
@@ -67,6 +132,7 @@ pub fn Chain.ever_lists(self, path: Str) -> Bool { @revisions.any(revision => re
 
 pub fn Chain.contents_at(self, number: Int) -> Contents {
   require 0 <= number < @revisions.size
+  claim every path: Text { result.get(path) == expected(@revisions[..number + 1], path) }
 
   var contents = Contents()
   for revision in @revisions[..number + 1] { apply(edit contents, revision) }

@@ -11,6 +11,16 @@ pub data Step { before: Fingerprint?, after: Fingerprint?, moved_to: Text? = non
 
 pub type Steps = Map<Text, Step>
 
+// What `path` should hold after all of `revisions`.
+pub spec fn expected(revisions: [Steps], path: Str) -> Fingerprint? {
+  last = revisions.last() else return none
+  if last.get(path) is some(step) {
+    step.after
+  } else {
+    expected(revisions[..revisions.size - 1], path)
+  }
+}
+
 // Each message follows the path that's at fault.
 pub table Fault   | message: Str {
   absent          | "is absent from the previous revision"
@@ -38,9 +48,51 @@ pub fn target(action: Action) -> Str? {
   }
 }
 
+// Whether an action takes away only a file that's there, and `steps` has what it asks for.
+pub spec fn honors(steps: Steps, previous: Contents, action: Action) -> Bool {
+  match action {
+    :add(path, file) => steps.get(path)?.after == file
+    :replace(path, file) => previous.has(path) and steps.get(path)?.after == file
+    :move(from, to) =>
+      previous.has(from) and steps.has(from) and steps.get(to)?.after == previous.get(from)
+    :withdraw(path) => previous.has(path) and steps.has(path)
+  }
+}
+
+pub spec fn fills(action: Action, path: Str) -> Bool {
+  match action {
+    :add(filled, _) | :replace(filled, _) | :move(_, filled) => filled == path
+    :withdraw(_) => false
+  }
+}
+
+pub spec fn takes(action: Action, path: Str) -> Bool {
+  match action {
+    :add(_, _) => false
+    :replace(taken, _) | :move(taken, _) | :withdraw(taken) => taken == path
+  }
+}
+
 pub fn work_out(previous: Contents, changes: [Change]) -> Steps fails Invalid {
+  claim if succeeds {
+    every change in changes { honors(result, previous, change.action) }
+  }
+
+  // No file appears unless a change puts it there, and none is lost unless a change takes it away.
+  claim if succeeds {
+    every path, step in result {
+      (step.after is none or any change in changes { fills(change.action, path) })
+        and (not previous.has(path) or any change in changes { takes(change.action, path) })
+    }
+  }
+
   var steps = take_sources(previous, changes)
-  for change in changes {
+  for done, change in changes {
+    invariant every earlier in changes[..done] { honors(steps, previous, earlier.action) }
+    invariant every other in changes {
+      if source(other.action) is some(taken) { previous.has(taken) and steps.has(taken) }
+    }
+
     path = target(change.action) else continue
     if steps.get(path) is some(step) {
       if step.after is not none {
@@ -59,6 +111,18 @@ pub fn work_out(previous: Contents, changes: [Change]) -> Steps fails Invalid {
 
 // Empties each path that's replaced, moved or withdrawn.
 fn take_sources(previous: Contents, changes: [Change]) -> Steps fails Invalid {
+  claim if succeeds {
+    every change in changes {
+      if source(change.action) is some(path) { previous.has(path) and result.has(path) }
+    }
+  }
+
+  claim if succeeds {
+    every path, step in result {
+      step.after is none and any change in changes { takes(change.action, path) }
+    }
+  }
+
   var steps = Steps()
   for change in changes {
     path = source(change.action) else continue
