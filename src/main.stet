@@ -54,6 +54,14 @@ fn identity(file: cli.File) -> (Int, Int) {
 }
 
 fn check(folder: Path, manifest: cli.File, amendments: [cli.File]) -> u8 {
+  claim if succeeds and result == passed { matching.passes returned true }
+  claim before reports.check_report(_, _, _, says_pass) {
+    not says_pass or matching.passes returned true
+  }
+
+  claim before print(_) { surveys.survey returned _ }
+  claim surveys.survey.calls.size <= 1
+
   chain = read_chain(manifest, amendments)
   identities = Set.of([identity(manifest)] + amendments.map(identity))
 
@@ -98,6 +106,8 @@ fn run(command: Command) -> u8 {
 }
 
 fn main() -> u8 {
+  claim never uses files except [files.read]
+
   command = cli.read<Command>("evidence") catch e { return cli.report(e) }
   run(command) catch failure {
     match failure {

@@ -86,6 +86,10 @@ pub fn closest(counts: [Size]) -> Int {
 
 // For each path, the last revision whose step left it as the survey found it, if any did.
 pub fn last_arrivals(revisions: [Steps], survey: Survey) -> Map<Text, Int> {
+  claim every path, number in result {
+    0 <= number < revisions.size and holds(survey, path, expected(revisions[..number + 1], path))
+  }
+
   var numbers = Map<Text, Int>()
   for number, revision in revisions {
     for path, step in revision {

@@ -1,6 +1,6 @@
 // Judges how far each amendment was carried out, from what the folder holds now.
-import ./matching { agrees }
-import ./steps { Steps }
+import ./matching { agrees, holds }
+import ./steps { Steps, expected }
 import ./surveys { Survey }
 
 // What the folder shows of one step. It's superseded if the path has moved on to what a later
@@ -40,17 +40,51 @@ pub fn Progress.is_presumed(self) -> Bool {
   @steps.all(step => step.outcome is :superseded | :unclear)
 }
 
+// Whether each path that an amendment names is as that revision, or a later one, has it.
+spec fn has_nothing_left(revisions: [Steps], survey: Survey, number: Int) -> Bool {
+  every path, _ in revisions[number] { has_reached(revisions, survey, number, path) }
+}
+
+spec fn has_reached(revisions: [Steps], survey: Survey, number: Int, path: Str) -> Bool {
+  any later in number..revisions.size {
+    holds(survey, path, expected(revisions[..later + 1], path))
+  }
+}
+
 // Returns the progress of amendments 1, 2 and so on. `closest` is the revision that the folder is
 // most like.
 pub fn judge(revisions: [Steps], survey: Survey, closest: Int) -> List<Progress> {
+  claim result.size == max(revisions.size - 1, 0)
+  claim every index, amendment in result {
+    if amendment.status is :fully { has_nothing_left(revisions, survey, index + 1) }
+  }
+
   arrivals = matching.last_arrivals(revisions, survey)
   var seen_before = Set<Text>(), progress = List<Progress>()
   for number in 1..revisions.size {
+    invariant progress.size == number - 1
+    invariant every index, amendment in progress {
+      if amendment.status is :fully { has_nothing_left(revisions, survey, index + 1) }
+    }
+
     var judged = List<Judged>()
-    for path, step in revisions[number] {
+    revision = revisions[number]
+    for path, step in revision {
+      invariant every other: Text {
+        not revision.has(other)
+          or _rest.has(other)
+          or has_reached(revisions, survey, number, other)
+          or judged.any(earlier => earlier.outcome is :outstanding)
+      }
+
       found = survey.get(path)
       if agrees(found, step.before) { seen_before.add(path) }
       as_later = arrivals.get(path) is some(arrival) and arrival > number
+      prove expected(revisions[..number + 1], path) == step.after
+      prove if as_later or agrees(found, step.after) {
+        has_reached(revisions, survey, number, path)
+      }
+
       judged.push(Judged {
         path,
         outcome: outcome(seen_before.has(path), agrees(found, step.after), as_later),
