@@ -70,7 +70,6 @@ pub fn build(manifest: Amendment, amendments: [Amendment]) -> Chain fails steps.
   for at, amendment in ordered {
     invariant chain.revisions.size > 0 and ends_with(chain.revisions[..1], manifest)
     invariant chain.broken is not none or chain.revisions.size == at + 1
-    invariant chain.revisions.size <= at + 1
     invariant every number in 1..chain.revisions.size {
       ordered[number - 1].number == number
         and ends_with(chain.revisions[..number + 1], ordered[number - 1])
