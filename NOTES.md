@@ -8,7 +8,8 @@
 - **May an amendment's lines build on each other?** No. The spec measures a replacement against "the
   previous revision", so every line is. Adding a file and replacing it takes two amendments.
 - **Was an amendment carried out, if the folder would look the same either way?** That happens when
-  one amendment undoes another. Such a step counts neither for nor against it.
+  one amendment undoes another. Such a step counts neither for nor against it, unless what it
+  undoes was carried out fully. Then it counts as done.
 - **May the documents be kept in the folder?** Yes. One that's named on the command line is left out
   of the comparison, and the report says so, unless some revision lists its path.
 

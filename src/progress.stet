@@ -12,7 +12,7 @@ pub type Status = fully | partly | not_at_all
 pub data Judged { path: Text, outcome: Outcome }
 pub data Progress { status: Status, steps: List<Judged> }
 
-// The columns say whether the path is as it was at some revision before the amendment, as the
+// The columns say whether the path is as it may have been before the amendment, as the
 // amendment leaves it, and as some later amendment leaves it.
 table outcome(as_before: Bool, as_amended: Bool, as_later: Bool) -> Outcome {
   _     | false | false => :outstanding
@@ -63,8 +63,8 @@ pub fn judge(revisions: [Steps], survey: Survey, closest: Int) -> List<Progress>
   var seen_before = Set<Text>(), progress = List<Progress>()
   for number in 1..revisions.size {
     invariant progress.size == number - 1
-    invariant every index, amendment in progress {
-      if amendment.status is :fully { has_nothing_left(revisions, survey, index + 1) }
+    invariant every index, earlier in progress {
+      if earlier.status is :fully { has_nothing_left(revisions, survey, index + 1) }
     }
 
     var judged = List<Judged>()
@@ -91,7 +91,13 @@ pub fn judge(revisions: [Steps], survey: Survey, closest: Int) -> List<Progress>
       })
     }
 
-    progress.push(Progress { status: status(judged, number > closest), steps: judged })
+    amendment = Progress { status: status(judged, number > closest), steps: judged }
+    if amendment.status is :fully {
+      // Its paths have moved on, so if one looks as it used to, a later amendment put it back.
+      for path, _ in revision { _ = seen_before.swap_remove(path) }
+    }
+
+    progress.push(amendment)
   }
 
   progress

@@ -39,8 +39,15 @@ test "a file that was never added doesn't count as withdrawn" {
   expect statuses(["1\nmove a -> c", "2\nmove c -> d"], "1 1 d\n2 2 b") == "fully fully"
 }
 
+test "an amendment gets the credit for undoing one that was carried out fully" {
+  amendments = ["1\nadd 3 3 c\nadd 4 4 d", "2\nwithdraw c\nadd 5 5 e"]
+  expect statuses(amendments, "1 1 a\n2 2 b\n4 4 d") == "fully partly"
+  expect statuses(amendments, "1 1 a\n2 2 b") == "not_at_all not_at_all"
+}
+
 test "where the folder would look the same either way, the closest revision decides" {
   amendments = ["1\nadd 3 3 c\nadd 4 4 d", "2\nwithdraw c"]
   expect statuses(amendments, "1 1 a\n2 2 b") == "not_at_all not_at_all?"
-  expect statuses(amendments, "1 1 a\n2 2 b\n4 4 d") == "fully fully?"
+  expect statuses(amendments, "1 1 a\n2 2 b\n4 4 d") == "fully fully"
+  expect statuses(["1\nadd 3 3 c", "2\nwithdraw c"], "1 1 a\n2 2 b") == "fully? fully"
 }

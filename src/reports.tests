@@ -87,13 +87,25 @@ fn model_of(drafts: [Draft]) -> Model {
   model
 }
 
-fn model_status(model: Model, folder: Files, number: Int, closest: Int) -> progress.Status {
+// `earlier` has the statuses of the revisions before this one, starting with the manifest's.
+fn model_status(
+  model: Model,
+  folder: Files,
+  earlier: [progress.Status],
+  closest: Int,
+) -> progress.Status {
+  number = earlier.size
   var done = 0, outstanding = 0, superseded = 0
   for name in model.named[number] {
     same = model.copies.map(files => at(files, name) == at(folder, name))
+    var since = 0
+    for other, status in earlier {
+      if status is :fully and model.named[other].has(name) { since = other }
+    }
+
     if not same[number..].has(true) {
       outstanding += 1
-    } else if not same[..number].has(true) {
+    } else if not same[since..number].has(true) {
       if same[number] { done += 1 } else { superseded += 1 }
     }
   }
@@ -155,9 +167,11 @@ fn expect_agreement(chain: Chain, model: Model, folder: Files) {
 
   closest = counts.find_last_where(count => count == counts.min()) else panic("there's a revision")
   expect matching.closest(counts) == closest
+  var statuses: List<progress.Status> = [:fully]
   for index, amendment in progress.judge(chain.revisions, survey, closest) {
     number = index + 1
-    expect amendment.status == model_status(model, folder, number, closest)
+    statuses.push(model_status(model, folder, statuses, closest))
+    expect amendment.status == statuses[number]
 
     // Whatever the rules, a folder that's exactly a revision has had just the amendments up to it.
     if counts[closest] == 0 {
