@@ -23,3 +23,20 @@
 5. A symbolic link never stands in for a required file, and none inside the folder is followed.
 6. An amendment is never called fully carried out while some of its work is still to do.
 7. The check changes nothing, and gives no verdict on a folder that it couldn't read in full.
+
+## Other rules that a user would notice
+- Amendments go by the numbers in them, not by their file names or their order on the command line.
+  Nothing shows that the last ones were left off, apart from the latest revision in the verdict.
+- A document with a line that can't be parsed, or an invalid manifest, gives exit code 2 and no
+  report. Of two amendments with the same number, neither is applied.
+- Anything in the folder that can't be read, or that changes during the survey, gives exit code 2.
+  Each file is read once, and the times of change are then looked at again.
+- Folders themselves aren't evidence. An empty one is ignored, and one at a file's path means that
+  the file is absent. Hidden files count, and so do hard links and other disks mounted below.
+- A link, pipe, socket or device in the folder always fails the check. The folder itself may be
+  named through a link.
+- A file is explained only if a valid revision lists those contents at that path.
+- The closest revision is the one with the fewest differing paths, and of several, the latest.
+- Paths are compared byte for byte, apart from a leading `./`. Spaces at the end of a line are part
+  of its path. CR LF line endings and a byte-order mark are accepted.
+- An amendment may be empty, or replace a file with the same contents.
