@@ -230,6 +230,70 @@ test "a withdrawn file that's moved about during the check doesn't slip past it"
   })
 }
 
+// Changes a file in place and sets its time of modification back, as `rsync --inplace -t` does.
+// Its folder isn't touched, so only the file's own time of change shows it.
+fn rewrite(path: Path, contents: Str) {
+  before = file_details.metadata(path, false) else panic("the test wrote this file")
+  io.open_to_write(path).write_at(0, contents)
+  file_details.set_times(path, before.modified, before.accessed)
+}
+
+type Damage =
+  | rewritten
+  | grown_within_a_tick
+  | removed
+  | swapped_for_link
+  | stray_below
+  | stray_on_top
+
+// Each of these is at a place that the walk reaches before plan.txt.
+fn inflict(damage: Damage) {
+  match damage {
+    :rewritten => rewrite("e/logs/run-1.log", "x")
+    // No time changes.
+    :grown_within_a_tick => main_host().edit_disk(disk => disk.files["e/logs/run-1.log"].push('x'))
+    :removed => io.remove("e/logs/run-1.log")
+    :swapped_for_link => {
+      io.rename("e/logs/run-1.log", "outside")
+      file_details.make_symlink("../../outside", "e/logs/run-1.log")
+    }
+    :stray_below => write_file("e/logs/draft.txt", "c")
+    :stray_on_top => write_file("e/draft.txt", "c")
+  }
+}
+
+test "a folder that changes during the check is reported as it was, as it is, or not at all"
+    with scenarios {
+  with_documents(() => {
+    // The folder is wrong at every moment, but a walk could see each part while it's right.
+    write_latest()
+    write_file("e/plan.txt", "x")
+    before = run_command("check e m a1 a2")
+    damage = each(Damage.all)
+    operation = each(1..=50)
+    (checked, changed) = sim.pause_at_file_operation(
+      operation,
+      1m,
+      () => run_command("check e m a1 a2"),
+      _ => {
+        _ = tasks.sleep(1s)
+        inflict(damage)
+        rewrite("e/plan.txt", "d")
+      },
+    )
+
+    if operation == 50 { expect changed is none }  // No operation was left out.
+    after = run_command("check e m a1 a2")
+    expect before.exit_code == 1 and after.exit_code == 1
+    changeable = ["", "/draft.txt", "/logs", "/logs/draft.txt", "/logs/run-1.log", "/plan.txt"]
+    var refusals = changeable.map(path => refusal("e{path}: it has changed since it was read"))
+
+    // This is how opening a link is refused.
+    if damage is :swapped_for_link { refusals.push(refusal("e/logs/run-1.log: access is denied")) }
+    expect checked == before or checked == after or refusals.has(checked)
+  })
+}
+
 test "the documents may be kept in the folder, but not copies of them" with scenarios {
   with_documents(() => {
     write_latest()
