@@ -17,6 +17,19 @@ pub type Chain {
   layout: Layout = Layout.new(),
 }
   claim every path: Text { @latest.get(path) == expected(@revisions, path) }
+  claim every number in 0..@revisions.size { follows(@revisions[number], @revisions[..number]) }
+
+// Whether each step starts from what the `earlier` revisions leave, and has a file on one side.
+pub spec fn follows(revision: Steps, earlier: [Steps]) -> Bool {
+  every path, step in revision {
+    step.before == expected(earlier, path) and (step.before is not none or step.after is not none)
+  }
+}
+
+// Whether any of `revisions` has a file at `path`.
+pub spec fn is_ever_listed(revisions: [Steps], path: Str) -> Bool {
+  any number in 0..revisions.size { expected(revisions[..number + 1], path) is not none }
+}
 
 // Whether the last of `revisions` is the one before it, changed just as `amendment` says.
 spec fn ends_with(revisions: [Steps], amendment: Amendment) -> Bool {
@@ -127,7 +140,11 @@ fn apply(edit contents: Contents, revision: Steps) {
 pub fn Chain.last(self) -> Int { @revisions.size - 1 }
 
 // Whether any valid revision has a file at `path`.
-pub fn Chain.ever_lists(self, path: Str) -> Bool { @revisions.any(revision => revision.has(path)) }
+pub fn Chain.ever_lists(self, path: Str) -> Bool {
+  claim result == is_ever_listed(@revisions, path)
+
+  @revisions.any(revision => revision.has(path))
+}
 
 pub fn Chain.contents_at(self, number: Int) -> Contents {
   require 0 <= number < @revisions.size

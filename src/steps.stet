@@ -86,6 +86,13 @@ pub fn work_out(previous: Contents, changes: [Change]) -> Steps fails Invalid {
     }
   }
 
+  // Each step starts from what the previous revision has, and is about a real file.
+  claim if succeeds {
+    every path, step in result {
+      step.before == previous.get(path) and (step.before is not none or step.after is not none)
+    }
+  }
+
   var steps = take_sources(previous, changes)
   for done, change in changes {
     invariant every earlier in changes[..done] { honors(steps, previous, earlier.action) }
@@ -121,6 +128,10 @@ fn take_sources(previous: Contents, changes: [Change]) -> Steps fails Invalid {
     every path, step in result {
       step.after is none and any change in changes { takes(change.action, path) }
     }
+  }
+
+  claim if succeeds {
+    every path, step in result { previous.has(path) and step.before == previous.get(path) }
   }
 
   var steps = Steps()
