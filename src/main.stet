@@ -3,11 +3,13 @@ import cli
 import file_details
 import io
 import system
+import unix { Metadata }
 import ./chains { Chain }
 import ./documents { Amendment }
 import ./matching
 import ./reports
 import ./surveys
+import ./verdicts
 
 // Checks a folder of test evidence against a manifest and its amendments.
 type Command =
@@ -41,6 +43,9 @@ fn read_document(
 }
 
 fn read_chain(manifest: cli.File, amendments: [cli.File]) -> Chain {
+  // No amendment on the command line is dropped without breaking the chain.
+  claim if succeeds and result.broken is none { result.revisions.size == amendments.size + 1 }
+
   original = read_document(manifest, documents.parse_manifest)
   later = amendments.map(file => read_document(file, documents.parse_amendment))
   chains.build(original, later) catch e {
@@ -48,34 +53,35 @@ fn read_chain(manifest: cli.File, amendments: [cli.File]) -> Chain {
   }
 }
 
-fn identity(file: cli.File) -> (Int, Int) {
-  metadata = file_details.metadata(file.path(), true) else fail io.error(file.path(), :missing)
-  (metadata.device, metadata.inode)
+fn metadata(file: cli.File) -> Metadata {
+  file_details.metadata(file.path(), true) else fail io.error(file.path(), :missing)
 }
 
 fn check(folder: Path, manifest: cli.File, amendments: [cli.File]) -> u8 {
   claim if succeeds and result == passed { matching.passes returned true }
-  claim before reports.check_report(_, _, _, says_pass) {
-    not says_pass or matching.passes returned true
+  claim before reports.check_report(_, verdict) {
+    not verdict.passes or matching.passes returned true
+  }
+
+  // The exit code is the right one for the chain that was read, and for all that the survey found.
+  claim if succeeds {
+    any read_chain(_, _) returned chain {
+      any surveys.survey(surveyed, _) returned found {
+        surveyed == folder
+          and result == if verdicts.should_pass(chain, found) { passed } else { failed }
+      }
+    }
   }
 
   claim before print(_) { surveys.survey returned _ }
   claim surveys.survey.calls.size <= 1
+  claim read_chain.calls.size <= 1
 
   chain = read_chain(manifest, amendments)
-  identities = Set.of([identity(manifest)] + amendments.map(identity))
-
-  // The documents may be kept in the folder, where the last of them could never be listed.
-  var left_out = List<Text>()
-  survey = surveys.survey(folder, (path, metadata) => {
-    is_document = identities.has((metadata.device, metadata.inode)) and not chain.ever_lists(path)
-    if is_document { left_out.push(path) }
-    is_document
-  })
-
-  passes = matching.passes(chain, survey)
-  print(reports.check_report(chain, survey, left_out, passes))
-  if passes { passed } else { failed }
+  found = surveys.survey(folder, [metadata(manifest)] + amendments.map(metadata))
+  verdict = verdicts.decide(chain, found)
+  print(reports.check_report(chain, verdict))
+  if verdict.passes { passed } else { failed }
 }
 
 fn list(chain: Chain, revision: RevisionNumber?) -> u8 {

@@ -314,3 +314,27 @@ test "a document at a withdrawn path still fails the check" with scenarios {
     expect checked.exit_code == 1 and checked.stdout.contains("draft.txt: still present")
   })
 }
+
+test "a document at a path that only amendments have listed still fails the check" with scenarios {
+  with_documents(() => {
+    write_file("e/m", "")
+    write_file("a1", "amendment 1\nadd 4294967295 0 m")
+    write_file("a2", "amendment 2\n{each("withdraw m", "move m -> n")}")
+    expect run_command("check e e/m a1").exit_code == 0
+    checked = run_command("check e e/m a1 a2")
+    expect checked.exit_code == 1 and checked.stdout.contains("m: still present")
+  })
+}
+
+test "a document may be named through a link, which isn't itself left out" with scenarios {
+  with_documents(() => {
+    write_latest()
+    write_file("e/docs/m", manifest)
+    file_details.make_symlink("e/docs/m", "current")
+    expect run_command("check e current a1 a2").exit_code == 0
+
+    file_details.make_symlink("docs/m", "e/current")
+    checked = run_command("check e e/current a1 a2")
+    expect checked.exit_code == 1 and checked.stdout.contains("current: a symbolic link")
+  })
+}

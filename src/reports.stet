@@ -6,6 +6,7 @@ import ./names
 import ./progress { Outcome, Progress }
 import ./steps { Contents, Step }
 import ./surveys { Entry, Survey }
+import ./verdicts { Verdict }
 
 // A revision's files, as a manifest.
 pub fn listing(contents: Contents) -> Text {
@@ -13,7 +14,8 @@ pub fn listing(contents: Contents) -> Text {
 }
 
 // The report of a check. Its last line is the verdict.
-pub fn check_report(chain: Chain, survey: Survey, left_out: [Text], passes: Bool) -> Text {
+pub fn check_report(chain: Chain, verdict: Verdict) -> Text {
+  survey = verdict.evidence
   counts = matching.count_differences(chain.revisions, survey)
   sections = [
     section("Broken chain", if chain.describe_break() is some(reason) { [reason] } else { [] }),
@@ -28,8 +30,11 @@ pub fn check_report(chain: Chain, survey: Survey, left_out: [Text], passes: Bool
       findings.unexplained(chain, survey)
         .map(path => "{names.spell(path)}: {describe(survey[path])}"),
     ),
-    section("Left out, as documents of this check", left_out.map(path => names.spell(path))),
-    "{if passes { "PASS" } else { "FAIL" }}: {summary(chain, counts)}\n",
+    section(
+      "Left out, as documents of this check",
+      verdict.left_out.map(path => names.spell(path)),
+    ),
+    "{if verdict.passes { "PASS" } else { "FAIL" }}: {summary(chain, counts)}\n",
   ]
 
   sections.join("")

@@ -12,6 +12,12 @@ pub type Entry = file(Fingerprint) | link | special
 // All that's in the folder, by path, apart from the folders themselves.
 pub type Survey = Map<Text, Entry>
 
+// `documents` has the paths of the entries that are documents of this check.
+pub data Surveyed { entries: Survey, documents: List<Text> }
+
+// Each disk numbers its own inodes.
+fn identity(metadata: Metadata) -> (Int, Int) { (metadata.device, metadata.inode) }
+
 // What shows that a file or folder is still as it was. Unlike the time of modification, the time of
 // change can't be set back.
 data Stamp { device: Int, inode: Int, size: Int, changed: system.FileTime }
@@ -26,27 +32,25 @@ fn stamp(metadata: Metadata) -> Stamp {
 }
 
 // Fails unless it could read everything, since what it missed might be a withdrawn file.
-// `leaves_out` is asked about each regular file.
-pub fn survey(path: Path, leaves_out: fn(Str, Metadata) -> Bool = keep_all) -> Survey
-    fails io.Error {
+pub fn survey(path: Path, documents: [Metadata] = []) -> Surveyed fails io.Error {
   top = io.Folder.open_to_read(path)
-  var found = Survey(), stamps = Map<Text, Stamp>()
+  identities = Set.of(documents.map(identity))
+  var found = Survey(), found_documents = List<Text>(), stamps = Map<Text, Stamp>()
   stamps[""] = stamp(file_details.metadata_of(top))
   each_entry(top, (name, metadata, entry) => {
     stamps[name] = stamp(metadata)
+    if identities.has(identity(metadata)) { found_documents.push(name) }
     match metadata.kind {
       :folder => {}
-      :file => if not leaves_out(name, metadata) { found[name] = :file(read_fingerprint(entry)) }
+      :file => found[name] = :file(read_fingerprint(entry))
       :link => found[name] = :link
       :pipe | :socket | :char_device | :block_device | :unknown => found[name] = :special
     }
   })
 
   fail_if_changed(top, stamps)
-  found
+  Surveyed { entries: found, documents: found_documents }
 }
-
-pub fn keep_all(_path: Str, _metadata: Metadata) -> Bool { false }
 
 // A walk isn't a snapshot. It would miss a file that's moved to a folder that it has already left.
 fn fail_if_changed(top: io.Folder, stamps: Map<Text, Stamp>) {

@@ -18,7 +18,7 @@ fn sample_survey() -> Survey { Map.of_pairs([(".hidden", a), ("logs/old/run", b)
 
 test "every file is found, and no folder" {
   io.make_folders("e/empty")
-  expect survey("e") == sample_survey()
+  expect survey("e").entries == sample_survey()
   expect Fs.open_count() == 0
 }
 
@@ -28,12 +28,26 @@ test "no link is followed, and no pipe is opened" {
   var expected = sample_survey()
   expected["link"] = :link
   expected["pipe"] = :special
-  expect survey("e") == expected
+  expect survey("e").entries == expected
 }
 
 test "the folder itself may be named by a link" {
   file_details.make_symlink("e", "current")
-  expect survey("current") == sample_survey()
+  expect survey("current").entries == sample_survey()
+}
+
+fn metadata(path: Path) -> Metadata { file_details.metadata(path, true) else panic("it's there") }
+
+test "a document is found under each of its names, and a copy or a link isn't taken for it" {
+  file_details.make_hard_link("outside/run", "e/hard")
+  file_details.make_symlink("../outside/run", "e/soft")
+  documents = [metadata("outside/run"), metadata("e/.hidden")]
+  expect survey("e", documents).documents == [".hidden", "hard"]
+}
+
+test "a file isn't taken for a document that has its inode number on another disk" {
+  hidden = metadata("e/.hidden")
+  expect survey("e", [Metadata { ..hidden, device: hidden.device + 1 }]).documents == []
 }
 
 test "there's no survey of a folder that can't be read in full" {
@@ -44,7 +58,7 @@ test "there's no survey of a folder that can't be read in full" {
 test "whichever call fails, the survey is right or there's none" {
   call = each(0..120)
   Fs.failing_calls = [call]
-  found: Survey? = survey("e") catch _ { none }
+  found: Survey? = (survey("e").entries) catch _ { none }
   expect found is none or found == sample_survey()
   if call == 0 { expect found is none }
   if call == 119 { expect Fs.failing_calls != [] and found is not none }  // No call was left out.

@@ -1,0 +1,68 @@
+// Decides which of the folder's files are left out as documents, and whether the rest pass.
+import ./chains { Chain, is_ever_listed }
+import ./matching { holds }
+import ./steps { expected }
+import ./surveys { Survey, Surveyed }
+
+// `evidence` is all that the folder holds, apart from what's left out.
+pub type Verdict {
+  pub readonly evidence: Survey,
+  pub readonly left_out: List<Text>,
+  pub readonly passes: Bool,
+}
+
+// The documents may be kept in the folder, where the last of them could never be listed.
+pub spec fn is_excused(chain: Chain, folder: Surveyed, path: Str) -> Bool {
+  folder.documents.has(path)
+    and folder.entries.get(path) is some(:file(_))
+    and not is_ever_listed(chain.revisions, path)
+}
+
+pub spec fn should_pass(chain: Chain, folder: Surveyed) -> Bool {
+  chain.broken is none and chain.revisions.size > 0 and every path: Text {
+    is_excused(chain, folder, path) or holds(folder.entries, path, expected(chain.revisions, path))
+  }
+}
+
+pub fn decide(chain: Chain, take folder: Surveyed) -> Verdict {
+  claim result.passes == should_pass(chain, old folder)
+  claim every path: Text {
+    result.left_out.has(path) == is_excused(chain, old folder, path)
+  }
+
+  claim every path: Text {
+    result.evidence.get(path)
+      == if result.left_out.has(path) { none } else { (old folder).entries.get(path) }
+  }
+
+  // Whichever files are documents, no link or pipe passes, and no required file is lacking.
+  claim if result.passes {
+    (every _, found in (old folder).entries { found is :file(_) })
+      and every path, file in chain.latest { (old folder).entries.get(path) == :file(file) }
+  }
+
+  // Nor does anything remain of a file that was withdrawn or moved away, and not put back.
+  claim if result.passes {
+    every revision in chain.revisions {
+      every path, _ in revision { chain.latest.has(path) or not (old folder).entries.has(path) }
+    }
+  }
+
+  left_out = folder.documents.filter(
+    path => folder.entries.get(path) is some(:file(_)) and not chain.ever_lists(path)
+  )
+
+  var evidence = take folder.entries
+  for done, path in left_out {
+    invariant every other: Text {
+      evidence.get(other)
+        == if left_out[..done].has(other) { none } else { (old folder).entries.get(other) }
+    }
+
+    _ = evidence.swap_remove(path)
+  }
+
+  prove every path: Text { left_out.has(path) == is_excused(chain, old folder, path) }
+  passes = matching.passes(chain, evidence)
+  Verdict { evidence, left_out, passes }
+}
