@@ -18,6 +18,13 @@ pub spec fn is_exactly(survey: Survey, revisions: [Steps]) -> Bool {
   every path: Text { holds(survey, path, expected(revisions, path)) }
 }
 
+// Whether some revision lists what the folder has at `path`.
+pub spec fn is_explained(revisions: [Steps], survey: Survey, path: Str) -> Bool {
+  any number in 0..revisions.size {
+    expected(revisions[..number + 1], path) is some(file) and holds(survey, path, file)
+  }
+}
+
 // Whether what was found at a path is what a revision expects there, which may be nothing.
 pub fn agrees(found: Entry?, wanted: Fingerprint?) -> Bool {
   match found {
@@ -88,6 +95,17 @@ pub fn closest(counts: [Size]) -> Int {
 pub fn last_arrivals(revisions: [Steps], survey: Survey) -> Map<Text, Int> {
   claim every path, number in result {
     0 <= number < revisions.size and holds(survey, path, expected(revisions[..number + 1], path))
+  }
+
+  // No revision is overlooked: if one has the path as it was found, its step was seen.
+  claim every number, revision in revisions {
+    every path, step in revision {
+      if holds(survey, path, step.after) { result.get(path) is some(last) and last >= number }
+    }
+  }
+
+  claim every path, _ in survey { result.has(path) == is_explained(revisions, survey, path) } by {
+    steps.comes_from_a_step(revisions, path)
   }
 
   var numbers = Map<Text, Int>()

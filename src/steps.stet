@@ -21,6 +21,15 @@ pub spec fn expected(revisions: [Steps], path: Str) -> Fingerprint? {
   }
 }
 
+// Each file of a revision was put there by a step of that revision or an earlier one.
+pub proof fn comes_from_a_step(revisions: [Steps], path: Str) {
+  claim every number in 0..revisions.size {
+    if expected(revisions[..number + 1], path) is some(file) {
+      any earlier in 0..=number { revisions[earlier].get(path)?.after == file }
+    }
+  }
+}
+
 // Each message follows the path that's at fault.
 pub table Fault   | message: Str {
   absent          | "is absent from the previous revision"
