@@ -51,6 +51,25 @@ spec fn has_reached(revisions: [Steps], survey: Survey, number: Int, path: Str) 
   }
 }
 
+spec fn gets_credit(amendment: Progress, is_past_closest: Bool) -> Bool {
+  amendment.status is :fully
+    or amendment.status is :not_at_all
+      and is_past_closest
+      and every step in amendment.steps { step.outcome is :unclear }
+}
+
+// A path that's as revision `number` or a later one has it got that way by one of their steps.
+proof fn reached_by_a_step(revisions: [Steps], survey: Survey, number: Int, path: Str) {
+  require 0 <= number < revisions.size, revisions[number].has(path)
+  claim every later in number..revisions.size {
+    if holds(survey, path, expected(revisions[..later + 1], path)) {
+      any by_step in number..=later {
+        revisions[by_step].get(path) is some(step) and holds(survey, path, step.after)
+      }
+    }
+  }
+}
+
 // Returns the progress of amendments 1, 2 and so on. `closest` is the revision that the folder is
 // most like.
 pub fn judge(revisions: [Steps], survey: Survey, closest: Int) -> List<Progress> {
@@ -59,12 +78,26 @@ pub fn judge(revisions: [Steps], survey: Survey, closest: Int) -> List<Progress>
     if amendment.status is :fully { has_nothing_left(revisions, survey, index + 1) }
   }
 
+  // One with nothing left is never called partly done. If it's called never done, that's only
+  // presumed, since it comes after the closest revision.
+  claim every index, amendment in result {
+    if has_nothing_left(revisions, survey, index + 1) {
+      gets_credit(amendment, index + 1 > closest)
+    }
+  }
+
   arrivals = matching.last_arrivals(revisions, survey)
   var seen_before = Set<Text>(), progress = List<Progress>()
   for number in 1..revisions.size {
     invariant progress.size == number - 1
     invariant every index, earlier in progress {
       if earlier.status is :fully { has_nothing_left(revisions, survey, index + 1) }
+    }
+
+    invariant every index, earlier in progress {
+      if has_nothing_left(revisions, survey, index + 1) {
+        gets_credit(earlier, index + 1 > closest)
+      }
     }
 
     var judged = List<Judged>()
@@ -77,12 +110,22 @@ pub fn judge(revisions: [Steps], survey: Survey, closest: Int) -> List<Progress>
           or judged.any(earlier => earlier.outcome is :outstanding)
       }
 
+      invariant if has_nothing_left(revisions, survey, number) {
+        every earlier in judged { earlier.outcome is not :outstanding }
+      }
+
       found = survey.get(path)
       if agrees(found, step.before) { seen_before.add(path) }
       as_later = arrivals.get(path) is some(arrival) and arrival > number
       prove expected(revisions[..number + 1], path) == step.after
       prove if as_later or agrees(found, step.after) {
         has_reached(revisions, survey, number, path)
+      }
+
+      prove if has_reached(revisions, survey, number, path) {
+        as_later or agrees(found, step.after)
+      } by {
+        reached_by_a_step(revisions, survey, number, path)
       }
 
       judged.push(Judged {
