@@ -57,6 +57,19 @@ spec fn is_applied(action: Action, before: [Steps], after: [Steps]) -> Bool {
   }
 }
 
+// Whether `reason` really keeps revision `number` from being made out of `previous`.
+spec fn is_why(reason: Break, previous: Contents, amendments: [Amendment], number: Int) -> Bool {
+  match reason {
+    :missing => every amendment in amendments { amendment.number != number }
+    :repeated => amendments.count(amendment => amendment.number == number) > 1
+    :invalid(invalid) => any amendment in amendments {
+      amendment.number == number
+        and (invalid.fault is :file_and_folder
+          or not steps.is_possible(previous, amendment.changes))
+    }
+  }
+}
+
 // The amendments may come in any order. Fails if the manifest itself is invalid.
 pub fn build(manifest: Amendment, amendments: [Amendment]) -> Chain fails steps.Invalid {
   claim if succeeds {
@@ -75,6 +88,13 @@ pub fn build(manifest: Amendment, amendments: [Amendment]) -> Chain fails steps.
   // No amendment is dropped without breaking the chain.
   claim if succeeds and result.broken is none { result.revisions.size == amendments.size + 1 }
 
+  // The chain breaks only for the reason that's given. Which names clash is only tested.
+  claim if succeeds
+      and result.broken is some(reason)
+      and every amendment in amendments { amendment.number > 0 } {
+    is_why(reason, result.latest, amendments, result.revisions.size)
+  }
+
   var chain = Chain {}
   chain.amend(manifest)
   if chain.broken is some(:invalid(invalid)) { fail invalid }
@@ -87,6 +107,12 @@ pub fn build(manifest: Amendment, amendments: [Amendment]) -> Chain fails steps.
       ordered[number - 1].number == number
         and ends_with(chain.revisions[..number + 1], ordered[number - 1])
     }
+
+    invariant if chain.broken is some(reason) and every other in amendments { other.number > 0 } {
+      is_why(reason, chain.latest, amendments, chain.revisions.size)
+    }
+
+    invariant if chain.broken is none and 0 < at < ordered.size { ordered[at].number > at }
 
     if chain.broken is not none { break }
     if amendment.number != chain.revisions.size {
@@ -109,6 +135,11 @@ fn Chain.amend(edit self, amendment: Amendment) {
       and ends_with(@revisions, amendment)
   } else {
     @broken is some(:invalid(_)) and identical(@revisions, old @revisions)
+  }
+
+  claim if @broken is none { steps.is_possible(old @latest, amendment.changes) }
+  claim if @broken is some(:invalid(invalid)) {
+    invalid.fault is :file_and_folder or not steps.is_possible(@latest, amendment.changes)
   }
 
   revision = steps.work_out(@latest, amendment.changes) catch invalid {

@@ -82,7 +82,28 @@ pub spec fn takes(action: Action, path: Str) -> Bool {
   }
 }
 
+spec fn times_taken(changes: [Change], path: Str) -> Int {
+  changes.count(change => takes(change.action, path))
+}
+
+spec fn times_filled(changes: [Change], path: Str) -> Int {
+  changes.count(change => fills(change.action, path))
+}
+
+spec fn files_at(contents: Contents, path: Str) -> Int {
+  if contents.has(path) { 1 } else { 0 }
+}
+
+// Whether no path has more files taken from it than it had, and none ends up with two.
+pub spec fn is_possible(previous: Contents, changes: [Change]) -> Bool {
+  every path: Text {
+    times_taken(changes, path) <= files_at(previous, path)
+      and files_at(previous, path) - times_taken(changes, path) + times_filled(changes, path) <= 1
+  }
+}
+
 pub fn work_out(previous: Contents, changes: [Change]) -> Steps fails Invalid {
+  claim succeeds == is_possible(previous, changes)
   claim if succeeds {
     every change in changes { honors(result, previous, change.action) }
   }
@@ -109,7 +130,18 @@ pub fn work_out(previous: Contents, changes: [Change]) -> Steps fails Invalid {
       if source(other.action) is some(taken) { previous.has(taken) and steps.has(taken) }
     }
 
+    invariant every other: Text {
+      times_filled(changes[..done], other) == (if steps.get(other)?.after is none { 0 } else { 1 })
+        and steps.has(other)
+          == (times_taken(changes, other) + times_filled(changes[..done], other) > 0)
+        and files_at(previous, other)
+            - times_taken(changes, other)
+            + times_filled(changes[..done], other)
+          <= 1
+    }
+
     path = target(change.action) else continue
+    prove times_filled(changes, path) > times_filled(changes[..done], path)
     if steps.get(path) is some(step) {
       if step.after is not none {
         fail Invalid { line: change.line, path, fault: :filled_twice }
@@ -143,9 +175,21 @@ fn take_sources(previous: Contents, changes: [Change]) -> Steps fails Invalid {
     every path, step in result { previous.has(path) and step.before == previous.get(path) }
   }
 
+  claim succeeds == every path: Text { times_taken(changes, path) <= files_at(previous, path) }
+  claim if succeeds {
+    every path: Text {
+      times_taken(changes, path) == if result.has(path) { 1 } else { 0 }
+    }
+  }
+
   var steps = Steps()
-  for change in changes {
+  for done, change in changes {
+    invariant every other: Text {
+      times_taken(changes[..done], other) == if steps.has(other) { 1 } else { 0 }
+    }
+
     path = source(change.action) else continue
+    prove times_taken(changes, path) > times_taken(changes[..done], path)
     file = previous.get(path) else fail Invalid { line: change.line, path, fault: :absent }
     if steps.has(path) {
       fail Invalid { line: change.line, path, fault: :taken_twice }
