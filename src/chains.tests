@@ -54,3 +54,15 @@ test "a file can give way to a folder of its name, and the other way around" {
   chain = chain_of("1 1 a\n1 1 a.txt", ["1\nmove a -> a/a", "2\nadd 2 2 a\nwithdraw a/a"])
   expect chain.broken is none and chain.latest["a"] == file(2)
 }
+
+type SmallNumber = Int where 1 <= it <= 4
+
+test "the chain ends before the first number that isn't given just once" (
+  numbers: List<SmallNumber>,
+) {
+  chain = chain_of("", numbers.map(number => "{number}\nadd 1 1 {number}").map(text => text[..]))
+  var last = 0
+  while numbers.count(number => number == last + 1) == 1 { last += 1 }
+  expect chain.last() == last and chain.latest.size == last
+  expect (chain.broken is none) == (numbers.size == last)
+}
