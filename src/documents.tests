@@ -1,3 +1,6 @@
+import system
+import ./samples { Piece, bytes_of, path_of }
+
 const small = Fingerprint { checksum: 7, size: 3 }
 const largest = Fingerprint { checksum: 4_294_967_295, size: Int.max_value() }
 
@@ -58,4 +61,139 @@ test "a bad line is refused, with its number and the reason" {
   }
 
   expect failure == Malformed { line: 3, message }
+}
+
+// The rest draws documents, and writes them out as README.md says, with no help from the program.
+type Spelling = bare | after_dot | quoted | in_hex
+data DrawnPath { pieces: List<Piece>, spelling: Spelling }
+
+type Drawn =
+  | add(DrawnPath, Fingerprint)
+  | replace(DrawnPath, Fingerprint)
+  | move(DrawnPath, DrawnPath)
+  | withdraw(DrawnPath)
+
+type Filler = comment(List<Piece>) | empty | spaces
+data Framing { fillers: List<Filler>, has_carriage_return: Bool }
+data Ends { has_byte_order_mark: Bool, has_last_line_feed: Bool }
+
+fn DrawnPath.meaning(self) -> Text { system.decode_file_name(path_of(@pieces)) }
+
+// A path that can't go bare is quoted, whatever its spelling.
+fn DrawnPath.written(self, is_moved: Bool = false) -> List<u8> {
+  name = path_of(@pieces)
+  can_go_bare =
+    not name.has('\n') and not name.ends_with("\r") and not (is_moved and name.contains("->"))
+  match @spelling {
+    :bare if can_go_bare and not name.starts_with(`"`) => name
+    :after_dot if can_go_bare => concat(["./", name])
+    :in_hex => concat([`"`, name.map(byte => "\\x{byte.hex(2)}").join(""), `"`])
+    else => concat([`"`, name.replace(`\`, `\\`).replace(`"`, `\"`).replace("\n", `\x0A`), `"`])
+  }
+}
+
+fn listing_of(path: DrawnPath, file: Fingerprint) -> List<u8> {
+  concat(["{file.checksum} {file.size} ", path.written()])
+}
+
+fn Drawn.written(self) -> List<u8> {
+  match self {
+    :add(path, file) => concat(["add ", listing_of(path, file)])
+    :replace(path, file) => concat(["replace ", listing_of(path, file)])
+    :move(from, to) => concat(["move ", from.written(true), " -> ", to.written(true)])
+    :withdraw(path) => concat(["withdraw ", path.written()])
+  }
+}
+
+fn Drawn.meaning(self) -> Action {
+  match self {
+    :add(path, file) => :add(path.meaning(), file)
+    :replace(path, file) => :replace(path.meaning(), file)
+    :move(from, to) => :move(from.meaning(), to.meaning())
+    :withdraw(path) => :withdraw(path.meaning())
+  }
+}
+
+data Page { lines: List<List<u8>> = [] }
+
+// Returns the number of the line that `content` is on.
+fn Page.write(edit self, content: [u8], framing: Framing) -> Int {
+  ending = if framing.has_carriage_return { "\r" } else { "" }
+  for filler in framing.fillers {
+    @lines.push(match filler {
+      :comment(pieces) => concat(["#", bytes_of(pieces).replace("\n", ""), ending])
+      :empty => concat([ending])
+      :spaces => concat([" \t ", ending])
+    })
+  }
+
+  @lines.push(concat([content, ending]))
+  @lines.size
+}
+
+fn Page.text(self, ends: Ends) -> List<u8> {
+  concat([
+    if ends.has_byte_order_mark { "\u{feff}" } else { "" },
+    @lines.join(['\n']),
+    if ends.has_last_line_feed { "\n" } else { "" },
+  ])
+}
+
+test "each line of a drawn manifest is read as it was meant" (
+  listed: List<(DrawnPath, Fingerprint, Framing)>,
+  ends: Ends,
+) {
+  var page = Page {}, changes = List<Change>()
+  for (path, file, framing) in listed {
+    line = page.write(listing_of(path, file), framing)
+    changes.push(Change { line, action: :add(path.meaning(), file) })
+  }
+
+  expect parse_manifest(page.text(ends)) == Amendment { number: 0, changes }
+}
+
+type Number = Int where it >= 1
+
+test "each line of a drawn amendment is read as it was meant" (
+  number: Number,
+  top: Framing,
+  drawn: List<(Drawn, Framing)>,
+  ends: Ends,
+) {
+  var page = Page {}, changes = List<Change>()
+  _ = page.write("amendment {number}", top)
+  for (change, framing) in drawn {
+    changes.push(Change { line: page.write(change.written(), framing), action: change.meaning() })
+  }
+
+  expect parse_amendment(page.text(ends)) == Amendment { number, changes }
+}
+
+test "a line with a mistake at its start is refused, and not skipped" (
+  slip: Piece,
+  path: DrawnPath,
+  change: Drawn,
+  framing: Framing,
+  ends: Ends,
+) {
+  // These would leave a comment, two lines or another checksum.
+  start = bytes_of([slip])
+  if start is ['#' | '\n' | '0'..='9'] { return }
+
+  is_manifest = each(true, false)
+  first = if is_manifest { listing_of(path, small) } else { concat(["amendment 1"]) }
+  good = if is_manifest { first } else { change.written() }
+  var page = Page {}
+  _ = page.write(first, framing)
+  line = page.write(concat([start, good]), framing)
+  _ = page.write(good, framing)
+  text = page.text(ends)
+  refused_at = {
+    _ = if is_manifest { parse_manifest(text) } else { parse_amendment(text) }
+    panic("it was accepted")
+  } catch e {
+    e.line
+  }
+
+  expect refused_at == line
 }

@@ -19,3 +19,58 @@ pub fn chain_of(manifest: Str, amendments: [Str]) -> Chain {
 pub fn folder_of(listing: Str) -> Survey {
   Map.of_pairs(chain_of(listing, []).latest.map((path, found) => (copy path, Entry.file(found))))
 }
+
+// Part of a drawn name. Random bytes would seldom make the ones that mean something in a document.
+pub type Piece =
+  | letter
+  | space
+  | tab
+  | carriage_return
+  | line_feed
+  | quote
+  | backslash
+  | hex_escape
+  | hash
+  | dot
+  | dash
+  | arrow
+  | slash
+  | accent
+  | byte_order_mark
+  | escape_code_point
+  | byte(u8)
+
+pub fn bytes_of(pieces: [Piece]) -> List<u8> {
+  var bytes = List<u8>()
+  for piece in pieces {
+    match piece {
+      :letter => bytes.extend("a")
+      :space => bytes.extend(" ")
+      :tab => bytes.extend("\t")
+      :carriage_return => bytes.extend("\r")
+      :line_feed => bytes.extend("\n")
+      :quote => bytes.extend(`"`)
+      :backslash => bytes.extend(`\`)
+      :hex_escape => bytes.extend(`\x41`)
+      :hash => bytes.extend("#")
+      :dot => bytes.extend(".")
+      :dash => bytes.extend("-")
+      :arrow => bytes.extend(" -> ")
+      :slash => bytes.extend("/")
+      :accent => bytes.extend("é")
+      :byte_order_mark => bytes.extend("\u{feff}")
+      :escape_code_point => bytes.extend("\u{10fee9}")  // as stands for the byte 0xe9 in a path
+      :byte(byte) => bytes.push(byte)
+    }
+  }
+
+  bytes
+}
+
+// A relative path that Linux allows. Any of those can be drawn.
+pub fn path_of(pieces: [Piece]) -> List<u8> {
+  bytes = bytes_of(pieces).filter(byte => byte != 0)
+  bytes.split('/')
+    .map(name => if name.trim_chars(".").is_empty() { concat([name, "..."]) } else { copy name })
+    .join(['/'])
+}
