@@ -4,6 +4,8 @@ import tasks
 import server/scenarios {
   CommandResult, main_host, remove_file, run_command, start_command, write_file,
 }
+import ./fingerprints { Summer }
+import ./samples { Piece, path_of }
 
 // The files hold "a", "b", "c" and "d", whose fingerprints here come from GNU cksum.
 const manifest = """
@@ -336,5 +338,52 @@ test "a document may be named through a link, which isn't itself left out" with 
     file_details.make_symlink("docs/m", "e/current")
     checked = run_command("check e e/current a1 a2")
     expect checked.exit_code == 1 and checked.stdout.contains("current: a symbolic link")
+  })
+}
+
+type Few<T> = List<T> where it.size <= 5
+
+// Leaves out a drawn file that no disk could hold, since it has a name of over 255 bytes, or an
+// earlier file is at its path, above it or below it.
+fn files_of(drawn: [(List<Piece>, List<u8>)]) -> Map<Text, List<u8>> {
+  var files = Map<Text, List<u8>>()
+  for (pieces, contents) in drawn {
+    if path_of(pieces).split('/').any(name => name.size > 255) { continue }
+    path = system.decode_file_name(path_of(pieces))
+    has_clash =
+      files.any((other, _) => "{path}/".starts_with("{other}/") or other.starts_with("{path}/"))
+    if not has_clash { files[path] = contents }
+  }
+
+  files
+}
+
+fn in_hex(path: Str) -> Text {
+  "\"{system.raw_name_bytes(path).map(byte => "\\x{byte.hex(2)}").join("")}\""
+}
+
+test "what list prints is a manifest of the same files, whatever their names" (
+  drawn: Few<(List<Piece>, List<u8>)>,
+) with scenarios {
+  scenarios.run(main, autostart: false, () => {
+    io.make_folders("e")
+    var amendment = "amendment 1\n"
+    for path, contents in files_of(drawn) {
+      write_file("e/{path}", contents)
+      var summer = Summer.new()
+      summer.add(contents)
+      amendment.add("add {summer.finish()} {in_hex(path)}\n")
+    }
+
+    write_file("m", "")
+    write_file("a1", amendment)
+    expect run_command("check e m a1").exit_code == 0
+
+    listed = run_command("list m a1")
+    write_file("listed", listed.stdout)
+    expect run_command("list listed") == listed
+    expect run_command("check e listed") == CommandResult {
+      stdout: "Revisions\n  0: matches\n\nPASS: the folder matches revision 0. The latest is 0.\n",
+    }
   })
 }

@@ -1,5 +1,8 @@
 // Compares the whole check with a slow model, which keeps a full copy of every revision.
-import ./samples { chain_of, file }
+import system
+import ./fingerprints { Fingerprint }
+import ./samples { Piece, chain_of, file, folder_of, path_of }
+import ./documents
 
 // With so few names and contents, amendments often undo or collide with each other.
 table Name | path: Str {
@@ -144,6 +147,10 @@ test "the check agrees with a slow model" (
   expect (chain.broken is not none) == model.is_broken
   expect chain.revisions.size == model.copies.size
 
+  for number, files in model.copies {
+    expect folder_of(listing(chain.contents_at(number))) == survey_of(files)
+  }
+
   // The folder starts as some revision, and drifts from it one slip at a time.
   var folder = copy model.copies[Int(start) % model.copies.size]
   expect_agreement(chain, model, folder)
@@ -178,4 +185,13 @@ fn expect_agreement(chain: Chain, model: Model, folder: Files) {
       expect amendment.status == if number <= closest { :fully } else { :not_at_all }
     }
   }
+}
+
+test "a listing reads back as the same files" (drawn: List<(List<Piece>, Fingerprint)>) {
+  contents: Contents =
+    Map.of(drawn, ((pieces, listed)) => (system.decode_file_name(path_of(pieces)), listed))
+  text = listing(contents)
+  expect not text.chars.any(character => character != '\n' and character.is_unsafe_to_print())
+  expect documents.parse_manifest(text).changes.map(change => change.action)
+    == contents.keys().sorted().map(path => documents.Action.add(path, contents[path]))
 }

@@ -67,7 +67,7 @@ pub fn bytes_of(pieces: [Piece]) -> List<u8> {
   bytes
 }
 
-// A relative path that Linux allows. Any of those can be drawn.
+// A relative path that a document may name.
 pub fn path_of(pieces: [Piece]) -> List<u8> {
   bytes = bytes_of(pieces).filter(byte => byte != 0)
   bytes.split('/')
