@@ -14,7 +14,7 @@ table Name | path: Str {
 
 type Content = u32 where 1 <= it <= 2
 type Edit = add(Name, Content) | replace(Name, Content) | move(Name, Name) | withdraw(Name)
-type Item = file(Content) | link | nothing
+type Item = file(Content) | link | pipe | nothing
 type Files = Map<Name, Item>
 
 fn at(files: Files, name: Name) -> Item { files.get(name) else :nothing }
@@ -66,11 +66,17 @@ fn line_of(change: Edit) -> Text {
 // Most random edits are invalid, so those are dropped unless `is_careless` is true.
 data Draft { edits: List<Edit>, is_careless: Bool }
 
-data Model { copies: List<Files>, named: List<Set<Name>>, texts: List<Text>, is_broken: Bool }
+data Model { copies: List<Files>, edits: List<List<Edit>>, texts: List<Text>, is_broken: Bool }
 
 fn model_of(drafts: [Draft]) -> Model {
   original: Files = Map.of_pairs([(Name.a, Item.file(1)), (Name.b, Item.file(2))])
-  var model = Model { copies: [original], named: [Set()], texts: [], is_broken: false }
+  var model = Model {
+    copies: [original],
+    edits: [[:add(:a, 1), :add(:b, 2)]],
+    texts: [],
+    is_broken: false,
+  }
+
   for index, draft in drafts {
     previous = copy model.copies[model.copies.size - 1]
     var edits = List<Edit>()
@@ -81,7 +87,7 @@ fn model_of(drafts: [Draft]) -> Model {
     model.texts.push("{index + 1}\n{edits.map(line_of).join("\n")}")
     if not model.is_broken and amended(previous, edits) is some(next) {
       model.copies.push(next)
-      model.named.push(named_by(edits))
+      model.edits.push(edits)
     } else {
       model.is_broken = true
     }
@@ -91,33 +97,29 @@ fn model_of(drafts: [Draft]) -> Model {
 }
 
 // `earlier` has the statuses of the revisions before this one, starting with the manifest's.
-fn model_status(
-  model: Model,
-  folder: Files,
-  earlier: [progress.Status],
-  closest: Int,
-) -> progress.Status {
+fn model_outcome(model: Model, folder: Files, earlier: [progress.Status], name: Name) -> Outcome {
   number = earlier.size
-  var done = 0, outstanding = 0, superseded = 0
-  for name in model.named[number] {
-    same = model.copies.map(files => at(files, name) == at(folder, name))
-    var since = 0
-    for other, status in earlier {
-      if status is :fully and model.named[other].has(name) { since = other }
-    }
-
-    if not same[number..].has(true) {
-      outstanding += 1
-    } else if not same[since..number].has(true) {
-      if same[number] { done += 1 } else { superseded += 1 }
-    }
+  same = model.copies.map(files => at(files, name) == at(folder, name))
+  var since = 0
+  for other, status in earlier {
+    if status is :fully and named_by(model.edits[other]).has(name) { since = other }
   }
 
-  if outstanding > 0 {
-    return if done > 0 { :partly } else { :not_at_all }
+  if not same[number..].has(true) { return :outstanding }
+  if same[since..number].has(true) { return :unclear }
+  if same[number] { :done } else { :superseded }
+}
+
+fn model_status(outcomes: [Outcome], number: Int, closest: Int) -> progress.Status {
+  if outcomes.has(:outstanding) {
+    return if outcomes.has(:done) { :partly } else { :not_at_all }
   }
 
-  if done + superseded > 0 or number <= closest { :fully } else { :not_at_all }
+  if outcomes.has(:done) or outcomes.has(:superseded) or number <= closest {
+    :fully
+  } else {
+    :not_at_all
+  }
 }
 
 fn survey_of(folder: Files) -> Survey {
@@ -126,6 +128,7 @@ fn survey_of(folder: Files) -> Survey {
     match item {
       :file(content) => survey[name.path] = :file(file(content))
       :link => survey[name.path] = :link
+      :pipe => survey[name.path] = :special
       :nothing => {}
     }
   }
@@ -174,17 +177,152 @@ fn expect_agreement(chain: Chain, model: Model, folder: Files) {
 
   closest = counts.find_last_where(count => count == counts.min()) else panic("there's a revision")
   expect matching.closest(counts) == closest
-  var statuses: List<progress.Status> = [:fully]
+  var statuses: List<progress.Status> = [:fully], amendments = List<Text>()
   for index, amendment in progress.judge(chain.revisions, survey, closest) {
     number = index + 1
-    statuses.push(model_status(model, folder, statuses, closest))
+    outcomes = Map.of(
+      named_by(model.edits[number]).keys(),
+      name => (name, model_outcome(model, folder, statuses, name)),
+    )
+    statuses.push(model_status(outcomes.values(), number, closest))
     expect amendment.status == statuses[number]
+    amendments += model_amendment(model, number, statuses[number], outcomes)
 
     // Whatever the rules, a folder that's exactly a revision has had just the amendments up to it.
     if counts[closest] == 0 {
       expect amendment.status == if number <= closest { :fully } else { :not_at_all }
     }
   }
+
+  // The model doesn't say why a chain is broken, which is the first section.
+  verdict = verdicts.decide(chain, surveys.Surveyed { entries: survey, documents: [] })
+  reason = chain.describe_break().map(text => "Broken chain\n  {text}\n\n") else ""
+  expect check_report(chain, verdict)
+    == reason + model_report(model, folder, counts, closest, amendments)
+}
+
+fn names_in_order() -> List<Name> { Name.all.sorted_by(name => name.path) }
+
+fn model_amendment(
+  model: Model,
+  number: Int,
+  status: progress.Status,
+  outcomes: Map<Name, Outcome>,
+) -> List<Text> {
+  is_presumed = outcomes.all((_, outcome) => outcome is not :done | :outstanding)
+  words = ["carried out fully", "carried out partly", "never carried out"][Int(status)]
+  tallies = [Outcome.done, :outstanding, :superseded, :unclear]
+    .map(kind => "{outcomes.values().count(outcome => outcome == kind)} {kind.name}")
+    .filter(tally => not tally.starts_with("0"))
+
+  tally = if outcomes.is_empty() { "no changes" } else { tallies.join(", ") }
+  var lines: List<Text> = [
+    "{number}: {if is_presumed { "presumably " } else { "" }}{words} ({tally})",
+  ]
+  for name in names_in_order() {
+    if status is not :partly or outcomes.get(name) != :outstanding { continue }
+    work = match (model.copies[number - 1].has(name), model.copies[number].has(name)) {
+      (false, _) => "add"
+      (true, true) => "replace"
+      (true, false) => "remove"
+    }
+
+    lines.push("  still to {work}: {name.path}")
+  }
+
+  lines
+}
+
+fn Item.words(self) -> Text {
+  match self {
+    :file(content) => "checksum {content} and size {content}"
+    :link => "a symbolic link"
+    :pipe => "a pipe, socket or device"
+    :nothing => "missing"
+  }
+}
+
+// What the report says of a path at which the folder differs from the last revision.
+fn model_problem(model: Model, name: Name, found: Item) -> Text {
+  history = model.copies.map(files => at(files, name))
+  last_listed =
+    history.find_last_where(item => item is :file(_)) else return "not listed in any revision"
+  if last_listed < history.size - 1 {
+    start = "still present, though amendment {last_listed + 1}"
+    for change in model.edits[last_listed + 1] {
+      if change is :move(from, to) and from == name { return "{start} moved it to {to.path}" }
+    }
+
+    return "{start} withdrew it"
+  }
+
+  if found is :nothing { return found.words() }
+  if found is :link | :pipe { return "{found.words()}, where a regular file is required" }
+  for number in reverse 0..history.size {
+    if history[number] == found and named_by(model.edits[number]).has(name) {
+      return "outdated, still as in revision {number}"
+    }
+  }
+
+  "altered, with {found.words()} in place of {history[last_listed].words()}"
+}
+
+fn model_report(
+  model: Model,
+  folder: Files,
+  counts: [Size],
+  closest: Int,
+  take amendments: List<Text>,
+) -> Text {
+  last = model.copies.size - 1
+  amounts = counts.map(count => "{count} difference{if count == 1 { "" } else { "s" }}")
+  var revisions = List<Text>(), problems = List<Text>(), unexplained = List<Text>()
+  for number, count in counts {
+    revisions.push("{number}: {if count == 0 { "matches" } else { amounts[number] }}")
+  }
+
+  if model.is_broken {
+    amendments.push("{last + 1} and later: invalid, so not judged")
+  }
+
+  for name in names_in_order() {
+    found = at(folder, name)
+    if found != at(model.copies[last], name) {
+      problems.push("{name.path}: {model_problem(model, name, found)}")
+    }
+
+    if found is not :nothing and model.copies.all(files => at(files, name) != found) {
+      unexplained.push("{name.path}: {found.words()}")
+    }
+  }
+
+  var report = ""
+  sections: List<(Text, List<Text>)> = [
+    ("Revisions", revisions),
+    ("Amendments", amendments),
+    ("Differences from revision {last}", problems),
+    ("Files that no revision explains", unexplained),
+  ]
+
+  for (title, lines) in sections {
+    if not lines.is_empty() { report.add("{title}\n  {lines.join("\n  ")}\n\n") }
+  }
+
+  report.add(if problems.is_empty() and not model.is_broken { "PASS" } else { "FAIL" })
+  report.add(
+    if counts.has(0) {
+      ": the folder matches revision {closest}. "
+    } else {
+      ": the folder matches no revision, and is closest to {closest} ({amounts[closest]}). "
+    }
+  )
+
+  report
+    + if model.is_broken {
+      "The chain is broken at amendment {last + 1}.\n"
+    } else {
+      "The latest is {last}.\n"
+    }
 }
 
 test "a listing reads back as the same files" (drawn: List<(List<Piece>, Fingerprint)>) {
