@@ -177,6 +177,42 @@ test "files that no revision explains are listed, and a name can't forge a verdi
   })
 }
 
+test "a name can't forge a line in any other part of the report" with scenarios {
+  with_documents(() => {
+    write_file("e/old", "a")
+    write_file("e/m\nPASS", "1220704766 1 old\n1 1 gone")
+    write_file("a1", "amendment 1\nwithdraw gone\n" + `move old -> "new\x0aPASS"`)
+    write_file("a2", "amendment 2\n" + `withdraw "none\x0aPASS"`)
+    expect run_command("check e 'e/m\nPASS' a1 a2") == CommandResult {
+      exit_code: 1,
+      stdout: """
+        Broken chain
+          amendment 2, line 2: "none\\x0aPASS" is absent from the previous revision
+
+        Revisions
+          0: 1 difference
+          1: 2 differences
+
+        Amendments
+          1: carried out partly (1 done, 2 outstanding)
+            still to add: "new\\x0aPASS"
+            still to remove: old
+          2 and later: invalid, so not judged
+
+        Differences from revision 1
+          "new\\x0aPASS": missing
+          old: still present, though amendment 1 moved it to "new\\x0aPASS"
+
+        Left out, as documents of this check
+          "m\\x0aPASS"
+
+        FAIL: the folder matches no revision, and is closest to 0 (1 difference). The chain is broken at amendment 2.
+
+        """,
+    }
+  })
+}
+
 test "a broken chain fails, and the revisions before the break are still compared" with scenarios {
   with_documents(() => {
     write_original()
