@@ -23,47 +23,121 @@ table BadLine    | message: Str {
   no_path        | "expected a path"
 }
 
-pub fn parse_manifest(text: [u8]) -> Amendment fails Malformed {
-  var changes = List<Change>()
-  each_line(text, (line, content) => {
-    (path, file) = parse_listing(content)
-    changes.push(Change { line, action: :add(path, file) })
+const byte_order_mark: [u8; 3] = [0xef, 0xbb, 0xbf]
+
+spec fn raw_lines(text: [u8]) -> [[u8]] {
+  (if text.starts_with(byte_order_mark) { text[3..] } else { text }).parts('\n')
+}
+
+// What a line has before its ending. The first line's number is 1.
+spec fn content_at(text: [u8], line: Int) -> [u8] {
+  raw = raw_lines(text).get(line - 1) else return []
+  if raw.ends_with("\r") { raw[..raw.size - 1] } else { raw }
+}
+
+// The numbers of the lines, up to `last`, that are neither blank nor comments.
+spec fn lines_that_count(text: [u8], last: Int) -> [Int] {
+  range_list(1, last + 1).filter(line => {
+    not content_at(text, line).trim().is_empty() and content_at(text, line).first() != '#'
   })
+}
+
+// Each line that counts gives one change, in order. How a line is read is only tested.
+pub fn parse_manifest(text: [u8]) -> Amendment fails Malformed {
+  claim if succeeds {
+    result.changes.map(change => change.line) == lines_that_count(text, raw_lines(text).size)
+  }
+
+  claim if succeeds {
+    every change in result.changes {
+      change.action == parse_addition(content_at(text, change.line))
+    }
+  }
+
+  var changes = List<Change>()
+  lines = lines_of(text)
+  for done, line in lines {
+    invariant changes.map(change => change.line) == lines[..done].map(each => each.number)
+    invariant every change in changes {
+      change.action == parse_addition(content_at(text, change.line))
+    }
+
+    changes.push(Change { line: line.number, action: parse_line(line, parse_addition) })
+  }
 
   Amendment { number: 0, changes }
 }
 
+// The first line that counts is the header, and each of the others gives one change, in order.
 pub fn parse_amendment(text: [u8]) -> Amendment fails Malformed {
-  var header: Int? = none, changes = List<Change>()
-  each_line(text, (line, content) => {
-    if header is none {
-      header = parse_header(content)
-    } else {
-      changes.push(Change { line, action: parse_action(content) })
-    }
-  })
+  claim if succeeds {
+    lines = lines_that_count(text, raw_lines(text).size)
+    lines.size > 0
+      and result.number == parse_header(content_at(text, lines[0]))
+      and result.changes.map(change => change.line) == lines[1..]
+  }
 
-  number = header else fail Malformed { line: 1, message: BadLine.no_header.message }
+  claim if succeeds {
+    every change in result.changes { change.action == parse_action(content_at(text, change.line)) }
+  }
+
+  claim if succeeds { result.number > 0 }
+
+  lines = lines_of(text)
+  header = lines.first() else fail Malformed { line: 1, message: BadLine.no_header.message }
+  number = parse_line(header, parse_header)
+  var changes = List<Change>()
+  for done, line in lines[1..] {
+    invariant changes.map(change => change.line) == lines[1..][..done].map(each => each.number)
+    invariant every change in changes {
+      change.action == parse_action(content_at(text, change.line))
+    }
+
+    changes.push(Change { line: line.number, action: parse_line(line, parse_action) })
+  }
+
   Amendment { number, changes }
 }
 
-// Passes on each line that isn't blank or a comment, and adds its number to any failure.
-fn each_line(text: [u8], handle: fn(Int, [u8]) fails BadLine | names.BadPath) fails Malformed {
-  byte_order_mark: [u8; 3] = [0xef, 0xbb, 0xbf]
-  var line = 0
-  for raw in (text.strip_prefix(byte_order_mark) else text).split('\n') {
-    line += 1
-    content = raw.strip_suffix("\r") else raw
-    if content.trim().is_empty() or content.starts_with("#") { continue }
-    handle(line, content) catch e {
-      message = match e {
-        BadLine(problem) => problem.message
-        names.BadPath(problem) => problem.message
-      }
+data Line { number: Int, content: [u8] }
 
-      fail Malformed { line, message }
-    }
+// The lines that aren't blank or comments.
+fn lines_of(text: [u8]) -> List<Line> {
+  claim result.map(line => line.number) == lines_that_count(text, raw_lines(text).size)
+  claim every line in result { line.content == content_at(text, line.number) }
+
+  var lines = List<Line>(), number = 0
+  for raw in (text.strip_prefix(byte_order_mark) else text).split('\n') {
+    invariant 0 <= number <= raw_lines(text).size and _rest.remaining() == raw_lines(text)[number..]
+    invariant lines.map(line => line.number) == lines_that_count(text, number)
+    invariant every line in lines { line.content == content_at(text, line.number) }
+
+    number += 1
+    content = raw.strip_suffix("\r") else raw
+    prove content == content_at(text, number)
+    if content.trim().is_empty() or content.starts_with("#") { continue }
+    lines.push(Line { number, content })
   }
+
+  lines
+}
+
+// Adds the line's number to any failure.
+fn parse_line<T: Owned>(line: Line, parse: fn([u8]) -> T fails BadLine | names.BadPath) -> T
+    fails Malformed {
+  parse(line.content) catch e {
+    message = match e {
+      BadLine(problem) => problem.message
+      names.BadPath(problem) => problem.message
+    }
+
+    fail Malformed { line: line.number, message }
+  }
+}
+
+fn parse_addition(content: [u8]) -> Action {
+  (path, file) = parse_listing(content)
+  :add(path, file)
 }
 
 fn parse_header(content: [u8]) -> Int {
@@ -77,10 +151,7 @@ fn parse_action(content: [u8]) -> Action {
   (verb, after_verb) = content.cut(' ')
   rest = after_verb else []
   match verb.utf8() else fail BadLine.unknown_action {
-    "add" => {
-      (path, file) = parse_listing(rest)
-      :add(path, file)
-    }
+    "add" => parse_addition(rest)
     "replace" => {
       (path, file) = parse_listing(rest)
       :replace(path, file)
