@@ -65,10 +65,12 @@ fn check(folder: Path, manifest: cli.File, amendments: [cli.File]) -> u8 {
 
   // The exit code is the right one for the chain that was read, and for all that the survey found.
   claim if succeeds {
-    any read_chain(_, _) returned chain {
+    any read_chain(original, later) returned chain {
       any surveys.survey(surveyed, _) returned found {
-        surveyed == folder
-          and result == if verdicts.should_pass(chain, found) { passed } else { failed }
+        identical(original, manifest)
+          and identical(later, amendments)
+          and surveyed == folder
+          and result == if verdicts.should_pass(chain, found) { 0 } else { 1 }
       }
     }
   }
