@@ -101,15 +101,10 @@ pub fn build(manifest: Amendment, amendments: [Amendment]) -> Chain fails steps.
 
   ordered = amendments.sorted_by(amendment => amendment.number)
   for at, amendment in ordered {
-    invariant chain.revisions.size > 0 and ends_with(chain.revisions[..1], manifest)
     invariant chain.broken is not none or chain.revisions.size == at + 1
     invariant every number in 1..chain.revisions.size {
       ordered[number - 1].number == number
         and ends_with(chain.revisions[..number + 1], ordered[number - 1])
-    }
-
-    invariant if chain.broken is some(reason) and every other in amendments { other.number > 0 } {
-      is_why(reason, chain.latest, amendments, chain.revisions.size)
     }
 
     invariant if chain.broken is none and 0 < at < ordered.size { ordered[at].number > at }

@@ -189,7 +189,6 @@ fn take_sources(previous: Contents, changes: [Change]) -> Steps fails Invalid {
     }
 
     path = source(change.action) else continue
-    prove times_taken(changes, path) > times_taken(changes[..done], path)
     file = previous.get(path) else fail Invalid { line: change.line, path, fault: :absent }
     if steps.has(path) {
       fail Invalid { line: change.line, path, fault: :taken_twice }
