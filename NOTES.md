@@ -11,15 +11,16 @@
   one amendment undoes another. Such a step counts neither for nor against it, unless what it
   undoes was carried out fully. Then it counts as done.
 - **May the documents be kept in the folder?** Yes. One that's named on the command line is left out
-  of the comparison, and the report says so, unless some revision lists its path.
+  of the comparison, and the report says so, unless some revision lists its path. A hard link to it
+  is the same file, and is left out too. A copy or a symbolic link isn't.
 
 ## Rules that must always hold
-1. The check passes only if the folder holds exactly the files of the latest revision, and the whole
-   chain is valid.
+1. The check passes only if the folder holds exactly the files of the latest revision, apart from
+   documents that are left out, and the whole chain is valid.
 2. The folder is said to match a revision only if it really does, and no match is overlooked.
 3. An amendment that replaces, moves or withdraws something absent from the previous revision
    invalidates the chain from there on. Neither it nor a later one has any effect.
-4. A withdrawn file that's still present fails the check.
+4. A withdrawn file that's still present fails the check, even if it's one of the documents.
 5. A symbolic link never stands in for a required file, and none inside the folder is followed.
 6. An amendment is never called fully carried out while some of its work is still to do.
 7. The check changes nothing, and gives no verdict on a folder that it couldn't read in full.
@@ -30,7 +31,7 @@
 - A document with a line that can't be parsed, or an invalid manifest, gives exit code 2 and no
   report. Of two amendments with the same number, neither is applied.
 - Anything in the folder that can't be read, or that changes during the survey, gives exit code 2.
-  Each file is read once, and the times of change are then looked at again.
+  The survey reads each file once, and the times of change are then looked at again.
 - Folders themselves aren't evidence. An empty one is ignored, and one at a file's path means that
   the file is absent. Hidden files count, and so do hard links and other disks mounted below.
 - A link, pipe, socket or device in the folder always fails the check. The folder itself may be

@@ -87,26 +87,53 @@ are unclear, it presumes that just the amendments up to the closest revision wer
 
 ## What's proved
 
-Given the documents as they were parsed, and the folder as it was surveyed:
+Of the documents:
 
+- If one is accepted, each line that isn't blank, a comment or the header gives one change, in
+  order, and nothing else does. What a line means is only tested.
 - Each revision is the one before it, changed just as the amendment of its number says. None comes
-  from or after an amendment that replaces, moves or withdraws something absent, and no amendment is
-  dropped without breaking the chain.
+  from or after an amendment that replaces, moves or withdraws something absent, takes a file twice
+  or leaves two at one path. No amendment is dropped without breaking the chain.
+- The chain breaks only at such an amendment, at a number that's really missing or repeated, or at a
+  name that was found to be both a file and a folder. Finding those names is only tested.
+
+Of the folder, given all that the survey found, and which of those files it took for documents:
+
+- A file is left out exactly when it's a document, is a regular file, and is at a path that no valid
+  revision lists.
+- The verdict is a pass exactly when the chain is unbroken and the rest of the folder is the latest
+  revision. So nothing passes with a withdrawn file, a missing one, a link or a pipe, even if that's
+  one of the documents.
+- If `check` gives a verdict, its code is 0 for a pass and 1 otherwise.
+
+Of the findings that go into the report, about the files that aren't left out:
+
 - A revision has no differences exactly when the folder has its files and nothing else.
-- The check passes exactly when the chain is unbroken and the folder matches the latest revision. So
-  it never passes with a withdrawn file, a missing one, or anything that was found to be a link.
+- Each path that differs from the last valid revision has a finding, and no other does. An outdated
+  file is as the revision that's named has it. A file that's still present was taken away by the
+  amendment that's named, and never put back. One that's "not listed" is in no valid revision.
+- A file is unexplained exactly when no valid revision lists those contents at that path.
 - An amendment is judged fully carried out only if each path that it names is as that revision or a
-  later one has it.
-- `check` exits with 0 only after that decision, and the program never changes a file.
+  later one has it. If they all are, it's judged so, unless it comes after the closest revision and
+  all its steps are unclear.
+
+The program never changes a file.
 
 ## What's only tested
 
-- Against a slow model: that valid amendments are accepted and the other invalid ones refused, the
-  counts of differences, the rest of the judging, and which files are listed as unexplained.
-- By examples: parsing, the numbering, the report's words, and leaving out documents that are kept
-  in the folder. Checksums are compared with GNU `cksum`'s.
-- On a simulated disk: that the survey finds everything and follows no link, even with failing
-  calls or names that are swapped under it. Links, pipes and odd names are also tried on a real one.
+- On drawn documents, with odd names in every spelling: that they're accepted and each line is read
+  as it was meant, that a line with a mistake at its start is refused, and that what `list` prints
+  reads back as the same files.
+- Against slow models: which names are both a file and a folder, and the report's whole text, apart
+  from why a chain is broken and what's left out. That covers the counts of differences, partly or
+  never, moved or withdrawn, and that the words agree with the findings and the verdict.
+- By examples: the rest of the report, that a name can't forge a line of it, which line is blamed
+  for an invalid document, and the command line and its exit codes. Checksums are compared with GNU
+  `cksum`'s.
+- On a simulated disk: that the survey finds everything, follows no link and tells documents by disk
+  and inode. It's tried with failing calls, and with files that are rewritten, added, removed or
+  swapped at each of its steps. Links, pipes and odd names are also tried on a real disk.
 
 That the folder stayed still during the survey is checked on every run, from sizes and times of
-change. That can miss a change within one tick of the disk's clock.
+change. That can miss a change within one tick of the disk's clock. The documents are read before
+the survey, and one that's edited in between is used as it was.
