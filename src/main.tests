@@ -281,6 +281,7 @@ type Damage =
   | grown_within_a_tick
   | removed
   | swapped_for_link
+  | swapped_for_pipe
   | stray_below
   | stray_on_top
 
@@ -294,6 +295,10 @@ fn inflict(damage: Damage) {
     :swapped_for_link => {
       io.rename("e/logs/run-1.log", "outside")
       file_details.make_symlink("../../outside", "e/logs/run-1.log")
+    }
+    :swapped_for_pipe => {
+      io.remove("e/logs/run-1.log")
+      file_details.make_pipe("e/logs/run-1.log", 0o644)
     }
     :stray_below => write_file("e/logs/draft.txt", "c")
     :stray_on_top => write_file("e/draft.txt", "c")
@@ -326,8 +331,14 @@ test "a folder that changes during the check is reported as it was, as it is, or
     changeable = ["", "/draft.txt", "/logs", "/logs/draft.txt", "/logs/run-1.log", "/plan.txt"]
     var refusals = changeable.map(path => refusal("e{path}: it has changed since it was read"))
 
-    // This is how opening a link is refused.
+    // These are for a swap that comes just before the file is opened.
     if damage is :swapped_for_link { refusals.push(refusal("e/logs/run-1.log: access is denied")) }
+    if damage is :swapped_for_pipe {
+      refusals.push(
+        refusal("e/logs/run-1.log: it's a pipe, a socket or a device that can't be used here")
+      )
+    }
+
     expect checked == before or checked == after or refusals.has(checked)
   })
 }
