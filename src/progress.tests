@@ -51,3 +51,21 @@ test "where the folder would look the same either way, the closest revision deci
   expect statuses(amendments, "1 1 a\n2 2 b\n4 4 d") == "fully fully"
   expect statuses(["1\nadd 3 3 c", "2\nwithdraw c"], "1 1 a\n2 2 b") == "fully? fully"
 }
+
+test "moving a file doesn't hide that it was never replaced or added" {
+  replaced = "1\nreplace 3 3 a\nadd 5 5 e"
+  expect statuses([replaced, "2\nmove a -> d"], "1 1 d\n2 2 b\n5 5 e") == "partly partly"
+  expect statuses([replaced, "2\nmove a -> d", "3\nreplace 4 4 d"], "1 1 d\n2 2 b\n5 5 e")
+    == "partly partly not_at_all"
+  expect statuses(["1\nadd 3 3 c\nadd 5 5 e", "2\nmove c -> d"], "1 1 a\n2 2 b\n5 5 e")
+    == "partly not_at_all"
+}
+
+test "an amendment keeps the credit for a file that a later one moved" {
+  expect statuses(["1\nadd 3 3 c\nwithdraw b", "2\nmove c -> d"], "1 1 a\n2 2 b\n3 3 d")
+    == "partly fully"
+
+  // A log was rotated, and the new one is lacking.
+  expect statuses(["1\nadd 3 3 c", "2\nmove c -> d\nadd 4 4 c"], "1 1 a\n2 2 b\n3 3 d")
+    == "fully partly"
+}
