@@ -2,6 +2,7 @@
 import ./matching { agrees, holds }
 import ./steps { Steps, expected }
 import ./surveys { Survey }
+import ./trails { has_reached, is_settled }
 
 // What the folder shows of one step. It's superseded if the path has moved on to what a later
 // amendment asks for, and unclear if the path would look the same had the step never been taken.
@@ -40,15 +41,8 @@ pub fn Progress.is_presumed(self) -> Bool {
   @steps.all(step => step.outcome is :superseded | :unclear)
 }
 
-// Whether each path that an amendment names is as that revision, or a later one, has it.
 spec fn has_nothing_left(revisions: [Steps], survey: Survey, number: Int) -> Bool {
-  every path, _ in revisions[number] { has_reached(revisions, survey, number, path) }
-}
-
-spec fn has_reached(revisions: [Steps], survey: Survey, number: Int, path: Str) -> Bool {
-  any later in number..revisions.size {
-    holds(survey, path, expected(revisions[..later + 1], path))
-  }
+  every path, _ in revisions[number] { is_settled(revisions, survey, number, path) }
 }
 
 spec fn gets_credit(amendment: Progress, is_past_closest: Bool) -> Bool {

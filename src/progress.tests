@@ -69,3 +69,106 @@ test "an amendment keeps the credit for a file that a later one moved" {
   expect statuses(["1\nadd 3 3 c", "2\nmove c -> d\nadd 4 4 c"], "1 1 a\n2 2 b\n3 3 d")
     == "fully partly"
 }
+
+// The rest acts out drawn amendments on a folder, and forgets some of their lines. No two files
+// have the same contents, so each one shows which amendment supplied it, wherever it is now.
+type Place = a | b | c | d
+type Files = Map<Place, Int>
+
+// Whether a line adds or replaces depends on what's there.
+type Work = supply(Place) | move(Place, Place) | withdraw(Place)
+data Task { work: Work, is_forgotten: Bool, starts_amendment: Bool }
+
+data History {
+  texts: List<Text> = [],
+  copies: List<Files>,
+  suppliers: Map<Int, Int> = Map(),  // the amendment that supplied each contents
+  folder: Files,
+}
+
+// Skips any task that would make its amendment invalid.
+fn History.amend(edit self, tasks: [Task]) {
+  number = @copies.size
+  previous = copy @copies[number - 1]
+  found = copy @folder
+  var text = "{number}", next = copy previous, filled = Set<Place>()
+  for task in tasks {
+    (from, to): (Place?, Place?) = match task.work {
+      :supply(place) => (if next.has(place) { place } else { none }, place)
+      :move(source, target) => (source, target)
+      :withdraw(place) => (place, none)
+    }
+
+    if from is some(place) and (not next.has(place) or filled.has(place)) { continue }
+    if to is some(place) and next.has(place) and from != to { continue }
+    if from is some(place) {
+      _ = next.swap_remove(place)
+      if not task.is_forgotten { _ = @folder.swap_remove(place) }
+    }
+
+    match task.work {
+      :supply(place) => {
+        contents = @suppliers.size + 3
+        @suppliers[contents] = number
+        text.add("\n{if from is none { "add" } else { "replace" }} {contents} 1 {place.name}")
+        next[place] = contents
+        if not task.is_forgotten { @folder[place] = contents }
+      }
+      :move(source, target) => {
+        text.add("\nmove {source.name} -> {target.name}")
+        next[target] = previous[source]
+        if not task.is_forgotten and found.get(source) is some(moved) { @folder[target] = moved }
+      }
+      :withdraw(place) => text.add("\nwithdraw {place.name}")
+    }
+
+    if to is some(place) { filled.add(place) }
+  }
+
+  @texts.push(text)
+  @copies.push(next)
+}
+
+fn listing_of(files: Files) -> Text {
+  files.map((place, contents) => "{contents} 1 {place.name}").join("\n")
+}
+
+// Checks the folder after each amendment.
+fn act_out(tasks: [Task], check: fn(History, [Progress])) {
+  original: Files = Map.of_pairs([(Place.a, 1), (Place.b, 2)])
+  var history = History { copies: [original], folder: original }, start = 0
+  for end in 1..=tasks.size {
+    if end < tasks.size and not tasks[end].starts_amendment { continue }
+    history.amend(tasks[start..end])
+    start = end
+    chain = chain_of(listing_of(original), history.texts.map(text => text[..]))
+    expect chain.broken is none
+    survey = folder_of(listing_of(history.folder))
+    closest = matching.closest(matching.count_differences(chain.revisions, survey))
+    check(history, judge(chain.revisions, survey, closest))
+  }
+}
+
+test "an amendment isn't carried out fully while a required file of its own is nowhere" (
+  tasks: List<Task>,
+) {
+  act_out(tasks, (history, judged) => {
+    for _, contents in history.copies[judged.size] {
+      supplier = history.suppliers.get(contents) else continue
+      expect history.folder.values().has(contents) or judged[supplier - 1].status is not :fully
+    }
+  })
+}
+
+test "an amendment whose file is where some revision has it was at least begun" (
+  tasks: List<Task>,
+) {
+  act_out(tasks, (history, judged) => {
+    for place, contents in history.folder {
+      supplier = history.suppliers.get(contents) else continue
+      if history.copies.any(files => files.get(place) == contents) {
+        expect judged[supplier - 1].status is not :not_at_all
+      }
+    }
+  })
+}
