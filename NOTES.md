@@ -22,7 +22,8 @@
    invalidates the chain from there on. Neither it nor a later one has any effect.
 4. A withdrawn file that's still present fails the check, even if it's one of the documents.
 5. A symbolic link never stands in for a required file, and none inside the folder is followed.
-6. An amendment is never called fully carried out while some of its work is still to do.
+6. An amendment is never called fully carried out while some of its work is still to do. Moving its
+   file later neither hides that work nor takes away the credit for it.
 7. The check changes nothing, and gives no verdict on a folder that it couldn't read in full.
 
 ## Other rules that a user would notice
@@ -37,6 +38,8 @@
 - A link, pipe, socket or device in the folder always fails the check. The folder itself may be
   named through a link.
 - A file is explained only if a valid revision lists those contents at that path.
+- A file that's missing or damaged counts against the amendment that supplied it and each one that
+  moved it, since the folder can't show when it went wrong.
 - The closest revision is the one with the fewest differing paths, and of several, the latest.
 - Paths are compared byte for byte, apart from a leading `./`. Spaces at the end of a line are part
   of its path. CR LF line endings and a byte-order mark are accepted.

@@ -81,6 +81,10 @@ The folder is still compared with the revisions before that one.
 Each path that it names is a step, so a move is two. A step is *done*, *outstanding*, *superseded*
 (the path is as a later amendment has it) or *unclear* (the path would look the same either way).
 
+If later amendments move a step's file, it's followed. The step is done if the file is at its new
+path, unless an earlier revision had the same contents there. It's outstanding if the file is lost or
+wrong there, and no later amendment accounts for that. The report names a step by its own path.
+
 An amendment was carried out fully if no step is outstanding, partly if some are and some are done,
 and otherwise never. If no step is done or outstanding, the report says "presumably". If all of them
 are unclear, it presumes that just the amendments up to the closest revision were carried out.
@@ -113,9 +117,11 @@ Of the findings that go into the report, about the files that aren't left out:
   file is as the revision that's named has it. A file that's still present was taken away by the
   amendment that's named, and never put back. One that's "not listed" is in no valid revision.
 - A file is unexplained exactly when no valid revision lists those contents at that path.
-- An amendment is judged fully carried out only if each path that it names is as that revision or a
-  later one has it. If they all are, it's judged so, unless it comes after the closest revision and
-  all its steps are unclear.
+- An amendment is judged fully carried out only if nothing is left to do for any of its steps. That
+  means that the step's file is where later moves took it, or else that each path on the file's way
+  is as that revision or a later one has it. If nothing is left, it's judged so, unless it comes
+  after the closest revision and all its steps are unclear. That each move is recorded with the
+  right destination is only tested.
 
 The program never changes a file.
 
@@ -127,6 +133,9 @@ The program never changes a file.
 - Against slow models: which names are both a file and a folder, and the report's whole text, apart
   from why a chain is broken and what's left out. That covers the counts of differences, partly or
   never, moved or withdrawn, and that the words agree with the findings and the verdict.
+- On drawn amendments that are acted out with some lines forgotten: that one isn't called fully
+  carried out while its file is required and nowhere to be found, or never carried out while its
+  file is where a revision has it.
 - By examples: the rest of the report, that a name can't forge a line of it, which line is blamed
   for an invalid document, and the command line and its exit codes. Checksums are compared with GNU
   `cksum`'s.

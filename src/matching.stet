@@ -91,6 +91,33 @@ pub fn closest(counts: [Size]) -> Int {
   best
 }
 
+// Whether revision `number` has a step that leaves `path` as the folder has it.
+spec fn arrives(revisions: [Steps], survey: Survey, number: Int, path: Str) -> Bool {
+  revisions.get(number)?.get(path) is some(step) and holds(survey, path, step.after)
+}
+
+pub spec fn is_first_arrival(revisions: [Steps], survey: Survey, number: Int, path: Str) -> Bool {
+  arrives(revisions, survey, number, path)
+    and every earlier in 0..number { not arrives(revisions, survey, earlier, path) }
+}
+
+// For each path, the first revision whose step left it as the survey found it, if any did.
+pub fn first_arrivals(revisions: [Steps], survey: Survey) -> Map<Text, Int> {
+  claim every path, number in result { is_first_arrival(revisions, survey, number, path) }
+  claim every revision in revisions {
+    every path, step in revision { result.has(path) or not holds(survey, path, step.after) }
+  }
+
+  var numbers = Map<Text, Int>()
+  for number, revision in revisions {
+    for path, step in revision {
+      if agrees(survey.get(path), step.after) and not numbers.has(path) { numbers[path] = number }
+    }
+  }
+
+  numbers
+}
+
 // For each path, the last revision whose step left it as the survey found it, if any did.
 pub fn last_arrivals(revisions: [Steps], survey: Survey) -> Map<Text, Int> {
   claim every path, number in result {

@@ -1,8 +1,8 @@
 // Judges how far each amendment was carried out, from what the folder holds now.
-import ./matching { agrees, holds }
-import ./steps { Steps, expected }
+import ./matching { agrees }
+import ./steps { Steps }
 import ./surveys { Survey }
-import ./trails { has_reached, is_settled }
+import ./trails { Standing, is_settled }
 
 // What the folder shows of one step. It's superseded if the path has moved on to what a later
 // amendment asks for, and unclear if the path would look the same had the step never been taken.
@@ -13,13 +13,15 @@ pub type Status = fully | partly | not_at_all
 pub data Judged { path: Text, outcome: Outcome }
 pub data Progress { status: Status, steps: List<Judged> }
 
-// The columns say whether the path is as it may have been before the amendment, as the
-// amendment leaves it, and as some later amendment leaves it.
-table outcome(as_before: Bool, as_amended: Bool, as_later: Bool) -> Outcome {
-  _     | false | false => :outstanding
-  true  | _     | _     => :unclear
-  false | true  | _     => :done
-  false | false | true  => :superseded
+// The last two columns say whether the path is as it may have been before the amendment, and as the
+// amendment leaves it.
+table outcome(standing: Standing, is_change: Bool, as_before: Bool, as_amended: Bool) -> Outcome {
+  :unsettled | _     | _     | _     => :outstanding
+  :moved_on  | true  | _     | _     => :done
+  :moved_on  | false | _     | _     => :unclear
+  :settled   | _     | true  | _     => :unclear
+  :settled   | _     | false | true  => :done
+  :settled   | _     | false | false => :superseded
 }
 
 fn status(judged: [Judged], is_past_closest: Bool) -> Status {
@@ -52,18 +54,6 @@ spec fn gets_credit(amendment: Progress, is_past_closest: Bool) -> Bool {
       and every step in amendment.steps { step.outcome is :unclear }
 }
 
-// A path that's as revision `number` or a later one has it got that way by one of their steps.
-proof fn reached_by_a_step(revisions: [Steps], survey: Survey, number: Int, path: Str) {
-  require 0 <= number < revisions.size, revisions[number].has(path)
-  claim every later in number..revisions.size {
-    if holds(survey, path, expected(revisions[..later + 1], path)) {
-      any by_step in number..=later {
-        revisions[by_step].get(path) is some(step) and holds(survey, path, step.after)
-      }
-    }
-  }
-}
-
 // Returns the progress of amendments 1, 2 and so on. `closest` is the revision that the folder is
 // most like.
 pub fn judge(revisions: [Steps], survey: Survey, closest: Int) -> List<Progress> {
@@ -80,7 +70,7 @@ pub fn judge(revisions: [Steps], survey: Survey, closest: Int) -> List<Progress>
     }
   }
 
-  arrivals = matching.last_arrivals(revisions, survey)
+  standings = trails.follow(revisions, survey)
   var seen_before = Set<Text>(), progress = List<Progress>()
   for number in 1..revisions.size {
     invariant progress.size == number - 1
@@ -100,7 +90,7 @@ pub fn judge(revisions: [Steps], survey: Survey, closest: Int) -> List<Progress>
       invariant every other: Text {
         not revision.has(other)
           or _rest.has(other)
-          or has_reached(revisions, survey, number, other)
+          or is_settled(revisions, survey, number, other)
           or judged.any(earlier => earlier.outcome is :outstanding)
       }
 
@@ -110,21 +100,14 @@ pub fn judge(revisions: [Steps], survey: Survey, closest: Int) -> List<Progress>
 
       found = survey.get(path)
       if agrees(found, step.before) { seen_before.add(path) }
-      as_later = arrivals.get(path) is some(arrival) and arrival > number
-      prove expected(revisions[..number + 1], path) == step.after
-      prove if as_later or agrees(found, step.after) {
-        has_reached(revisions, survey, number, path)
-      }
-
-      prove if has_reached(revisions, survey, number, path) {
-        as_later or agrees(found, step.after)
-      } by {
-        reached_by_a_step(revisions, survey, number, path)
-      }
-
       judged.push(Judged {
         path,
-        outcome: outcome(seen_before.has(path), agrees(found, step.after), as_later),
+        outcome: outcome(
+          standings[(number, path)],
+          step.before != step.after,
+          seen_before.has(path),
+          agrees(found, step.after),
+        ),
       })
     }
 

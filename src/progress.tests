@@ -70,6 +70,14 @@ test "an amendment keeps the credit for a file that a later one moved" {
     == "fully partly"
 }
 
+test "a move earns an earlier amendment no credit where the folder would look the same anyway" {
+  // The manifest has these contents at b already.
+  expect statuses(["1\nreplace 2 2 a", "2\nwithdraw b\nmove a -> b"], "1 1 a\n2 2 b")
+    == "not_at_all not_at_all"
+  expect statuses(["1\nreplace 1 1 a\nadd 5 5 e", "2\nmove a -> d"], "1 1 d\n2 2 b")
+    == "not_at_all fully"
+}
+
 // The rest acts out drawn amendments on a folder, and forgets some of their lines. No two files
 // have the same contents, so each one shows which amendment supplied it, wherever it is now.
 type Place = a | b | c | d

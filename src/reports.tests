@@ -96,16 +96,47 @@ fn model_of(drafts: [Draft]) -> Model {
   model
 }
 
+// For each revision, whether it has `name` as the folder does.
+fn Model.likeness(self, folder: Files, name: Name) -> List<Bool> {
+  @copies.map(files => at(files, name) == at(folder, name))
+}
+
+// Each revision that moves the file which revision `number` has at `name`, and its new name there.
+fn model_trail(model: Model, number: Int, name: Name) -> List<(Int, Name)> {
+  var trail = List<(Int, Name)>(), place = name
+  if not model.copies[number].has(name) { return trail }
+  for later in number + 1..model.copies.size {
+    if not named_by(model.edits[later]).has(place) { continue }
+    mover = model.edits[later].first_where(change => change is :move(from, _) and from == place)
+    some(:move(_, to)) = mover else break
+    trail.push((later, to))
+    place = to
+  }
+
+  trail
+}
+
 // `earlier` has the statuses of the revisions before this one, starting with the manifest's.
 fn model_outcome(model: Model, folder: Files, earlier: [progress.Status], name: Name) -> Outcome {
   number = earlier.size
-  same = model.copies.map(files => at(files, name) == at(folder, name))
+  same = model.likeness(folder, name)
   var since = 0
   for other, status in earlier {
     if status is :fully and named_by(model.edits[other]).has(name) { since = other }
   }
 
-  if not same[number..].has(true) { return :outstanding }
+  trail = model_trail(model, number, name)
+  if trail.any(((later, to)) => model.likeness(folder, to).find(true) == later) {
+    is_change = at(model.copies[number - 1], name) != at(model.copies[number], name)
+    return if is_change { :done } else { :unclear }
+  }
+
+  // Each place that the file has left is as a later revision has it, and so is its last.
+  for (arrival, place) in [(number, name)] + trail {
+    if model.likeness(folder, place)[arrival] { break }
+    if not model.likeness(folder, place)[arrival..].has(true) { return :outstanding }
+  }
+
   if same[since..number].has(true) { return :unclear }
   if same[number] { :done } else { :superseded }
 }

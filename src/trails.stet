@@ -1,36 +1,34 @@
 // Follows the file of each step through the later amendments that move it.
-import ./matching { holds }
+import ./matching { agrees, holds, is_first_arrival }
 import ./steps { Steps, expected }
 import ./surveys { Survey }
+
+// A step has moved on if its file is plainly where later amendments moved it.
+pub type Standing = moved_on | settled | unsettled
 
 // The revision that next moves the file that revision `number` has at `path`, and where to. It's
 // none if the file stays, or is replaced or withdrawn first.
 spec fn next_move(revisions: [Steps], number: Int, path: Str) -> (Int, Text)? {
-  claim if result is some((later, _)) { number < later < revisions.size }
+  claim if result is some((later, _)) { max(number, -1) < later < revisions.size }
+  decreases max(revisions.size - number, 0)
 
   next = revisions.get(number + 1) else return none
   step = next.get(path) else return next_move(revisions, number + 1, path)
   (number + 1, try step.moved_to)
 }
 
-// Whether revision `number` is the first whose step leaves `path` as the folder has it.
-spec fn is_first_arrival(revisions: [Steps], survey: Survey, number: Int, path: Str) -> Bool {
-  0 <= number < revisions.size and every other in 0..=number {
-    (revisions[other].get(path) is some(step) and holds(survey, path, step.after))
-      == (other == number)
-  }
-}
-
 // Whether the folder has the file where later moves take it, and no earlier revision had it there.
 spec fn has_moved_on(revisions: [Steps], survey: Survey, number: Int, path: Str) -> Bool {
+  decreases max(revisions.size - number, 0)
+
   next_move(revisions, number, path) is some((later, to))
     and (is_first_arrival(revisions, survey, later, to)
       or has_moved_on(revisions, survey, later, to))
 }
 
 // Whether `path` is as revision `number`, or a later one, has it.
-pub spec fn has_reached(revisions: [Steps], survey: Survey, number: Int, path: Str) -> Bool {
-  any later in number..revisions.size {
+spec fn has_reached(revisions: [Steps], survey: Survey, number: Int, path: Str) -> Bool {
+  any later in max(number, 0)..revisions.size {
     holds(survey, path, expected(revisions[..later + 1], path))
   }
 }
@@ -38,10 +36,97 @@ pub spec fn has_reached(revisions: [Steps], survey: Survey, number: Int, path: S
 // Whether nothing is left to do for a step. A path that a later move empties isn't enough, since
 // the file has to be accounted for wherever it went.
 pub spec fn is_settled(revisions: [Steps], survey: Survey, number: Int, path: Str) -> Bool {
+  decreases max(revisions.size - number, 0)
+
   if not 0 <= number < revisions.size { return false }
   if holds(survey, path, expected(revisions[..number + 1], path)) { return true }
   if has_moved_on(revisions, survey, number, path) { return true }
   has_reached(revisions, survey, number, path)
     and (next_move(revisions, number, path) is not some((later, to))
       or is_settled(revisions, survey, later, to))
+}
+
+spec fn is_true(
+  standing: Standing,
+  revisions: [Steps],
+  survey: Survey,
+  number: Int,
+  path: Str,
+) -> Bool {
+  (standing is :moved_on) == has_moved_on(revisions, survey, number, path)
+    and (standing is not :unsettled) == is_settled(revisions, survey, number, path)
+}
+
+// A path that's as revision `number` or a later one has it got that way by one of their steps.
+proof fn reached_by_a_step(revisions: [Steps], survey: Survey, number: Int, path: Str) {
+  require 0 <= number < revisions.size, revisions[number].has(path)
+  claim every later in number..revisions.size {
+    if holds(survey, path, expected(revisions[..later + 1], path)) {
+      any by_step in number..=later {
+        revisions[by_step].get(path) is some(step) and holds(survey, path, step.after)
+      }
+    }
+  }
+}
+
+// The standing of each amendment's steps, by its number and their paths.
+pub fn follow(revisions: [Steps], survey: Survey) -> Map<(Int, Text), Standing> {
+  claim every key, standing in result { is_true(standing, revisions, survey, key.0, key.1) }
+
+  first_arrivals = matching.first_arrivals(revisions, survey)
+  last_arrivals = matching.last_arrivals(revisions, survey)
+  var standings = Map<(Int, Text), Standing>(), next_moves = Map<Text, (Int, Text)>()
+
+  // A step's standing depends on that of the move which takes its file, so later ones come first.
+  for number in reverse 1..revisions.size {
+    invariant every key, standing in standings {
+      is_true(standing, revisions, survey, key.0, key.1)
+    }
+
+    invariant every path: Text {
+      next_moves.get(path) == next_move(revisions, number - 1, path)
+    }
+
+    revision = revisions[number]
+    for path, step in revision {
+      invariant every key, standing in standings {
+        is_true(standing, revisions, survey, key.0, key.1)
+      }
+
+      invariant every other: Text {
+        next_moves.get(other)
+          == next_move(revisions, if _rest.has(other) { number } else { number - 1 }, other)
+      }
+
+      onward: Standing? = if next_moves.swap_remove(path) is some((later, to)) {
+        if first_arrivals.get(to) == later { :moved_on } else { standings[(later, to)] }
+      } else {
+        none
+      }
+
+      as_later = last_arrivals.get(path) is some(arrival) and arrival > number
+      prove expected(revisions[..number + 1], path) == step.after
+      prove has_reached(revisions, survey, number, path)
+          == (as_later or agrees(survey.get(path), step.after)) by {
+        reached_by_a_step(revisions, survey, number, path)
+      }
+
+      standing = standing_of(agrees(survey.get(path), step.after), as_later, onward)
+      prove is_true(standing, revisions, survey, number, path)
+      standings[(number, path)] = standing
+      if step.moved_to is some(to) { next_moves[path] = (number, to) }
+    }
+  }
+
+  standings
+}
+
+// The columns say whether the path is as the amendment leaves it, whether it's as some later one
+// leaves it, and what became of its file, if that was moved.
+table standing_of(as_amended: Bool, as_later: Bool, onward: Standing?) -> Standing {
+  _     | _     | some(:moved_on)  => :moved_on
+  true  | _     | _                => :settled
+  false | false | _                => :unsettled
+  false | true  | some(:unsettled) => :unsettled
+  false | true  | _                => :settled
 }
