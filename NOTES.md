@@ -9,7 +9,14 @@
   previous revision", so every line is. Adding a file and replacing it takes two amendments.
 - **Was an amendment carried out, if the folder would look the same either way?** That happens when
   one amendment undoes another. Such a step counts neither for nor against it, unless what it
-  undoes was carried out fully. Then it counts as done.
+  undoes was carried out fully. Then it counts as done, even if that was only presumed.
+- **Was an amendment begun, if all that's left to see of it is outstanding?** If its other steps
+  were superseded, the folder can't show. The report says "never carried out", with the tally. It
+  could say "presumably" there too.
+- **How would we know that the documents are complete?** We don't. If the last amendment is left
+  off, or is cut short before a `withdraw` line, a folder that still has that file passes. So does
+  an empty folder with an empty manifest. An end line, or an option that names the expected
+  revision, would catch these.
 - **May the documents be kept in the folder?** Yes. One that's named on the command line is left out
   of the comparison, and the report says so, unless some revision lists its path. A hard link to it
   is the same file, and is left out too. A copy or a symbolic link isn't.
@@ -28,11 +35,10 @@
 
 ## Other rules that a user would notice
 - Amendments go by the numbers in them, not by their file names or their order on the command line.
-  Nothing shows that the last ones were left off, apart from the latest revision in the verdict.
 - A document with a line that can't be parsed, or an invalid manifest, gives exit code 2 and no
   report. Of two amendments with the same number, neither is applied.
-- Anything in the folder that can't be read, or that changes during the survey, gives exit code 2.
-  The survey reads each file once, and the times of change are then looked at again.
+- Anything in the folder that can't be read, or that's seen to change during the survey, gives exit
+  code 2. The survey reads each file once, and the times of change are then looked at again.
 - Folders themselves aren't evidence. An empty one is ignored, and one at a file's path means that
   the file is absent. Hidden files count, and so do hard links and other disks mounted below.
 - A link, pipe, socket or device in the folder always fails the check. The folder itself may be
@@ -42,5 +48,6 @@
   moved it, since the folder can't show when it went wrong.
 - The closest revision is the one with the fewest differing paths, and of several, the latest.
 - Paths are compared byte for byte, apart from a leading `./`. Spaces at the end of a line are part
-  of its path. CR LF line endings and a byte-order mark are accepted.
+  of its path. CR LF line endings and a byte-order mark are accepted, so a name that ends in a
+  carriage return has to be quoted.
 - An amendment may be empty, or replace a file with the same contents.

@@ -63,8 +63,9 @@ catches accidents, but not a forgery. The manifest is revision 0, and amendment 
     move logs/run.log -> logs/run 1.log
     withdraw draft.txt
 
-A path is relative to the folder and may have spaces. One with a line break or an arrow goes in
-double quotes, inside which `\\`, `\"` and `\xHH` are escapes.
+A path is relative to the folder and may have spaces. One that begins with a quote, or has a line
+break, a carriage return or an arrow, goes in double quotes, inside which `\\`, `\"` and `\xHH` are
+escapes. `cksum` doesn't quote such names, so edit their lines by hand.
 
 An amendment's lines take effect together, so two files can swap places. The chain is invalid from
 the first amendment that:
@@ -117,11 +118,11 @@ Of the findings that go into the report, about the files that aren't left out:
   file is as the revision that's named has it. A file that's still present was taken away by the
   amendment that's named, and never put back. One that's "not listed" is in no valid revision.
 - A file is unexplained exactly when no valid revision lists those contents at that path.
-- An amendment is judged fully carried out only if nothing is left to do for any of its steps. That
-  means that the step's file is where later moves took it, or else that each path on the file's way
-  is as that revision or a later one has it. If nothing is left, it's judged so, unless it comes
-  after the closest revision and all its steps are unclear. That each move is recorded with the
-  right destination is only tested.
+- An amendment is judged fully carried out only if nothing is left to do for any of its steps. Each
+  path that it names is as that revision or a later one has it, or its file is where later moves
+  took it. A file that they took away is accounted for at its new path, in the same way.
+- If nothing is left to do, it's judged fully carried out, unless it comes after the closest
+  revision and all its steps are unclear. That a move is followed to the right path is only tested.
 
 The program never changes a file.
 
@@ -144,5 +145,6 @@ The program never changes a file.
   swapped at each of its steps. Links, pipes and odd names are also tried on a real disk.
 
 That the folder stayed still during the survey is checked on every run, from sizes and times of
-change. That can miss a change within one tick of the disk's clock. The documents are read before
-the survey, and one that's edited in between is used as it was.
+change. That can miss a change within one tick of the disk's clock, or one by a program that has
+the file mapped into memory. The documents are read before the survey, and one that's edited in
+between is used as it was.
