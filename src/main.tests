@@ -213,6 +213,18 @@ test "a name can't forge a line in any other part of the report" with scenarios 
   })
 }
 
+test "a forgotten replacement is asked for where a later amendment moved the file" with scenarios {
+  with_documents(() => {
+    write_file("m", "2371713802 4 a\n")
+    write_file("a1", "amendment 1\nreplace 4264829891 4 a\nadd 2164743594 2 z\n")
+    write_file("a2", "amendment 2\nmove a -> d\n")
+    write_file("e/d", "old\n")
+    write_file("e/z", "z\n")
+    expect run_command("check e m a1 a2").stdout.lines().filter(line => line.contains("still to"))
+      == ["    still to replace: a, later moved to d", "    still to add: d"]
+  })
+}
+
 test "a broken chain fails, and the revisions before the break are still compared" with scenarios {
   with_documents(() => {
     write_original()
