@@ -1,4 +1,8 @@
+import ./chains { Chain }
+import ./reports
 import ./samples { chain_of, folder_of }
+import ./surveys { Surveyed }
+import ./verdicts
 
 // The manifest lists "1 1 a" and "2 2 b". A presumed status ends with a question mark.
 fn statuses(amendments: [Str], listing: Str) -> Text {
@@ -141,6 +145,12 @@ fn listing_of(files: Files) -> Text {
   files.map((place, contents) => "{contents} 1 {place.name}").join("\n")
 }
 
+fn History.chain(self) -> Chain {
+  chain_of(listing_of(@copies[0]), @texts.map(text => text[..]))
+}
+
+fn History.survey(self) -> Survey { folder_of(listing_of(@folder)) }
+
 // Checks the folder after each amendment.
 fn act_out(tasks: [Task], check: fn(History, [Progress])) {
   original: Files = Map.of_pairs([(Place.a, 1), (Place.b, 2)])
@@ -149,9 +159,9 @@ fn act_out(tasks: [Task], check: fn(History, [Progress])) {
     if end < tasks.size and not tasks[end].starts_amendment { continue }
     history.amend(tasks[start..end])
     start = end
-    chain = chain_of(listing_of(original), history.texts.map(text => text[..]))
+    chain = history.chain()
     expect chain.broken is none
-    survey = folder_of(listing_of(history.folder))
+    survey = history.survey()
     closest = matching.closest(matching.count_differences(chain.revisions, survey))
     check(history, judge(chain.revisions, survey, closest))
   }
@@ -176,6 +186,43 @@ test "an amendment whose file is where some revision has it was at least begun" 
       supplier = history.suppliers.get(contents) else continue
       if history.copies.any(files => files.get(place) == contents) {
         expect judged[supplier - 1].status is not :not_at_all
+      }
+    }
+  })
+}
+
+// The report's lines on one amendment. The first is its status, and any others are its steps.
+fn History.reported(self, number: Int) -> List<Text> {
+  chain = @chain()
+  verdict = verdicts.decide(chain, Surveyed { entries: @survey(), documents: [] })
+  report = reports.check_report(chain, verdict)
+  (_, some(section)) = report.cut_text("Amendments") else panic("there's an amendment")
+  (_, some(rest)) = section.cut_text("\n  {number}: ") else panic("each amendment has a line")
+  lines = rest.lines()
+  end = lines[1..].find_where(line => not line.starts_with("    ")) else panic("a verdict follows")
+  lines[..end + 1].map(line => copy line.trim())
+}
+
+// Where the last revision that has these contents keeps them.
+fn History.home_of(self, contents: Int) -> Place {
+  for files in reverse @copies {
+    for place, held in files {
+      if held == contents { return place }
+    }
+  }
+
+  panic("an amendment supplied these contents")
+}
+
+test "a file that's still to be supplied is asked for where the revisions last have it" (
+  tasks: List<Task>,
+) {
+  act_out(tasks, (history, judged) => {
+    for number in 1..=judged.size {
+      for line in history.reported(number)[1..] {
+        if line.starts_with("still to remove") { continue }
+        places = line.words().filter_map(word => Place.from_name(word.trim_suffix(",")))
+        expect places.last() == history.home_of(history.copies[number][places[0]])
       }
     }
   })
