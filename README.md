@@ -84,7 +84,9 @@ Each path that it names is a step, so a move is two. A step is *done*, *outstand
 
 If later amendments move a step's file, it's followed. The step is done if the file is at its new
 path, unless an earlier revision had the same contents there. It's outstanding if the file is lost or
-wrong there, and no later amendment accounts for that. The report names a step by its own path.
+wrong there, and no later amendment accounts for that. The report names a step by its own path, and
+adds where the last of those moves puts the file, if that's elsewhere: `still to replace: a, later
+moved to d`. A file is followed until it's replaced or withdrawn.
 
 An amendment was carried out fully if no step is outstanding, partly if some are and some are done,
 and otherwise never. If no step is done or outstanding, the report says "presumably". If all of them

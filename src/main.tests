@@ -225,6 +225,33 @@ test "a forgotten replacement is asked for where a later amendment moved the fil
   })
 }
 
+test "a file is followed to its last move, until it's replaced or withdrawn" with scenarios {
+  (second, third, onward) = each(
+    ("move a -> d", "move d -> e", ", later moved to e"),
+    ("add 1 1 other", "move a -> e", ", later moved to e"),
+    ("move a -> d\nadd 1 1 a", "move a -> e", ", later moved to d"),
+    ("move a -> z\nmove z -> a", "move a -> e", ", later moved to z"),
+    ("move a -> d", "replace 1 1 d", ", later moved to d"),
+    ("move a -> d", "withdraw d", ", later moved to d"),
+    ("move a -> d", `move d -> "e\x0aPASS"`, `, later moved to "e\x0aPASS"`),
+    ("move a -> d", "move d -> a", ""),
+    ("replace 1 1 a", "move a -> e", ""),
+    ("move a -> d", "move d -> e\nwithdraw absent", ", later moved to d"),
+  )
+
+  with_documents(() => {
+    write_file("m", "")
+    write_file("a1", "amendment 1\nadd 2 2 a\nadd 2164743594 2 z\nadd 2164743594 2 kept")
+    write_file("a2", "amendment 2\n{second}")
+    write_file("a3", "amendment 3\n{third}")
+    write_file("e/kept", "z\n")
+    write_file("e/a", "stale")
+    report = run_command("check e m a1 a2 a3").stdout
+    expect report.lines().first_where(line => line.contains("still to"))
+      == "    still to add: a{onward}"
+  })
+}
+
 test "a broken chain fails, and the revisions before the break are still compared" with scenarios {
   with_documents(() => {
     write_original()

@@ -2,7 +2,7 @@
 import ./matching { agrees }
 import ./steps { Steps }
 import ./surveys { Survey }
-import ./trails { Standing, is_settled }
+import ./trails { Standing, is_settled, last_move }
 
 // What the folder shows of one step. It's superseded if the path has moved on to what a later
 // amendment asks for, and unclear if the path would look the same had the step never been taken.
@@ -10,7 +10,9 @@ pub type Outcome = done | outstanding | superseded | unclear
 
 pub type Status = fully | partly | not_at_all
 
-pub data Judged { path: Text, outcome: Outcome }
+// `destination` is where later amendments move the step's file, if they do.
+pub data Judged { path: Text, outcome: Outcome, destination: Text? }
+
 pub data Progress { status: Status, steps: List<Judged> }
 
 // The last two columns say whether the path is as it may have been before the amendment, and as the
@@ -70,7 +72,13 @@ pub fn judge(revisions: [Steps], survey: Survey, closest: Int) -> List<Progress>
     }
   }
 
-  standings = trails.follow(revisions, survey)
+  claim every index, amendment in result {
+    every step in amendment.steps {
+      step.destination == last_move(revisions, index + 1, step.path)
+    }
+  }
+
+  followed = trails.follow(revisions, survey)
   var seen_before = Set<Text>(), progress = List<Progress>()
   for number in 1..revisions.size {
     invariant progress.size == number - 1
@@ -100,14 +108,16 @@ pub fn judge(revisions: [Steps], survey: Survey, closest: Int) -> List<Progress>
 
       found = survey.get(path)
       if agrees(found, step.before) { seen_before.add(path) }
+      trail = followed[(number, path)]
       judged.push(Judged {
         path,
         outcome: outcome(
-          standings[(number, path)],
+          trail.standing,
           step.before != step.after,
           seen_before.has(path),
           agrees(found, step.after),
         ),
+        destination: trail.destination,
       })
     }
 

@@ -3,7 +3,7 @@ import ./chains { Chain }
 import ./findings { Finding }
 import ./matching
 import ./names
-import ./progress { Outcome, Progress }
+import ./progress { Judged, Outcome, Progress }
 import ./steps { Contents, Step }
 import ./surveys { Entry, Survey }
 import ./verdicts { Verdict }
@@ -65,7 +65,7 @@ fn amendment_lines(chain: Chain, survey: Survey, closest: Int) -> List<Text> {
     if amendment.status is not :partly { continue }
     for step in amendment.steps.sorted_by(step => step.path[..]) {
       if step.outcome is not :outstanding { continue }
-      lines.push("  still to {verb(chain.revisions[number][step.path])}: {names.spell(step.path)}")
+      lines.push("  still to {verb(chain.revisions[number][step.path])}: {whereabouts(step)}")
     }
   }
 
@@ -95,6 +95,15 @@ fn describe_progress(amendment: Progress) -> Text {
 
 fn verb(step: Step) -> Str {
   if step.after is none { "remove" } else if step.before is none { "add" } else { "replace" }
+}
+
+// A step's own path may have to stay empty, if a later amendment moves its file.
+fn whereabouts(step: Judged) -> Text {
+  if step.destination is some(to) and to != step.path {
+    return "{names.spell(step.path)}, later moved to {names.spell(to)}"
+  }
+
+  names.spell(step.path)
 }
 
 fn finding_line(finding: Finding) -> Text {

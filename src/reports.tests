@@ -258,7 +258,9 @@ fn model_amendment(
       (true, false) => "remove"
     }
 
-    lines.push("  still to {work}: {name.path}")
+    home = model_trail(model, number, name).last()?.1 else name
+    onward = if home == name { "" } else { ", later moved to {home.path}" }
+    lines.push("  still to {work}: {name.path}{onward}")
   }
 
   lines

@@ -6,6 +6,10 @@ import ./surveys { Survey }
 // A step has moved on if its file is plainly where later amendments moved it.
 pub type Standing = moved_on | settled | unsettled
 
+// What became of a step's file. `destination` is where the last of the later moves put it, if any
+// did.
+pub data Trail { standing: Standing, destination: Text? }
+
 // The revision that next moves the file that revision `number` has at `path`, and where to. It's
 // none if the file stays, or is replaced or withdrawn first.
 spec fn next_move(revisions: [Steps], number: Int, path: Str) -> (Int, Text)? {
@@ -15,6 +19,15 @@ spec fn next_move(revisions: [Steps], number: Int, path: Str) -> (Int, Text)? {
   next = revisions.get(number + 1) else return none
   step = next.get(path) else return next_move(revisions, number + 1, path)
   (number + 1, try step.moved_to)
+}
+
+// Where later moves leave that file, until it's replaced or withdrawn. It's none if nothing moves
+// it.
+pub spec fn last_move(revisions: [Steps], number: Int, path: Str) -> Text? {
+  decreases max(revisions.size - number, 0)
+
+  (later, to) = try next_move(revisions, number, path)
+  last_move(revisions, later, to) else to
 }
 
 // Whether the folder has the file where later moves take it, and no earlier revision had it there.
@@ -46,15 +59,10 @@ pub spec fn is_settled(revisions: [Steps], survey: Survey, number: Int, path: St
       or is_settled(revisions, survey, later, to))
 }
 
-spec fn is_true(
-  standing: Standing,
-  revisions: [Steps],
-  survey: Survey,
-  number: Int,
-  path: Str,
-) -> Bool {
-  (standing is :moved_on) == has_moved_on(revisions, survey, number, path)
-    and (standing is not :unsettled) == is_settled(revisions, survey, number, path)
+spec fn is_true(trail: Trail, revisions: [Steps], survey: Survey, number: Int, path: Str) -> Bool {
+  (trail.standing is :moved_on) == has_moved_on(revisions, survey, number, path)
+    and (trail.standing is not :unsettled) == is_settled(revisions, survey, number, path)
+    and trail.destination == last_move(revisions, number, path)
 }
 
 // A path that's as revision `number` or a later one has it got that way by one of their steps.
@@ -69,39 +77,34 @@ proof fn reached_by_a_step(revisions: [Steps], survey: Survey, number: Int, path
   }
 }
 
-// The standing of each amendment's steps, by its number and their paths.
-pub fn follow(revisions: [Steps], survey: Survey) -> Map<(Int, Text), Standing> {
-  claim every key, standing in result { is_true(standing, revisions, survey, key.0, key.1) }
+// The trail of each amendment's steps, by its number and their paths.
+pub fn follow(revisions: [Steps], survey: Survey) -> Map<(Int, Text), Trail> {
+  claim every key, trail in result { is_true(trail, revisions, survey, key.0, key.1) }
 
   first_arrivals = matching.first_arrivals(revisions, survey)
   last_arrivals = matching.last_arrivals(revisions, survey)
-  var standings = Map<(Int, Text), Standing>(), next_moves = Map<Text, (Int, Text)>()
+  var trails = Map<(Int, Text), Trail>(), next_moves = Map<Text, (Int, Text)>()
 
-  // A step's standing depends on that of the move which takes its file, so later ones come first.
+  // A step's trail depends on that of the move which takes its file, so later ones come first.
   for number in reverse 1..revisions.size {
-    invariant every key, standing in standings {
-      is_true(standing, revisions, survey, key.0, key.1)
-    }
-
+    invariant every key, trail in trails { is_true(trail, revisions, survey, key.0, key.1) }
     invariant every path: Text {
       next_moves.get(path) == next_move(revisions, number - 1, path)
     }
 
     revision = revisions[number]
     for path, step in revision {
-      invariant every key, standing in standings {
-        is_true(standing, revisions, survey, key.0, key.1)
-      }
-
+      invariant every key, trail in trails { is_true(trail, revisions, survey, key.0, key.1) }
       invariant every other: Text {
         next_moves.get(other)
           == next_move(revisions, if _rest.has(other) { number } else { number - 1 }, other)
       }
 
-      onward: Standing? = if next_moves.swap_remove(path) is some((later, to)) {
-        if first_arrivals.get(to) == later { :moved_on } else { standings[(later, to)] }
-      } else {
-        none
+      var onward: Standing? = none, destination: Text? = none
+      if next_moves.swap_remove(path) is some((later, to)) {
+        next = trails[(later, to)]
+        onward = if first_arrivals.get(to) == later { :moved_on } else { next.standing }
+        destination = next.destination else to
       }
 
       as_later = last_arrivals.get(path) is some(arrival) and arrival > number
@@ -112,13 +115,14 @@ pub fn follow(revisions: [Steps], survey: Survey) -> Map<(Int, Text), Standing> 
       }
 
       standing = standing_of(agrees(survey.get(path), step.after), as_later, onward)
-      prove is_true(standing, revisions, survey, number, path)
-      standings[(number, path)] = standing
+      trail = Trail { standing, destination }
+      prove is_true(trail, revisions, survey, number, path)
+      trails[(number, path)] = trail
       if step.moved_to is some(to) { next_moves[path] = (number, to) }
     }
   }
 
-  standings
+  trails
 }
 
 // The columns say whether the path is as the amendment leaves it, whether it's as some later one
