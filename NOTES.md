@@ -1,25 +1,7 @@
 # Notes
 
 ## Open questions about the spec
-- **What do the documents look like?** The spec gives no format. A manifest is what POSIX `cksum`
-  prints, so a group can make and spot-check one without this program.
-- **What passes?** Only a folder that is exactly the latest revision of an unbroken chain. One that
-  matches an earlier revision fails, and so does one with an extra file.
-- **May an amendment's lines build on each other?** No. The spec measures a replacement against "the
-  previous revision", so every line is. Adding a file and replacing it takes two amendments.
-- **Was an amendment carried out, if the folder would look the same either way?** That happens when
-  one amendment undoes another. Such a step counts neither for nor against it, unless what it
-  undoes was carried out fully. Then it counts as done, even if that was only presumed.
-- **Was an amendment begun, if all that's left to see of it is outstanding?** If its other steps
-  were superseded, the folder can't show. The report says "never carried out", with the tally. It
-  could say "presumably" there too.
-- **How would we know that the documents are complete?** We don't. If the last amendment is left
-  off, or is cut short before a `withdraw` line, a folder that still has that file passes. So does
-  an empty folder with an empty manifest. An end line, or an option that names the expected
-  revision, would catch these.
-- **May the documents be kept in the folder?** Yes. One that's named on the command line is left out
-  of the comparison, and the report says so, unless some revision lists its path. A hard link to it
-  is the same file, and is left out too. A copy or a symbolic link isn't.
+None.
 
 ## Rules that must always hold
 1. The check passes only if the folder holds exactly the files of the latest revision, apart from
@@ -32,11 +14,28 @@
 6. An amendment is never called fully carried out while some of its work is still to do. Moving its
    file later neither hides that work nor takes away the credit for it.
 7. The check changes nothing, and gives no verdict on a folder that it couldn't read in full.
+8. With `--latest N`, a folder passes only if it's exactly revision N of a valid chain that ends
+   there.
+9. An amendment with a count is refused if it's cut short anywhere from that count to the line break
+   of its last change.
+10. An amendment is flatly called never carried out only if every one of its steps is outstanding.
 
 ## Other rules that a user would notice
+- Each line of an amendment is measured against the previous revision, so adding a file and
+  replacing it takes two amendments.
+- A step that would look the same either way, as when one amendment undoes another, counts neither
+  for nor against its amendment, unless what it undoes was carried out fully. Then it counts as
+  done, even if that was only presumed.
+- The documents may be kept in the folder. One that's named on the command line is left out of the
+  comparison, and the report says so, unless some revision lists its path. A hard link to it is the
+  same file, and is left out too. A copy or a symbolic link isn't.
 - Amendments go by the numbers in them, not by their file names or their order on the command line.
 - A document with a line that can't be parsed, or an invalid manifest, gives exit code 2 and no
   report. Of two amendments with the same number, neither is applied.
+- An amendment above `--latest` is reported once every document has been parsed, and before the
+  manifest's validity, the chain or the folder is looked at.
+- A count is checked once all of the amendment's lines have been parsed. A line break is LF or
+  CR LF, and not CR alone. None is needed after a last comment, or after `with 0 changes`.
 - Anything in the folder that can't be read, or that's seen to change during the survey, gives exit
   code 2. The survey reads each file once, and the times of change are then looked at again.
 - Folders themselves aren't evidence. An empty one is ignored, and one at a file's path means that
