@@ -89,8 +89,10 @@ adds where the last of those moves puts the file, if that's elsewhere: `still to
 moved to d`. A file is followed until it's replaced or withdrawn.
 
 An amendment was carried out fully if no step is outstanding, partly if some are and some are done,
-and otherwise never. If no step is done or outstanding, the report says "presumably". If all of them
-are unclear, it presumes that just the amendments up to the closest revision were carried out.
+and otherwise never. The report says "presumably" if no step is done or outstanding, and before
+"never" unless every step is outstanding. If all of them are unclear, it presumes that just the
+amendments up to the closest revision were carried out. It lists the outstanding steps, except
+after a flat "never".
 
 ## What's proved
 

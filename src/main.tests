@@ -225,6 +225,79 @@ test "a forgotten replacement is asked for where a later amendment moved the fil
   })
 }
 
+test "the steps of an amendment that's presumably never carried out are listed" with scenarios {
+  with_documents(() => {
+    write_file("m", "2371713802 4 a\n")
+    write_file("a1", "amendment 1\nreplace 4264829891 4 a\nadd 2164743594 2 z\n")
+    write_file("a2", "amendment 2\nmove a -> d\n")
+    write_file("a3", "amendment 3\nmove d -> archive/e\n")
+    write_file("e/archive/e", "old\n")
+    write_file("e/z", "z\n")
+    expect run_command("check e m a1 a2 a3") == CommandResult {
+      exit_code: 1,
+      stdout: """
+        Revisions
+          0: 3 differences
+          1: 2 differences
+          2: 2 differences
+          3: 1 difference
+
+        Amendments
+          1: carried out partly (1 done, 1 outstanding)
+            still to replace: a, later moved to archive/e
+          2: carried out partly (1 done, 1 outstanding)
+            still to add: d, later moved to archive/e
+          3: presumably never carried out (1 outstanding, 1 unclear)
+            still to add: archive/e
+
+        Differences from revision 3
+          archive/e: altered, with checksum 2371713802 and size 4 in place of checksum 4264829891 and size 4
+
+        Files that no revision explains
+          archive/e: checksum 2371713802 and size 4
+
+        FAIL: the folder matches no revision, and is closest to 3 (1 difference). The latest is 3.
+
+        """,
+    }
+  })
+}
+
+// The folder has the draft, and `plan` is "v1", "v2" or "v3".
+fn write_plan_and_draft(plan: Str) {
+  write_file("m", "4081086391 3 plan.txt\n1917095873 6 draft.txt\n")
+  write_file("e/plan.txt", "{plan}\n")
+  write_file("e/draft.txt", "draft\n")
+}
+
+test "with a superseded step, an amendment is only presumably never carried out" with scenarios {
+  with_documents(() => {
+    write_plan_and_draft("v3")
+    write_file("a1", "amendment 1\nreplace 4046035518 3 plan.txt\nwithdraw draft.txt\n")
+    write_file("a2", "amendment 2\nreplace 4042340025 3 plan.txt\n")
+    expect run_command("check e m a1 a2") == CommandResult {
+      exit_code: 1,
+      stdout: """
+        Revisions
+          0: 1 difference
+          1: 2 differences
+          2: 1 difference
+
+        Amendments
+          1: presumably never carried out (1 outstanding, 1 superseded)
+            still to remove: draft.txt
+          2: carried out fully (1 done)
+
+        Differences from revision 2
+          draft.txt: still present, though amendment 1 withdrew it
+
+        FAIL: the folder matches no revision, and is closest to 2 (1 difference). The latest is 2.
+
+        """,
+    }
+  })
+}
+
 test "a file is followed to its last move, until it's replaced or withdrawn" with scenarios {
   (second, third, onward) = each(
     ("move a -> d", "move d -> e", ", later moved to e"),

@@ -40,13 +40,22 @@ fn status(judged: [Judged], is_past_closest: Bool) -> Status {
   }
 }
 
-// Whether the status is inferred, as no step is plainly done or plainly outstanding.
+// Whether the status is inferred. It is if no step is plainly done or plainly outstanding, and
+// "never" is if even one step may have been taken.
 pub fn Progress.is_presumed(self) -> Bool {
   @steps.all(step => step.outcome is :superseded | :unclear)
+    or (@status is :not_at_all and @steps.any(step => step.outcome is not :outstanding))
 }
+
+pub fn Progress.is_flatly_never(self) -> Bool { @status is :not_at_all and not @is_presumed() }
 
 spec fn has_nothing_left(revisions: [Steps], survey: Survey, number: Int) -> Bool {
   every path, _ in revisions[number] { is_settled(revisions, survey, number, path) }
+}
+
+spec fn has_everything_left(revisions: [Steps], survey: Survey, number: Int) -> Bool {
+  revisions[number].size > 0
+    and every path, _ in revisions[number] { not is_settled(revisions, survey, number, path) }
 }
 
 spec fn gets_credit(amendment: Progress, is_past_closest: Bool) -> Bool {
@@ -72,6 +81,11 @@ pub fn judge(revisions: [Steps], survey: Survey, closest: Int) -> List<Progress>
     }
   }
 
+  // It's flatly called never carried out exactly when it has steps, and all are left to do.
+  claim every index, amendment in result {
+    amendment.is_flatly_never() == has_everything_left(revisions, survey, index + 1)
+  }
+
   claim every index, amendment in result {
     every step in amendment.steps {
       step.destination == last_move(revisions, index + 1, step.path)
@@ -92,6 +106,10 @@ pub fn judge(revisions: [Steps], survey: Survey, closest: Int) -> List<Progress>
       }
     }
 
+    invariant every index, earlier in progress {
+      earlier.is_flatly_never() == has_everything_left(revisions, survey, index + 1)
+    }
+
     var judged = List<Judged>()
     revision = revisions[number]
     for path, step in revision {
@@ -105,6 +123,12 @@ pub fn judge(revisions: [Steps], survey: Survey, closest: Int) -> List<Progress>
       invariant if has_nothing_left(revisions, survey, number) {
         every earlier in judged { earlier.outcome is not :outstanding }
       }
+
+      invariant judged.size == revision.size - _rest.size()
+      invariant judged.all(earlier => earlier.outcome is :outstanding)
+        == every other, _ in revision {
+          _rest.has(other) or not is_settled(revisions, survey, number, other)
+        }
 
       found = survey.get(path)
       if agrees(found, step.before) { seen_before.add(path) }
@@ -122,6 +146,7 @@ pub fn judge(revisions: [Steps], survey: Survey, closest: Int) -> List<Progress>
     }
 
     amendment = Progress { status: status(judged, number > closest), steps: judged }
+    prove amendment.is_flatly_never() == has_everything_left(revisions, survey, number)
     if amendment.status is :fully {
       // Its paths have moved on, so if one looks as it used to, a later amendment put it back.
       for path, _ in revision { _ = seen_before.swap_remove(path) }

@@ -34,24 +34,24 @@ test "an amendment can be skipped while a later one is carried out" {
 test "a superseded step counts neither for nor against an amendment" {
   amendments = ["1\nreplace 3 3 a\nadd 5 5 c", "2\nreplace 4 4 a"]
   expect statuses(amendments, "4 4 a\n2 2 b\n5 5 c") == "fully fully"
-  expect statuses(amendments, "4 4 a\n2 2 b") == "not_at_all fully"
+  expect statuses(amendments, "4 4 a\n2 2 b") == "not_at_all? fully"
   expect statuses(["1\nreplace 3 3 a", "2\nreplace 4 4 a"], "4 4 a\n2 2 b") == "fully? fully"
 }
 
 test "a file that was never added doesn't count as withdrawn" {
-  expect statuses(["1\nmove a -> c", "2\nmove c -> d"], "1 1 a\n2 2 b") == "not_at_all not_at_all"
+  expect statuses(["1\nmove a -> c", "2\nmove c -> d"], "1 1 a\n2 2 b") == "not_at_all not_at_all?"
   expect statuses(["1\nmove a -> c", "2\nmove c -> d"], "1 1 d\n2 2 b") == "fully fully"
 }
 
 test "an amendment gets the credit for undoing one that was carried out fully" {
   amendments = ["1\nadd 3 3 c\nadd 4 4 d", "2\nwithdraw c\nadd 5 5 e"]
   expect statuses(amendments, "1 1 a\n2 2 b\n4 4 d") == "fully partly"
-  expect statuses(amendments, "1 1 a\n2 2 b") == "not_at_all not_at_all"
+  expect statuses(amendments, "1 1 a\n2 2 b") == "not_at_all? not_at_all?"
 }
 
 test "where the folder would look the same either way, the closest revision decides" {
   amendments = ["1\nadd 3 3 c\nadd 4 4 d", "2\nwithdraw c"]
-  expect statuses(amendments, "1 1 a\n2 2 b") == "not_at_all not_at_all?"
+  expect statuses(amendments, "1 1 a\n2 2 b") == "not_at_all? not_at_all?"
   expect statuses(amendments, "1 1 a\n2 2 b\n4 4 d") == "fully fully"
   expect statuses(["1\nadd 3 3 c", "2\nwithdraw c"], "1 1 a\n2 2 b") == "fully? fully"
 }
@@ -62,7 +62,7 @@ test "moving a file doesn't hide that it was never replaced or added" {
   expect statuses([replaced, "2\nmove a -> d", "3\nreplace 4 4 d"], "1 1 d\n2 2 b\n5 5 e")
     == "partly partly not_at_all"
   expect statuses(["1\nadd 3 3 c\nadd 5 5 e", "2\nmove c -> d"], "1 1 a\n2 2 b\n5 5 e")
-    == "partly not_at_all"
+    == "partly not_at_all?"
 }
 
 test "an amendment keeps the credit for a file that a later one moved" {
@@ -77,9 +77,9 @@ test "an amendment keeps the credit for a file that a later one moved" {
 test "a move earns an earlier amendment no credit where the folder would look the same anyway" {
   // The manifest has these contents at b already.
   expect statuses(["1\nreplace 2 2 a", "2\nwithdraw b\nmove a -> b"], "1 1 a\n2 2 b")
-    == "not_at_all not_at_all"
+    == "not_at_all not_at_all?"
   expect statuses(["1\nreplace 1 1 a\nadd 5 5 e", "2\nmove a -> d"], "1 1 d\n2 2 b")
-    == "not_at_all fully"
+    == "not_at_all? fully"
 }
 
 // The rest acts out drawn amendments on a folder, and forgets some of their lines. No two files

@@ -62,7 +62,7 @@ fn amendment_lines(chain: Chain, survey: Survey, closest: Int) -> List<Text> {
   for index, amendment in progress.judge(chain.revisions, survey, closest) {
     number = index + 1
     lines.push("{number}: {describe_progress(amendment)}")
-    if amendment.status is not :partly { continue }
+    if amendment.is_flatly_never() { continue }  // That says that every step is outstanding.
     for step in amendment.steps.sorted_by(step => step.path[..]) {
       if step.outcome is not :outstanding { continue }
       lines.push("  still to {verb(chain.revisions[number][step.path])}: {whereabouts(step)}")

@@ -240,10 +240,15 @@ fn model_amendment(
   status: progress.Status,
   outcomes: Map<Name, Outcome>,
 ) -> List<Text> {
-  is_presumed = outcomes.all((_, outcome) => outcome is not :done | :outstanding)
+  kinds = outcomes.values()
+  is_presumably_never = kinds.has(:outstanding)
+    and not kinds.has(:done)
+    and (kinds.has(:superseded) or kinds.has(:unclear))
+
+  is_presumed = is_presumably_never or kinds.all(outcome => outcome is not :done | :outstanding)
   words = ["carried out fully", "carried out partly", "never carried out"][Int(status)]
   tallies = [Outcome.done, :outstanding, :superseded, :unclear]
-    .map(kind => "{outcomes.values().count(outcome => outcome == kind)} {kind.name}")
+    .map(kind => "{kinds.count(outcome => outcome == kind)} {kind.name}")
     .filter(tally => not tally.starts_with("0"))
 
   tally = if outcomes.is_empty() { "no changes" } else { tallies.join(", ") }
@@ -251,7 +256,8 @@ fn model_amendment(
     "{number}: {if is_presumed { "presumably " } else { "" }}{words} ({tally})",
   ]
   for name in names_in_order() {
-    if status is not :partly or outcomes.get(name) != :outstanding { continue }
+    if status is not :partly and not is_presumably_never { break }
+    if outcomes.get(name) != :outstanding { continue }
     work = match (model.copies[number - 1].has(name), model.copies[number].has(name)) {
       (false, _) => "add"
       (true, true) => "replace"
