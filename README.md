@@ -4,12 +4,16 @@ Checks a folder of test evidence against a manifest and its chain of amendments.
 revision the folder really matches, which amendments were carried out fully, partly or never, and
 which files no revision explains. It runs on Linux, and only reads.
 
-    evidence check FOLDER MANIFEST [AMENDMENT...]
+    evidence check [--latest N] FOLDER MANIFEST [AMENDMENT...]
     evidence list [--revision N] MANIFEST [AMENDMENT...]
 
 `check` exits with 0 if the chain is valid and the folder is exactly its latest revision, and with 1
 if not. `list` needs no folder. It prints a revision's files as a manifest, or exits with 1 if the
 chain breaks before that revision. Both exit with 2 if they can't give an answer.
+
+`--latest N` says which revision is due. An unbroken chain that ends before N is then broken at the
+next amendment, which is missing. If any amendment's number is above N, there's no report, and
+`check` exits with 2.
 
 To build it, run `stet build`, and put tmp/main on your PATH as `evidence`.
 

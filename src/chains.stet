@@ -162,6 +162,16 @@ fn apply(edit contents: Contents, revision: Steps) {
   }
 }
 
+// Breaks a chain that's unbroken but ends before revision `due`, since its next amendment is
+// missing.
+pub fn Chain.expect_revision(edit self, due: Int) {
+  claim identical(@revisions, old @revisions)
+  claim @broken
+    == if old @broken is none and @revisions.size <= due { :missing } else { old @broken }
+
+  if @broken is none and @last() < due { @broken = :missing }
+}
+
 // The number of the last valid revision.
 pub fn Chain.last(self) -> Int { @revisions.size - 1 }
 

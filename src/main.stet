@@ -13,8 +13,14 @@ import ./verdicts
 
 // Checks a folder of test evidence against a manifest and its amendments.
 type Command =
-  | check(folder: cli.File, manifest: cli.File, amendments: List<cli.File>)  // check a folder
-  | list(manifest: cli.File, amendments: List<cli.File>, ListOptions)  // print a revision's files
+  // check a folder
+  | check(folder: cli.File, manifest: cli.File, amendments: List<cli.File>, CheckOptions)
+  // print a revision's files
+  | list(manifest: cli.File, amendments: List<cli.File>, ListOptions)
+
+data CheckOptions {
+  latest: RevisionNumber?,  // the revision that the chain must end at; the manifest is 0
+}
 
 data ListOptions {
   revision: RevisionNumber?,  // which one, if not the latest; the manifest is 0
@@ -23,6 +29,7 @@ data ListOptions {
 type RevisionNumber = Int where it >= 0
 
 Command is cli.Cli
+CheckOptions is cli.Cli { latest as "--latest N" }
 ListOptions is cli.Cli { revision as "-r --revision N" }
 
 const passed: u8 = 0
@@ -42,22 +49,38 @@ fn read_document(
   }
 }
 
-fn read_chain(manifest: cli.File, amendments: [cli.File]) -> Chain {
+fn refuse_beyond(latest: Int, amendments: [Amendment], files: [cli.File]) {
+  claim succeeds == every amendment in amendments { amendment.number <= latest }
+
+  at = amendments.find_where(amendment => amendment.number > latest) else return
+  fail Trouble {
+    message: "{files[at].text()}: amendment {amendments[at].number} is above --latest {latest}",
+  }
+}
+
+fn read_chain(manifest: cli.File, amendments: [cli.File], latest: RevisionNumber?) -> Chain {
   // No amendment on the command line is dropped without breaking the chain.
   claim if succeeds and result.broken is none { result.revisions.size == amendments.size + 1 }
 
+  // With --latest, an unbroken chain ends just there.
+  claim if succeeds and result.broken is none and latest is some(due) { result.last() == due }
+
   original = read_document(manifest, documents.parse_manifest)
   later = amendments.map(file => read_document(file, documents.parse_amendment))
-  chains.build(original, later) catch e {
+  if latest is some(due) { refuse_beyond(due, later, amendments) }
+  var chain = chains.build(original, later) catch e {
     fail Trouble { message: "{manifest.text()}, line {e.line}: {chains.describe(e)}" }
   }
+
+  if latest is some(due) { chain.expect_revision(due) }
+  chain
 }
 
 fn metadata(file: cli.File) -> Metadata {
   file_details.metadata(file.path(), true) else fail io.error(file.path(), :missing)
 }
 
-fn check(folder: Path, manifest: cli.File, amendments: [cli.File]) -> u8 {
+fn check(folder: Path, manifest: cli.File, amendments: [cli.File], latest: RevisionNumber?) -> u8 {
   claim if succeeds and result == passed { matching.passes returned true }
   claim before reports.check_report(_, verdict) {
     not verdict.passes or matching.passes returned true
@@ -65,21 +88,27 @@ fn check(folder: Path, manifest: cli.File, amendments: [cli.File]) -> u8 {
 
   // The exit code is the right one for the chain that was read, and for all that the survey found.
   claim if succeeds {
-    any read_chain(original, later) returned chain {
+    any read_chain(original, later, due) returned chain {
       any surveys.survey(surveyed, _) returned found {
         identical(original, manifest)
           and identical(later, amendments)
+          and due == latest
           and surveyed == folder
           and result == if verdicts.should_pass(chain, found) { 0 } else { 1 }
       }
     }
   }
 
+  // With --latest, the revision that a folder passes as is that one.
+  claim if succeeds and result == passed and latest is some(due) {
+    any read_chain(_, _, _) returned chain { chain.broken is none and chain.last() == due }
+  }
+
   claim before print(_) { surveys.survey returned _ }
   claim surveys.survey.calls.size <= 1
   claim read_chain.calls.size <= 1
 
-  chain = read_chain(manifest, amendments)
+  chain = read_chain(manifest, amendments, latest)
   found = surveys.survey(folder, [metadata(manifest)] + amendments.map(metadata))
   verdict = verdicts.decide(chain, found)
   print(reports.check_report(chain, verdict))
@@ -108,8 +137,10 @@ fn complain(exit_code: u8, message: Str) -> u8 {
 
 fn run(command: Command) -> u8 {
   match command {
-    :check(folder, manifest, amendments) => check(folder.path(), manifest, amendments)
-    :list(manifest, amendments, options) => list(read_chain(manifest, amendments), options.revision)
+    :check(folder, manifest, amendments, options) =>
+      check(folder.path(), manifest, amendments, options.latest)
+    :list(manifest, amendments, options) =>
+      list(read_chain(manifest, amendments, none), options.revision)
   }
 }
 

@@ -348,6 +348,81 @@ test "a broken chain fails, and the revisions before the break are still compare
   })
 }
 
+test "with --latest, a chain that ends too soon is broken at the next amendment" with scenarios {
+  with_documents(() => {
+    write_plan_and_draft("v2")
+    write_file("a1", "amendment 1\nreplace 4046035518 3 plan.txt\n")
+    expect run_command("check e m a1").exit_code == 0
+    expect run_command("check --latest {each(2, 3, Int.max_value())} e m a1") == CommandResult {
+      exit_code: 1,
+      stdout: """
+        Broken chain
+          amendment 2 is missing
+
+        Revisions
+          0: 1 difference
+          1: matches
+
+        Amendments
+          1: carried out fully (1 done)
+          2 and later: invalid, so not judged
+
+        FAIL: the folder matches revision 1. The chain is broken at amendment 2.
+
+        """,
+    }
+  })
+}
+
+test "an amendment above --latest gets no report, whatever else is wrong" with scenarios {
+  with_documents(() => {
+    write_plan_and_draft("v3")
+    write_file("a2", "amendment 2\nreplace 4042340025 3 plan.txt\n")
+    write_file("twice", "1 1 a\n2 2 a\n")
+    expect run_command("check --latest 1 {each("e m", "e twice", "absent m")} a2")
+      == refusal("a2: amendment 2 is above --latest 1")
+  })
+}
+
+test "--latest takes a whole number, 0 or more" with scenarios {
+  with_documents(() => {
+    write_original()
+    expect run_command("check --latest 0 e m").exit_code == 0
+    checked = run_command("check e m --latest {each("-1", "1.5", "two", "''", "")}")
+    expect checked.exit_code == 2 and checked.stdout == "" and checked.stderr.contains("--latest")
+  })
+}
+
+test "--latest changes nothing else, whichever amendments are given" with scenarios {
+  with_documents(() => {
+    // The folder is revision 2, and "bad" is an amendment 2 that breaks the chain.
+    write_latest()
+    write_file("bad", "amendment 2\nwithdraw absent")
+    write_file("a3", "amendment 3")
+    write_file("far", "amendment 9")
+    (given, highest, is_broken) = each(
+      ("", 0, false),
+      ("a1", 1, false),
+      ("a2 a1", 2, false),
+      ("a1 a2 a3", 3, false),
+      ("a2", 2, true),
+      ("a1 a1", 1, true),
+      ("a1 bad", 2, true),
+      ("a3 a1 bad", 3, true),
+    )
+
+    latest = each(0..=4)
+    checked = run_command("check --latest {latest} e m {given}")
+    if highest > latest {
+      expect checked.exit_code == 2 and checked.stdout == "" and checked.stderr.contains("--latest")
+    } else if highest < latest and not is_broken {
+      expect checked.exit_code == 1 and checked == run_command("check e m {given} far")
+    } else {
+      expect checked == run_command("check e m {given}")
+    }
+  })
+}
+
 test "a folder that can't be read in full gets no verdict" with scenarios {
   with_documents(() => {
     write_latest()
