@@ -60,12 +60,16 @@ FAIL: the folder matches no revision, and is closest to 1 (2 differences). The l
 A manifest has a line for each file, as POSIX `cksum` prints it: `CHECKSUM SIZE PATH`. That checksum
 catches accidents, but not a forgery. The manifest is revision 0, and amendment N makes revision N:
 
-    amendment 2
+    amendment 2 with 4 changes
     # Blank lines and lines like this are skipped.
     add 930766865 9 logs/run 2.log
     replace 4294967295 0 plan.txt
     move logs/run.log -> logs/run 1.log
     withdraw draft.txt
+
+The count is optional, and may be followed by `change` or `changes`. An amendment that gives one
+must have exactly that many add, replace, move and withdraw lines, and a line break after the last.
+If not, both commands refuse it, and exit with 2.
 
 A path is relative to the folder and may have spaces. One that begins with a quote, or has a line
 break, a carriage return or an arrow, goes in double quotes, inside which `\\`, `\"` and `\xHH` are

@@ -15,8 +15,13 @@ pub data Amendment { number: Int, changes: List<Change> }
 
 pub data Malformed { line: Int, message: Text }
 
+// `count` is how many changes the amendment says that it has, if it says.
+data Header { number: Int, count: Int? }
+
 table BadLine    | message: Str {
   no_header      | `expected "amendment N" first, where N is 1 or more`
+  bad_count      | `expected "with N changes" after the number, where N is 0 or more`
+  cut_short      | "the last change has no line break, so it may have been cut short"
   unknown_action | "expected add, replace, move or withdraw"
   bad_checksum   | "expected a checksum, in decimal, from 0 to 4294967295"
   bad_size       | "expected a size in bytes after the checksum"
@@ -73,7 +78,7 @@ pub fn parse_amendment(text: [u8]) -> Amendment fails Malformed {
   claim if succeeds {
     lines = lines_that_count(text, raw_lines(text).size)
     lines.size > 0
-      and result.number == parse_header(content_at(text, lines[0]))
+      and result.number == parse_header(content_at(text, lines[0])).number
       and result.changes.map(change => change.line) == lines[1..]
   }
 
@@ -83,9 +88,19 @@ pub fn parse_amendment(text: [u8]) -> Amendment fails Malformed {
 
   claim if succeeds { result.number > 0 }
 
+  // With a count, it has just that many changes, and a line break follows each of them.
+  claim if succeeds {
+    lines = lines_that_count(text, raw_lines(text).size)
+    lines.size > 0
+      and if parse_header(content_at(text, lines[0])).count is some(count) {
+        result.changes.size == count
+          and every change in result.changes { change.line < raw_lines(text).size }
+      }
+  }
+
   lines = lines_of(text)
-  header = lines.first() else fail Malformed { line: 1, message: BadLine.no_header.message }
-  number = parse_line(header, parse_header)
+  first = lines.first() else fail Malformed { line: 1, message: BadLine.no_header.message }
+  header = parse_line(first, parse_header)
   var changes = List<Change>()
   for done, line in lines[1..] {
     invariant changes.map(change => change.line) == lines[1..][..done].map(each => each.number)
@@ -96,18 +111,38 @@ pub fn parse_amendment(text: [u8]) -> Amendment fails Malformed {
     changes.push(Change { line: line.number, action: parse_line(line, parse_action) })
   }
 
-  Amendment { number, changes }
+  if header.count is some(count) { refuse_incomplete(first, lines[1..], count) }
+  Amendment { number: header.number, changes }
 }
 
-data Line { number: Int, content: [u8] }
+data Line { number: Int, content: [u8], has_line_break: Bool }
+
+fn refuse_incomplete(header: Line, changes: [Line], count: Int) fails Malformed {
+  claim succeeds == (changes.size == count and every line in changes { line.has_line_break })
+
+  if changes.size != count {
+    promised = count.with_noun("change", "changes")
+    fail Malformed {
+      line: header.number,
+      message: "the header says {promised}, but the amendment has {changes.size}",
+    }
+  }
+
+  if changes.first_where(line => not line.has_line_break) is some(cut) {
+    fail Malformed { line: cut.number, message: BadLine.cut_short.message }
+  }
+}
 
 // The lines that aren't blank or comments.
 fn lines_of(text: [u8]) -> List<Line> {
   claim result.map(line => line.number) == lines_that_count(text, raw_lines(text).size)
   claim every line in result { line.content == content_at(text, line.number) }
+  claim every line in result { line.has_line_break == (line.number < raw_lines(text).size) }
 
+  body = text.strip_prefix(byte_order_mark) else text
+  last = body.split('\n').count()
   var lines = List<Line>(), number = 0
-  for raw in (text.strip_prefix(byte_order_mark) else text).split('\n') {
+  for raw in body.split('\n') {
     invariant 0 <= number <= raw_lines(text).size and _rest.remaining() == raw_lines(text)[number..]
     invariant lines.map(line => line.number) == lines_that_count(text, number)
     invariant every line in lines { line.content == content_at(text, line.number) }
@@ -116,7 +151,7 @@ fn lines_of(text: [u8]) -> List<Line> {
     content = raw.strip_suffix("\r") else raw
     prove content == content_at(text, number)
     if content.trim().is_empty() or content.starts_with("#") { continue }
-    lines.push(Line { number, content })
+    lines.push(Line { number, content, has_line_break: number < last })
   }
 
   lines
@@ -140,11 +175,20 @@ fn parse_addition(content: [u8]) -> Action {
   :add(path, file)
 }
 
-fn parse_header(content: [u8]) -> Int {
-  digits = content.strip_prefix("amendment ") else fail BadLine.no_header
-  number = whole_number(digits.trim()) else fail BadLine.no_header
+// Reads "amendment N", or "amendment N with COUNT changes".
+fn parse_header(content: [u8]) -> Header {
+  words = (content.strip_prefix("amendment ") else fail BadLine.no_header).words().list()
+  digits = words.first() else fail BadLine.no_header
+  number = whole_number(digits) else fail BadLine.no_header
   if number < 1 { fail BadLine.no_header }
-  number
+  count: Int? = match words[1..] {
+    [] => none
+    ["with", counted, "change" | "changes"] => whole_number(counted) else fail BadLine.bad_count
+    ["with", ..] => fail BadLine.bad_count
+    else => fail BadLine.no_header
+  }
+
+  Header { number, count }
 }
 
 fn parse_action(content: [u8]) -> Action {

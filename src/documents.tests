@@ -39,6 +39,50 @@ test "an amendment has to begin with its number" {
   expect parse_amendment(text) fails Malformed { line: 1, .. }
 }
 
+fn refusal_of(text: Str) -> Malformed {
+  _ = parse_amendment(text) catch e { return e }
+  panic("it was accepted")
+}
+
+test "a header may give a count, and is otherwise read as it is without one" {
+  (count, rest) = each(
+    (0, ""),
+    (0, "\n# Nothing to change."),
+    (1, "\nwithdraw a\n"),
+    (2, " \r\n\r\nmove a -> b\r\n# Why\r\nwithdraw c\r\n# The end."),
+    (1, "\nwithdraw a\n  "),
+  )
+
+  expect parse_amendment("amendment 2 with {count} {each("change", "changes")}{rest}")
+    == parse_amendment("amendment 2{rest}")
+}
+
+test "a header with a mistake after its number is refused" {
+  (rest, problem): (Str, BadLine) = each(
+    ("with", :bad_count),
+    ("with 0", :bad_count),
+    ("with changes", :bad_count),
+    ("with no changes", :bad_count),
+    ("with -0 changes", :bad_count),
+    ("with 0 files", :bad_count),
+    ("with 0 changes more", :bad_count),
+    ("with 9223372036854775808 changes", :bad_count),
+    ("0 changes", :no_header),
+    ("wit", :no_header),
+  )
+
+  expect refusal_of("amendment 2 {rest}\n") == Malformed { line: 1, message: problem.message }
+}
+
+test "an amendment that doesn't keep to its count is refused, with the reason" {
+  expect refusal_of("# Why\namendment 1 with 1 changes\n# withdraw a\n")
+    == Malformed { line: 2, message: "the header says 1 change, but the amendment has 0" }
+  expect refusal_of("amendment 1 with 0 changes\nwithdraw a\n")
+    == Malformed { line: 1, message: "the header says 0 changes, but the amendment has 1" }
+  expect refusal_of("amendment 1 with 1 change\n\nwithdraw a{each("", "\r", " ")}")
+    == Malformed { line: 3, message: BadLine.cut_short.message }
+}
+
 test "a bad line is refused, with its number and the reason" {
   (content, message) = each(
     ("delete a", BadLine.unknown_action.message),
@@ -53,14 +97,7 @@ test "a bad line is refused, with its number and the reason" {
     ("withdraw ../a", names.BadPath.not_plain.message),
   )
 
-  failure = {
-    _ = parse_amendment("amendment 1\n\n{content}\n")
-    panic("it was accepted")
-  } catch e {
-    e
-  }
-
-  expect failure == Malformed { line: 3, message }
+  expect refusal_of("amendment 1\n\n{content}\n") == Malformed { line: 3, message }
 }
 
 // The rest draws documents, and writes them out as README.md says, with no help from the program.
@@ -167,6 +204,28 @@ test "each line of a drawn amendment is read as it was meant" (
   }
 
   expect parse_amendment(page.text(ends)) == Amendment { number, changes }
+}
+
+type Few<T> = List<T> where 1 <= it.size <= 3
+
+test "a drawn amendment with a count is read whole, and refused wherever it's cut short" (
+  number: Number,
+  top: Framing,
+  drawn: Few<(Drawn, Framing)>,
+  has_byte_order_mark: Bool,
+) {
+  var page = Page {}, changes = List<Change>()
+  _ = page.write("amendment {number} with {drawn.size} {each("change", "changes")}", top)
+  header_size = page.text(Ends { has_byte_order_mark, has_last_line_feed: false }).size
+  for (change, framing) in drawn {
+    changes.push(Change { line: page.write(change.written(), framing), action: change.meaning() })
+  }
+
+  text = page.text(Ends { has_byte_order_mark, has_last_line_feed: true })
+  expect parse_amendment(text) == Amendment { number, changes }
+
+  start = text[..header_size].find_last_bytes("with") else panic("the header has a count")
+  for size in start + 1..text.size { expect parse_amendment(text[..size]) fails Malformed { .. } }
 }
 
 test "a line with a mistake at its start is refused, and not skipped" (

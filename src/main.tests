@@ -423,6 +423,81 @@ test "--latest changes nothing else, whichever amendments are given" with scenar
   })
 }
 
+test "amendments with counts pass, up to the revision that's due" with scenarios {
+  with_documents(() => {
+    write_file("m", "4081086391 3 plan.txt\n1917095873 6 draft.txt\n")
+    write_file(
+      "a1",
+      "# Approved.\r\namendment 1 with 2 changes\r\n\r\nreplace 4046035518 3 plan.txt\r\n"
+        + "# No longer needed.\r\nwithdraw draft.txt\r\n# The end.",
+    )
+    write_file("a2", "amendment 2 with 1 change\nmove plan.txt -> final plan.txt\n")
+    write_file("a3", "amendment 3 with 0 changes\n")
+    write_file("e/final plan.txt", "v2\n")
+    expect run_command("check --latest 3 e m a3 a1 a2") == CommandResult {
+      stdout: """
+        Revisions
+          0: 3 differences
+          1: 2 differences
+          2: matches
+          3: matches
+
+        Amendments
+          1: carried out fully (2 done)
+          2: carried out fully (2 done)
+          3: presumably carried out fully (no changes)
+
+        PASS: the folder matches revision 3. The latest is 3.
+
+        """,
+    }
+  })
+}
+
+test "both commands refuse an amendment with a count that's cut short" with scenarios {
+  with_documents(() => {
+    write_plan_and_draft("v2")
+    command = each("check e m a1", "list m a1", "list -r 0 m a1")
+    write_file("a1", "amendment 1 with 2 changes\nreplace 4046035518 3 plan.txt\n")
+    expect run_command(command)
+      == refusal("a1, line 1: the header says 2 changes, but the amendment has 1")
+
+    // What's left of "withdraw draft.txt.bak" names another file.
+    write_file("m", "4081086391 3 plan.txt\n1917095873 6 draft.txt\n2371713802 4 draft.txt.bak\n")
+    write_file("a1", "amendment 1 with 1 change\nwithdraw draft.txt")
+    expect run_command(command)
+      == refusal("a1, line 2: the last change has no line break, so it may have been cut short")
+  })
+}
+
+test "an amendment without a count needs no last line break" with scenarios {
+  with_documents(() => {
+    write_plan_and_draft("v1")
+    write_file("a1", "amendment 1\nreplace 4046035518 3 plan.txt\nwithdraw draft.txt")
+    write_file("a2", "amendment 2 with 1 changes\nreplace 4042340025 3 plan.txt\n")
+    expect run_command("check --latest 2 e m a1 a2") == CommandResult {
+      exit_code: 1,
+      stdout: """
+        Revisions
+          0: matches
+          1: 2 differences
+          2: 2 differences
+
+        Amendments
+          1: never carried out (2 outstanding)
+          2: never carried out (1 outstanding)
+
+        Differences from revision 2
+          draft.txt: still present, though amendment 1 withdrew it
+          plan.txt: outdated, still as in revision 0
+
+        FAIL: the folder matches revision 0. The latest is 2.
+
+        """,
+    }
+  })
+}
+
 test "a folder that can't be read in full gets no verdict" with scenarios {
   with_documents(() => {
     write_latest()
