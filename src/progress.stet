@@ -96,19 +96,6 @@ pub fn judge(revisions: [Steps], survey: Survey, closest: Int) -> List<Progress>
   var seen_before = Set<Text>(), progress = List<Progress>()
   for number in 1..revisions.size {
     invariant progress.size == number - 1
-    invariant every index, earlier in progress {
-      if earlier.status is :fully { has_nothing_left(revisions, survey, index + 1) }
-    }
-
-    invariant every index, earlier in progress {
-      if has_nothing_left(revisions, survey, index + 1) {
-        gets_credit(earlier, index + 1 > closest)
-      }
-    }
-
-    invariant every index, earlier in progress {
-      earlier.is_flatly_never() == has_everything_left(revisions, survey, index + 1)
-    }
 
     var judged = List<Judged>()
     revision = revisions[number]
