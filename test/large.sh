@@ -1,5 +1,5 @@
 #!/bin/sh
-# Tries the built program, $PROGRAM, on a long chain, a deep tree and a file of over 4 GiB.
+# Tries the built program, $PROGRAM, on long chains, a deep tree and a file of over 4 GiB.
 set -eu
 
 files=20000
@@ -20,6 +20,18 @@ code=0
 [ "$(tail -n 1 out)" = 'FAIL: the folder matches revision 1000. The latest is 2000.' ]
 [ "$(grep -c 'carried out fully' out)" = 1000 ]
 [ "$(grep -c 'never carried out' out)" = 1000 ]
+
+# Each amendment moves the same file on, and it's lost. All but the last say where it ends up.
+mkdir lost trail
+echo '4294967295 0 0' > manifest
+for n in $(seq $amendments); do
+  printf 'amendment %d with 1 change\nmove %d -> %d\n' "$n" $((n - 1)) "$n" > "trail/$n"
+done
+
+code=0
+"$PROGRAM" check --latest $amendments lost manifest trail/* > out || code=$?
+[ "$code" = 1 ]
+[ "$(grep -c 'still to add: [0-9]*, later moved to 2000$' out)" = 1999 ]
 
 # This path is longer than any that a system call takes.
 path=$(printf 'level/%.0s' $(seq 1500))
