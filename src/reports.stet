@@ -63,8 +63,8 @@ fn amendment_lines(chain: Chain, survey: Survey, closest: Int) -> List<Text> {
     number = index + 1
     lines.push("{number}: {describe_progress(amendment)}")
     if amendment.is_flatly_never() { continue }  // That says that every step is outstanding.
-    for step in amendment.steps.sorted_by(step => step.path[..]) {
-      if step.outcome is not :outstanding { continue }
+    outstanding = amendment.steps.filter(step => step.outcome is :outstanding)
+    for step in outstanding.sorted_by(step => step.path[..]) {
       lines.push("  still to {verb(chain.revisions[number][step.path])}: {whereabouts(step)}")
     }
   }
