@@ -85,6 +85,16 @@ the first amendment that:
 
 The folder is still compared with the revisions before that one.
 
+## What can go unnoticed
+
+- Without `--latest`, nothing shows that the last amendments were left off. A folder that still
+  holds a file that they withdrew passes.
+- Without a count, nothing shows that an amendment lost its last lines, or the end of its last path.
+  The same folder passes. An amendment that's cut off at its number has lost its count too, and
+  reads as one with no changes.
+- A manifest has no count. If it loses its last lines, a folder that lacks those files passes, and
+  an empty folder passes with an empty manifest.
+
 ## How an amendment is judged
 
 Each path that it names is a step, so a move is two. A step is *done*, *outstanding*, *superseded*
@@ -93,8 +103,8 @@ Each path that it names is a step, so a move is two. A step is *done*, *outstand
 If later amendments move a step's file, it's followed. The step is done if the file is at its new
 path, unless an earlier revision had the same contents there. It's outstanding if the file is lost or
 wrong there, and no later amendment accounts for that. The report names a step by its own path, and
-adds where the last of those moves puts the file, if that's elsewhere: `still to replace: a, later
-moved to d`. A file is followed until it's replaced or withdrawn.
+adds where the last of those moves puts the file, if that's elsewhere, as in
+`still to replace: a, later moved to d`. A file is followed until it's replaced or withdrawn.
 
 An amendment was carried out fully if no step is outstanding, partly if some are and some are done,
 and otherwise never. The report says "presumably" if no step is done or outstanding, and before
@@ -108,6 +118,8 @@ Of the documents:
 
 - If one is accepted, each line that isn't blank, a comment or the header gives one change, in
   order, and nothing else does. What a line means is only tested.
+- If an amendment with a count is accepted, it has just that many changes, and a line break follows
+  each. Reading the count, and so that every cut is refused, is only tested.
 - Each revision is the one before it, changed just as the amendment of its number says. None comes
   from or after an amendment that replaces, moves or withdraws something absent, takes a file twice
   or leaves two at one path. No amendment is dropped without breaking the chain.
@@ -122,6 +134,8 @@ Of the folder, given all that the survey found, and which of those files it took
   revision. So nothing passes with a withdrawn file, a missing one, a link or a pipe, even if that's
   one of the documents.
 - If `check` gives a verdict, its code is 0 for a pass and 1 otherwise.
+- With `--latest N`, a pass needs an unbroken chain that ends at revision N. Reading the option, and
+  what's reported if the chain ends elsewhere, are only tested.
 
 Of the findings that go into the report, about the files that aren't left out:
 
@@ -134,21 +148,26 @@ Of the findings that go into the report, about the files that aren't left out:
   path that it names is as that revision or a later one has it, or its file is where later moves
   took it. A file that they took away is accounted for at its new path, in the same way.
 - If nothing is left to do, it's judged fully carried out, unless it comes after the closest
-  revision and all its steps are unclear. That a move is followed to the right path is only tested.
+  revision and all its steps are unclear.
+- It's judged never carried out, and not just presumably, exactly when it has steps and all of them
+  are left to do.
+- The path that a step's file is "later moved to" is where the last of those moves puts it. That
+  each single move is recorded with the right path is only tested, here and above.
 
 The program never changes a file.
 
 ## What's only tested
 
 - On drawn documents, with odd names in every spelling: that they're accepted and each line is read
-  as it was meant, that a line with a mistake at its start is refused, and that what `list` prints
-  reads back as the same files.
+  as it was meant, that a line with a mistake at its start is refused, that an amendment with a
+  count is refused if it's cut at any byte from there to its last line break, and that what `list`
+  prints reads back as the same files.
 - Against slow models: which names are both a file and a folder, and the report's whole text, apart
   from why a chain is broken and what's left out. That covers the counts of differences, partly or
   never, moved or withdrawn, and that the words agree with the findings and the verdict.
 - On drawn amendments that are acted out with some lines forgotten: that one isn't called fully
   carried out while its file is required and nowhere to be found, or never carried out while its
-  file is where a revision has it.
+  file is where a revision has it. Also that the report asks for a file where it last belongs.
 - By examples: the rest of the report, that a name can't forge a line of it, which line is blamed
   for an invalid document, and the command line and its exit codes. Checksums are compared with GNU
   `cksum`'s.
