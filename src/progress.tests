@@ -191,16 +191,19 @@ test "an amendment whose file is where some revision has it was at least begun" 
   })
 }
 
-// The report's lines on one amendment. The first is its status, and any others are its steps.
-fn History.reported(self, number: Int) -> List<Text> {
+// The report's "still to add" and "still to replace" lines, each with its amendment's number.
+fn History.requests(self) -> List<(Int, Text)> {
   chain = @chain()
   verdict = verdicts.decide(chain, Surveyed { entries: @survey(), documents: [] })
-  report = reports.check_report(chain, verdict)
-  (_, some(section)) = report.cut_text("Amendments") else panic("there's an amendment")
-  (_, some(rest)) = section.cut_text("\n  {number}: ") else panic("each amendment has a line")
-  lines = rest.lines()
-  end = lines[1..].find_where(line => not line.starts_with("    ")) else panic("a verdict follows")
-  lines[..end + 1].map(line => copy line.trim())
+  var requests = List<(Int, Text)>(), number = 0
+  for line in reports.check_report(chain, verdict).lines() {
+    if line.contains("carried out") { number += 1 }
+    if line.contains("still to add") or line.contains("still to replace") {
+      requests.push((number, line))
+    }
+  }
+
+  requests
 }
 
 // Where the last revision that has these contents keeps them.
@@ -217,13 +220,10 @@ fn History.home_of(self, contents: Int) -> Place {
 test "a file that's still to be supplied is asked for where the revisions last have it" (
   tasks: List<Task>,
 ) {
-  act_out(tasks, (history, judged) => {
-    for number in 1..=judged.size {
-      for line in history.reported(number)[1..] {
-        if line.starts_with("still to remove") { continue }
-        places = line.words().filter_map(word => Place.from_name(word.trim_suffix(",")))
-        expect places.last() == history.home_of(history.copies[number][places[0]])
-      }
+  act_out(tasks, (history, _) => {
+    for (number, line) in history.requests() {
+      places = line.words().filter_map(word => Place.from_name(word.trim_suffix(",")))
+      expect places.last() == history.home_of(history.copies[number][places[0]])
     }
   })
 }
