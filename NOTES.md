@@ -19,6 +19,11 @@ None.
 9. An amendment with a count is refused if it's cut short anywhere from that count to the line break
    of its last change.
 10. An amendment is flatly called never carried out only if every one of its steps is outstanding.
+11. Whenever `freeze` or `draft` exits with 0, the same folder passes `check` with the printed
+    document as the last of its chain.
+12. Without `--undo`, no draft that's printed has an undo.
+13. Neither `freeze` nor `draft` writes anything but its standard output and error, and a refusal
+    prints nothing on standard output.
 
 ## Other rules that a user would notice
 - Each line of an amendment is measured against the previous revision, so adding a file and
@@ -50,3 +55,9 @@ None.
   of its path. CR LF line endings and a byte-order mark are accepted, so a name that ends in a
   carriage return has to be quoted.
 - An amendment may be empty, or replace a file with the same contents.
+- A hard link to the file that standard output goes to is left out too, and a draft is refused if
+  some revision lists any of that file's paths. A named pipe isn't left out, even as the output.
+- A draft is refused if standard output is one of the documents that it was given, wherever that's
+  kept, since the chain would be spoiled (rule 11). That ranks with output at a listed path.
+- A refusal for undos has one line that names `--undo`, and then the undos in the draft's order. One
+  for links, pipes, sockets or devices has a line for each, in `list`'s order.
