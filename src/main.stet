@@ -6,6 +6,7 @@ import system
 import unix { Metadata }
 import ./chains { Chain }
 import ./documents { Amendment }
+import ./drafts
 import ./matching
 import ./reports
 import ./surveys
@@ -17,6 +18,8 @@ type Command =
   | check(folder: cli.File, manifest: cli.File, amendments: List<cli.File>, CheckOptions)
   // print a revision's files
   | list(manifest: cli.File, amendments: List<cli.File>, ListOptions)
+  // print a folder's manifest
+  | freeze(folder: cli.File)
 
 data CheckOptions {
   latest: RevisionNumber?,  // the revision that the chain must end at; the manifest is 0
@@ -129,6 +132,17 @@ fn list(chain: Chain, revision: RevisionNumber?) -> u8 {
   passed
 }
 
+fn freeze(folder: Path) -> u8 {
+  files = drafts.freeze(surveys.survey(folder).entries)
+  print(reports.listing(files))
+  passed
+}
+
+fn refuse(refusal: drafts.Refusal) -> u8 {
+  io.print_error("evidence: {reports.refusal(refusal)}")
+  failed
+}
+
 fn print(text: Str) { io.with_stdout(add => add(text)) }
 
 fn complain(exit_code: u8, message: Str) -> u8 {
@@ -141,6 +155,7 @@ fn run(command: Command) -> u8 {
       check(folder.path(), manifest, amendments, options.latest)
     :list(manifest, amendments, options) =>
       list(read_chain(manifest, amendments, none), options.revision)
+    :freeze(folder) => freeze(folder.path())
   }
 }
 
@@ -151,6 +166,7 @@ fn main() -> u8 {
   run(command) catch failure {
     match failure {
       Trouble(trouble) => complain(no_verdict, trouble.message)
+      drafts.Refusal(refusal) => refuse(refusal)
       io.Error(error) => complain(no_verdict, error.unquoted())
     }
   }

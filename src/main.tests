@@ -696,3 +696,78 @@ test "what list prints is a manifest of the same files, whatever their names" (
     }
   })
 }
+
+test "freeze prints the folder's manifest, as list would" with scenarios {
+  scenarios.run(main, autostart: false, () => {
+    write_file("run/plan.txt", "plan\n")
+    write_file("run/logs/run 1.log", "ok\n")
+    write_file("run/logs.txt", "")
+    write_file("run/.env", "rig=4\n")
+    write_file("run/in->out.csv", "1,2\n")
+    write_file(`run/"final".txt`, "ok\n")
+    write_file("run/Icon\r", "")
+    expect run_command("freeze run") == CommandResult {
+      stdout: """
+        1191613487 3 "\\"final\\".txt"
+        170023272 6 .env
+        4294967295 0 "Icon\\x0d"
+        1159966512 4 "in->out.csv"
+        4294967295 0 logs.txt
+        1191613487 3 logs/run 1.log
+        134999544 5 plan.txt
+
+        """,
+    }
+  })
+}
+
+test "a folder with no files gives an empty manifest" with scenarios {
+  with_documents(() => {
+    io.make_folders(each("e", "e/logs/old"))
+    expect run_command("freeze e") == CommandResult {}
+  })
+}
+
+fn add_link_and_pipe() {
+  file_details.make_symlink("plan.txt", "e/to\nplan")
+  file_details.make_pipe("e/logs/pipe", 0o644)
+}
+
+fn refusal_of_link_and_pipe() -> CommandResult {
+  CommandResult {
+    exit_code: 1,
+    stderr: """
+      evidence: only regular files can be evidence, and the folder has these:
+      logs/pipe: a pipe, socket or device
+      "to\\x0aplan": a symbolic link
+
+      """,
+  }
+}
+
+test "freeze names each link and pipe, if it can read the whole folder" with scenarios {
+  with_documents(() => {
+    write_original()
+    add_link_and_pipe()
+    expect run_command("freeze e") == refusal_of_link_and_pipe()
+
+    write_file("e/z/draft.txt", "c")
+    main_host().edit_disk(disk => { disk.denied = ["e/z"] })
+    expect run_command("freeze e") == refusal("e/z: access is denied")
+    expect run_command("freeze x") == refusal("x: no such file or folder")
+    expect run_command("freeze m") == refusal("m: it isn't a folder")
+  })
+}
+
+test "a folder passes with what freeze prints, whatever its files are called" (
+  drawn: Few<(List<Piece>, List<u8>)>,
+) with scenarios {
+  scenarios.run(main, autostart: false, () => {
+    io.make_folders("e")
+    for path, contents in files_of(drawn) { write_file("e/{path}", contents) }
+    frozen = run_command("freeze e")
+    write_file("m", frozen.stdout)
+    expect run_command("list m") == frozen
+    expect run_command("check e m").exit_code == 0
+  })
+}

@@ -1,5 +1,6 @@
 // The text that the commands print.
 import ./chains { Chain }
+import ./drafts { Refusal }
 import ./findings { Finding }
 import ./matching
 import ./names
@@ -11,6 +12,14 @@ import ./verdicts { Verdict }
 // A revision's files, as a manifest.
 pub fn listing(contents: Contents) -> Text {
   contents.keys().sorted().map(path => "{contents[path]} {names.spell(path)}\n").join("")
+}
+
+// Why no document was printed. It has several lines, and no break after the last.
+pub fn refusal(reason: Refusal) -> Text {
+  match reason {
+    :not_files(entries) => "only regular files can be evidence, and the folder has these:\n"
+      + entries.map(((path, entry)) => "{names.spell(path)}: {describe(entry)}").join("\n")
+  }
 }
 
 // The report of a check. Its last line is the verdict.
