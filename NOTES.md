@@ -57,6 +57,8 @@ None.
 - An amendment may be empty, or replace a file with the same contents.
 - A hard link to the file that standard output goes to is left out too, and a draft is refused if
   some revision lists any of that file's paths. A named pipe isn't left out, even as the output.
+- `freeze` and `draft` tell where their output goes from /dev/stdout. On a system without it, they
+  exit with 2, since they might list their own output (rule 11).
 - A draft is refused if standard output is one of the documents that it was given, wherever that's
   kept, since the chain would be spoiled (rule 11). That ranks with output at a listed path.
 - A refusal for undos has one line that names `--undo`, and then the undos in the draft's order. One

@@ -79,8 +79,19 @@ fn read_chain(manifest: cli.File, amendments: [cli.File], latest: RevisionNumber
   chain
 }
 
-fn metadata(file: cli.File) -> Metadata {
-  file_details.metadata(file.path(), true) else fail io.error(file.path(), :missing)
+fn metadata(path: Path) -> Metadata {
+  file_details.metadata(path, true) else fail io.error(path, :missing)
+}
+
+fn identify_documents(manifest: cli.File, amendments: [cli.File]) -> List<Metadata> {
+  [metadata(manifest.path())] + amendments.map(file => metadata(file.path()))
+}
+
+// The regular file that standard output goes to, if it goes to one. Fails if there's no telling,
+// since a document that lists itself could never pass.
+fn identify_output() -> Metadata? {
+  output = metadata("/dev/stdout")
+  if output.kind is :file { output } else { none }
 }
 
 fn check(folder: Path, manifest: cli.File, amendments: [cli.File], latest: RevisionNumber?) -> u8 {
@@ -92,7 +103,7 @@ fn check(folder: Path, manifest: cli.File, amendments: [cli.File], latest: Revis
   // The exit code is the right one for the chain that was read, and for all that the survey found.
   claim if succeeds {
     any read_chain(original, later, due) returned chain {
-      any surveys.survey(surveyed, _) returned found {
+      any surveys.survey(surveyed, _, _) returned found {
         identical(original, manifest)
           and identical(later, amendments)
           and due == latest
@@ -112,7 +123,7 @@ fn check(folder: Path, manifest: cli.File, amendments: [cli.File], latest: Revis
   claim read_chain.calls.size <= 1
 
   chain = read_chain(manifest, amendments, latest)
-  found = surveys.survey(folder, [metadata(manifest)] + amendments.map(metadata))
+  found = surveys.survey(folder, identify_documents(manifest, amendments))
   verdict = verdicts.decide(chain, found)
   print(reports.check_report(chain, verdict))
   if verdict.passes { passed } else { failed }
@@ -133,7 +144,7 @@ fn list(chain: Chain, revision: RevisionNumber?) -> u8 {
 }
 
 fn freeze(folder: Path) -> u8 {
-  files = drafts.freeze(surveys.survey(folder).entries)
+  files = drafts.freeze(surveys.survey(folder, output: identify_output()))
   print(reports.listing(files))
   passed
 }

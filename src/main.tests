@@ -26,9 +26,15 @@ const second_amendment = """
   withdraw draft.txt
   """
 
-// Runs a test's commands on a machine that has the documents m, a1 and a2.
+// Runs a test's commands on a machine that has the documents m, a1 and a2. Its standard output is a
+// device.
 fn with_documents(scene: fn()) {
-  files: List<(Str, [u8])> = [("m", manifest), ("a1", first_amendment), ("a2", second_amendment)]
+  files: List<(Str, [u8])> = [
+    ("m", manifest),
+    ("a1", first_amendment),
+    ("a2", second_amendment),
+    ("/dev/stdout", ""),
+  ]
   scenarios.run(main, autostart: false, files: files, scene)
 }
 
@@ -698,7 +704,7 @@ test "what list prints is a manifest of the same files, whatever their names" (
 }
 
 test "freeze prints the folder's manifest, as list would" with scenarios {
-  scenarios.run(main, autostart: false, () => {
+  with_documents(() => {
     write_file("run/plan.txt", "plan\n")
     write_file("run/logs/run 1.log", "ok\n")
     write_file("run/logs.txt", "")
@@ -762,12 +768,44 @@ test "freeze names each link and pipe, if it can read the whole folder" with sce
 test "a folder passes with what freeze prints, whatever its files are called" (
   drawn: Few<(List<Piece>, List<u8>)>,
 ) with scenarios {
-  scenarios.run(main, autostart: false, () => {
+  with_documents(() => {
     io.make_folders("e")
     for path, contents in files_of(drawn) { write_file("e/{path}", contents) }
     frozen = run_command("freeze e")
     write_file("m", frozen.stdout)
     expect run_command("list m") == frozen
     expect run_command("check e m").exit_code == 0
+  })
+}
+
+// As after `> path`, apart from where the printed text goes.
+fn redirect_output(path: Str) {
+  write_file(path, "")
+  io.remove("/dev/stdout")
+  file_details.make_symlink(system.any_path("/here/{path}"), "/dev/stdout")
+}
+
+test "freeze leaves out its output, under each of its names" with scenarios {
+  with_documents(() => {
+    write_original()
+    redirect_output("elsewhere")
+    expect run_command("freeze e") == run_command("list m")
+
+    redirect_output("e/logs/manifest")
+    file_details.make_hard_link("e/logs/manifest", "e/hard")
+    frozen = run_command("freeze e")
+    expect frozen == run_command("list m")
+
+    io.open_to_write("e/logs/manifest").add(frozen.stdout)
+    expect run_command("check e e/logs/manifest").exit_code == 0
+  })
+}
+
+test "only check and list work where there's no telling what the output is" with scenarios {
+  with_documents(() => {
+    write_original()
+    io.remove("/dev/stdout")
+    expect run_command("freeze e") == refusal("/dev/stdout: no such file or folder")
+    expect run_command(each("check e m", "list m")).exit_code == 0
   })
 }

@@ -12,8 +12,9 @@ pub type Entry = file(Fingerprint) | link | special
 // All that's in the folder, by path, apart from the folders themselves.
 pub type Survey = Map<Text, Entry>
 
-// `documents` has the paths of the entries that are documents of this check.
-pub data Surveyed { entries: Survey, documents: List<Text> }
+// `documents` has the paths of the entries that are the command's documents. That counts the one
+// that it's about to print, whose paths are in `output` too.
+pub data Surveyed { entries: Survey, documents: List<Text>, output: List<Text> = [] }
 
 // Each disk numbers its own inodes.
 fn identity(metadata: Metadata) -> (Int, Int) { (metadata.device, metadata.inode) }
@@ -32,14 +33,18 @@ fn stamp(metadata: Metadata) -> Stamp {
 }
 
 // Fails unless it could read everything, since what it missed might be a withdrawn file.
-pub fn survey(path: Path, documents: [Metadata] = []) -> Surveyed fails io.Error {
+pub fn survey(path: Path, documents: [Metadata] = [], output: Metadata? = none) -> Surveyed
+    fails io.Error {
   top = io.Folder.open_to_read(path)
   identities = Set.of(documents.map(identity))
-  var found = Survey(), found_documents = List<Text>(), stamps = Map<Text, Stamp>()
+  var found = Survey(), found_documents = List<Text>(), found_output = List<Text>()
+  var stamps = Map<Text, Stamp>()
   stamps[""] = stamp(file_details.metadata_of(top))
   each_entry(top, (name, metadata, entry) => {
     stamps[name] = stamp(metadata)
-    if identities.has(identity(metadata)) { found_documents.push(name) }
+    is_output = output.map(identity) == identity(metadata)
+    if is_output { found_output.push(name) }
+    if is_output or identities.has(identity(metadata)) { found_documents.push(name) }
     match metadata.kind {
       :folder => {}
       :file => found[name] = :file(read_fingerprint(entry))
@@ -49,7 +54,7 @@ pub fn survey(path: Path, documents: [Metadata] = []) -> Surveyed fails io.Error
   })
 
   fail_if_changed(top, stamps)
-  Surveyed { entries: found, documents: found_documents }
+  Surveyed { entries: found, documents: found_documents, output: found_output }
 }
 
 // A walk isn't a snapshot. It would miss a file that's moved to a folder that it has already left.

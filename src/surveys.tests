@@ -45,6 +45,13 @@ test "a document is found under each of its names, and a copy or a link isn't ta
   expect survey("e", documents).documents == [".hidden", "hard"]
 }
 
+test "the output is found under each of its names, as one more document" {
+  file_details.make_hard_link("e/logs/old/run", "e/hard")
+  found = survey("e", [metadata("e/.hidden")], metadata("e/logs/old/run"))
+  expect found.documents == [".hidden", "hard", "logs/old/run"]
+  expect found.output == ["hard", "logs/old/run"]
+}
+
 test "a file isn't taken for a document that has its inode number on another disk" {
   hidden = metadata("e/.hidden")
   expect survey("e", [Metadata { ..hidden, device: hidden.device + 1 }]).documents == []

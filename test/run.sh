@@ -80,6 +80,25 @@ expect_text out 'Left out, as documents of this check'
 # A report that was lost is no verdict.
 expect_exit 2 sh -c 'cd folder && "$PROGRAM" check . manifest first second > /dev/full'
 
+# A manifest may be printed into its folder, to a pipe, to a device or to a file that's gone.
+mkdir -p run/logs
+printf 'plan\n' > run/plan.txt
+seq 300000 > 'run/logs/run 1.log'
+(cd run && cksum 'logs/run 1.log' plan.txt) > expected
+"$PROGRAM" freeze run | diff expected -
+"$PROGRAM" freeze run > /dev/null
+(rm gone && "$PROGRAM" freeze run) > gone
+expect_exit 2 sh -c '"$PROGRAM" freeze run > /dev/full'
+"$PROGRAM" freeze run > run/manifest
+diff expected run/manifest
+expect_exit 0 "$PROGRAM" check run run/manifest
+
+# A pipe in the folder is refused, even if it's the output.
+mkfifo run/pipe
+expect_exit 1 timeout 20 sh -c '"$PROGRAM" freeze run 1<> run/pipe'
+expect_text err 'pipe: a pipe, socket or device'
+rm run/pipe
+
 expect_exit 2 "$PROGRAM" list missing
 expect_text err 'no such file or folder'
 
