@@ -1,12 +1,22 @@
 // Works out the documents that `freeze` and `draft` print, or why they can't.
+import ./chains { Chain }
+import ./documents { Action }
+import ./fingerprints { Fingerprint }
 import ./steps { Contents }
 import ./surveys { Entry, Survey, Surveyed }
+import ./verdicts
 
 pub type Refusal = not_files(List<(Text, Entry)>)
 
 // The files of the folder's manifest.
 pub fn freeze(folder: Surveyed) -> Contents fails Refusal {
   regular_files(folder.entries, Set.of(folder.documents))
+}
+
+// The changes that take the chain's last valid revision to what the folder holds.
+pub fn draft(chain: Chain, folder: Surveyed) -> List<Action> fails Refusal {
+  found = regular_files(folder.entries, Set.of(verdicts.excused_paths(chain, folder)))
+  changes_between(chain.latest, found)
 }
 
 fn regular_files(entries: Survey, left_out: Set<Text>) -> Contents fails Refusal {
@@ -23,4 +33,47 @@ fn regular_files(entries: Survey, left_out: Set<Text>) -> Contents fails Refusal
   }
 
   files
+}
+
+// In the order of their first paths.
+fn changes_between(latest: Contents, found: Contents) -> List<Action> {
+  gone = only_in(latest, found)
+  arrived = only_in(found, latest)
+  var actions = List<Action>()
+  for rank, from in gone {
+    actions.push(if arrived.get(rank) is some(to) { :move(from, to) } else { :withdraw(from) })
+  }
+
+  for rank, path in arrived {
+    if not gone.has(rank) { actions.push(:add(path, rank.file)) }
+  }
+
+  for path, file in found {
+    if latest.get(path) is some(listed) and listed != file { actions.push(:replace(path, file)) }
+  }
+
+  actions.sort_by(action => first_path(action))
+  actions
+}
+
+// Tells apart the paths that have the same contents, by how many of them come earlier.
+data Rank { file: Fingerprint, earlier: Int }
+
+// The paths of `files` that `others` lacks.
+fn only_in(files: Contents, others: Contents) -> Map<Rank, Text> {
+  var ranked = Map<Rank, Text>(), counts = Map<Fingerprint, Int>()
+  for path in files.keys().filter(path => not others.has(path)).sorted() {
+    file = files[path]
+    earlier = counts.get(file) else 0
+    ranked[Rank { file, earlier }] = path
+    counts[file] = earlier + 1
+  }
+
+  ranked
+}
+
+fn first_path(action: Action) -> Str {
+  match action {
+    :add(path, _) | :replace(path, _) | :move(path, _) | :withdraw(path) => path
+  }
 }

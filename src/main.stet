@@ -20,6 +20,8 @@ type Command =
   | list(manifest: cli.File, amendments: List<cli.File>, ListOptions)
   // print a folder's manifest
   | freeze(folder: cli.File)
+  // print the amendment that takes the latest revision to what a folder holds
+  | draft(folder: cli.File, manifest: cli.File, amendments: List<cli.File>, DraftOptions)
 
 data CheckOptions {
   latest: RevisionNumber?,  // the revision that the chain must end at; the manifest is 0
@@ -29,11 +31,16 @@ data ListOptions {
   revision: RevisionNumber?,  // which one, if not the latest; the manifest is 0
 }
 
+data DraftOptions {
+  latest: RevisionNumber?,  // the revision that the given chain must end at; the manifest is 0
+}
+
 type RevisionNumber = Int where it >= 0
 
 Command is cli.Cli
 CheckOptions is cli.Cli { latest as "--latest N" }
 ListOptions is cli.Cli { revision as "-r --revision N" }
+DraftOptions is cli.Cli { latest as "--latest N" }
 
 const passed: u8 = 0
 const failed: u8 = 1
@@ -132,7 +139,7 @@ fn check(folder: Path, manifest: cli.File, amendments: [cli.File], latest: Revis
 fn list(chain: Chain, revision: RevisionNumber?) -> u8 {
   is_beyond_last = revision is some(wanted) and wanted > chain.last()
   if (revision is none or is_beyond_last) and chain.describe_break() is some(reason) {
-    return complain(failed, "the chain is broken: {reason}")
+    return refuse_broken_chain(reason)
   }
 
   if is_beyond_last {
@@ -148,6 +155,18 @@ fn freeze(folder: Path) -> u8 {
   print(reports.listing(files))
   passed
 }
+
+fn draft(folder: Path, manifest: cli.File, amendments: [cli.File], options: DraftOptions) -> u8 {
+  chain = read_chain(manifest, amendments, options.latest)
+  if chain.describe_break() is some(reason) { return refuse_broken_chain(reason) }
+
+  found = surveys.survey(folder, identify_documents(manifest, amendments))
+  actions = drafts.draft(chain, found)
+  print(reports.amendment_text(chain.last() + 1, actions))
+  passed
+}
+
+fn refuse_broken_chain(reason: Str) -> u8 { complain(failed, "the chain is broken: {reason}") }
 
 fn refuse(refusal: drafts.Refusal) -> u8 {
   io.print_error("evidence: {reports.refusal(refusal)}")
@@ -167,6 +186,8 @@ fn run(command: Command) -> u8 {
     :list(manifest, amendments, options) =>
       list(read_chain(manifest, amendments, none), options.revision)
     :freeze(folder) => freeze(folder.path())
+    :draft(folder, manifest, amendments, options) =>
+      draft(folder.path(), manifest, amendments, options)
   }
 }
 

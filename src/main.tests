@@ -809,3 +809,141 @@ test "only check and list work where there's no telling what the output is" with
     expect run_command(each("check e m", "list m")).exit_code == 0
   })
 }
+
+test "draft prints the next amendment, and leaves out the documents" with scenarios {
+  with_documents(() => {
+    write_file(
+      "run/manifest",
+      "815791956 4 bench-a/1.log\n1917095873 6 draft.txt\n"
+        + "135111315 6 notes.txt\n134999544 5 plan.txt\n",
+    )
+    write_file(
+      "run/amendment-1",
+      "amendment 1 with 2 changes\nadd 4132719841 4 bench-a/2.log\nwithdraw draft.txt\n",
+    )
+    write_file("run/bench-1/1.log", "one\n")
+    write_file("run/bench-1/2.log", "two\n")
+    write_file("run/draft.txt", "new draft\n")
+    write_file("run/plan.txt", "better plan\n")
+    expect run_command("draft --latest 1 run run/manifest run/amendment-1") == CommandResult {
+      stdout: """
+        amendment 2 with 5 changes
+        move bench-a/1.log -> bench-1/1.log
+        move bench-a/2.log -> bench-1/2.log
+        add 3794133638 10 draft.txt
+        withdraw notes.txt
+        replace 1126285821 12 plan.txt
+
+        """,
+    }
+  })
+}
+
+test "files with the same contents are paired in order, and a swap is no move" with scenarios {
+  with_documents(() => {
+    write_file(
+      "m",
+      "2228247750 5 a\n2228247750 5 b\n2228247750 5 c\n"
+        + "877958266 4 log\n3292260158 5 p\n2351592628 5 q\n",
+    )
+    write_file("run/x", "same\n")
+    write_file("run/y -> z", "same\n")
+    write_file("run/log/1", "log\n")
+    write_file("run/log/2", "log\n")
+    write_file("run/p", "FAIL\n")
+    write_file("run/q", "PASS\n")
+    expect run_command("draft run m") == CommandResult {
+      stdout: """
+        amendment 1 with 7 changes
+        move a -> x
+        move b -> "y -> z"
+        withdraw c
+        move log -> log/1
+        add 877958266 4 log/2
+        replace 2351592628 5 p
+        replace 3292260158 5 q
+
+        """,
+    }
+  })
+}
+
+// The plan is replaced and then moved, and the folder has `plan` at its new path.
+fn write_moved_plan(plan: Str) {
+  write_file("m", "134999544 5 plan.txt\n1191613487 3 run.log\n")
+  write_file("a1", "amendment 1\nreplace 1126285821 12 plan.txt\n")
+  write_file("a2", "amendment 2\nmove plan.txt -> docs/plan.txt\n")
+  write_file("run/docs/plan.txt", plan)
+  write_file("run/run.log", "ok\n")
+}
+
+test "a draft has no changes if nothing differs" with scenarios {
+  with_documents(() => {
+    write_moved_plan("better plan\n")
+    expect run_command("draft run m a2 a1")
+      == CommandResult { stdout: "amendment 3 with 0 changes\n" }
+  })
+}
+
+test "a document at a path that a revision lists is drafted like any file" with scenarios {
+  with_documents(() => {
+    write_file("m", "1 1 old\n")
+    write_file("e/old", "amendment 1\nwithdraw old\n")
+    drafted = run_command("draft e m e/old")
+    expect drafted == CommandResult { stdout: "amendment 2 with 1 change\nadd 3524986882 25 old\n" }
+
+    write_file("a2", drafted.stdout)
+    expect run_command("check e m e/old a2").exit_code == 0
+  })
+}
+
+test "draft treats the documents and --latest as check does" with scenarios {
+  with_documents(() => {
+    write_latest()
+    add_link_and_pipe()
+    write_file("twice", "1 1 a\n2 2 a\n")
+    write_file("cut", "amendment 1 with 1 change\n")
+    given = each("m x", "twice a2", "m m", "m cut", "m a2 --latest 1", "twice a2 --latest 1")
+    drafted = run_command("draft e {given}")
+    expect drafted.exit_code == 2 and drafted == run_command("check e {given}")
+  })
+}
+
+test "a broken chain gets no draft, whatever is wrong with the folder" with scenarios {
+  with_documents(() => {
+    write_latest()
+    add_link_and_pipe()
+    write_file("bad", "amendment 2\nwithdraw absent")
+    (given, like) = each(
+      ("m a2", "m a2"),
+      ("m a1 a1", "m a1 a1"),
+      ("m a1 bad", "m a1 bad"),
+      ("--latest 1 m", "m a2"),
+    )
+
+    drafted = run_command("draft {each("e", "absent")} {given}")
+    expect drafted.exit_code == 1 and drafted == run_command("list {like}")
+  })
+}
+
+test "draft names each link and pipe, if it can read the whole folder" with scenarios {
+  with_documents(() => {
+    write_original()
+    add_link_and_pipe()
+    expect run_command("draft e m a1 a2") == refusal_of_link_and_pipe()
+
+    write_file("e/z/draft.txt", "c")
+    main_host().edit_disk(disk => { disk.denied = ["e/z"] })
+    expect run_command("draft e m a1 a2") == refusal("e/z: access is denied")
+  })
+}
+
+test "freeze and draft refuse bad arguments" with scenarios {
+  with_documents(() => {
+    write_original()
+    refused = run_command(
+      each("freeze", "freeze e m", "freeze --undo e", "draft e", "draft --latest -1 e m")
+    )
+    expect refused.exit_code == 2 and refused.stdout == "" and refused.stderr != ""
+  })
+}

@@ -1,5 +1,6 @@
 // The text that the commands print.
 import ./chains { Chain }
+import ./documents { Action }
 import ./drafts { Refusal }
 import ./findings { Finding }
 import ./matching
@@ -12,6 +13,23 @@ import ./verdicts { Verdict }
 // A revision's files, as a manifest.
 pub fn listing(contents: Contents) -> Text {
   contents.keys().sorted().map(path => "{contents[path]} {names.spell(path)}\n").join("")
+}
+
+// An amendment, with its count.
+pub fn amendment_text(number: Int, actions: [Action]) -> Text {
+  // `with_noun` would put a comma in a count of 1,000 or more, and that can't be read back.
+  noun = if actions.size == 1 { "change" } else { "changes" }
+  header = "amendment {number} with {actions.size} {noun}\n"
+  header + actions.map(action => "{change_line(action)}\n").join("")
+}
+
+fn change_line(action: Action) -> Text {
+  match action {
+    :add(path, file) => "add {file} {names.spell(path)}"
+    :replace(path, file) => "replace {file} {names.spell(path)}"
+    :move(from, to) => "move {names.spell(from)} -> {names.spell(to)}"
+    :withdraw(path) => "withdraw {names.spell(path)}"
+  }
 }
 
 // Why no document was printed. It has several lines, and no break after the last.

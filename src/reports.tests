@@ -372,3 +372,8 @@ test "a listing reads back as the same files" (drawn: List<(List<Piece>, Fingerp
   expect documents.parse_manifest(text).changes.map(change => change.action)
     == contents.keys().sorted().map(path => documents.Action.add(path, contents[path]))
 }
+
+test "an amendment's number and count are plain digits, however large" {
+  text = amendment_text(1000, List.filled_by(1000, n => Action.withdraw("{n}")))
+  expect text.starts_with("amendment 1000 with 1000 changes\nwithdraw 0\n")
+}

@@ -24,6 +24,14 @@ pub spec fn should_pass(chain: Chain, folder: Surveyed) -> Bool {
   }
 }
 
+pub fn excused_paths(chain: Chain, folder: Surveyed) -> List<Text> {
+  claim every path: Text { result.has(path) == is_excused(chain, folder, path) }
+
+  folder.documents.filter(
+    path => folder.entries.get(path) is some(:file(_)) and not chain.ever_lists(path)
+  )
+}
+
 pub fn decide(chain: Chain, take folder: Surveyed) -> Verdict {
   claim result.passes == should_pass(chain, old folder)
   claim every path: Text {
@@ -48,10 +56,7 @@ pub fn decide(chain: Chain, take folder: Surveyed) -> Verdict {
     }
   }
 
-  left_out = folder.documents.filter(
-    path => folder.entries.get(path) is some(:file(_)) and not chain.ever_lists(path)
-  )
-
+  left_out = excused_paths(chain, folder)
   var evidence = take folder.entries
   for done, path in left_out {
     invariant every other: Text {
