@@ -6,7 +6,7 @@ import ./steps { Contents }
 import ./surveys { Entry, Survey, Surveyed }
 import ./verdicts
 
-pub type Refusal = not_files(List<(Text, Entry)>)
+pub type Refusal = output_listed(path: Text) | not_files(List<(Text, Entry)>)
 
 // The files of the folder's manifest.
 pub fn freeze(folder: Surveyed) -> Contents fails Refusal {
@@ -15,6 +15,10 @@ pub fn freeze(folder: Surveyed) -> Contents fails Refusal {
 
 // The changes that take the chain's last valid revision to what the folder holds.
 pub fn draft(chain: Chain, folder: Surveyed) -> List<Action> fails Refusal {
+  if folder.output.first_where(path => chain.ever_lists(path)) is some(listed) {
+    fail Refusal.output_listed(listed)
+  }
+
   found = regular_files(folder.entries, Set.of(verdicts.excused_paths(chain, folder)))
   changes_between(chain.latest, found)
 }

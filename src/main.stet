@@ -160,7 +160,13 @@ fn draft(folder: Path, manifest: cli.File, amendments: [cli.File], options: Draf
   chain = read_chain(manifest, amendments, options.latest)
   if chain.describe_break() is some(reason) { return refuse_broken_chain(reason) }
 
-  found = surveys.survey(folder, identify_documents(manifest, amendments))
+  given = identify_documents(manifest, amendments)
+  output = identify_output()
+  if output is some(file) and given.any(document => document.is_same_file(file)) {
+    fail Trouble { message: "standard output is one of the documents" }
+  }
+
+  found = surveys.survey(folder, given, output)
   actions = drafts.draft(chain, found)
   print(reports.amendment_text(chain.last() + 1, actions))
   passed
@@ -170,7 +176,10 @@ fn refuse_broken_chain(reason: Str) -> u8 { complain(failed, "the chain is broke
 
 fn refuse(refusal: drafts.Refusal) -> u8 {
   io.print_error("evidence: {reports.refusal(refusal)}")
-  failed
+  match refusal {
+    :output_listed(_) => no_verdict
+    :not_files(_) => failed
+  }
 }
 
 fn print(text: Str) { io.with_stdout(add => add(text)) }

@@ -947,3 +947,41 @@ test "freeze and draft refuse bad arguments" with scenarios {
     expect refused.exit_code == 2 and refused.stdout == "" and refused.stderr != ""
   })
 }
+
+test "draft leaves out its output" with scenarios {
+  with_documents(() => {
+    write_latest()
+    write_file("e/notes.txt", "a")
+    output = each("elsewhere", "e/a3", "e/logs/a3")
+    redirect_output(output)
+    drafted = run_command("draft e m a1 a2")
+    expect drafted
+      == CommandResult { stdout: "amendment 3 with 1 change\nadd 1220704766 1 notes.txt\n" }
+
+    write_file(output, drafted.stdout)
+    expect run_command("check --latest 3 e m a1 a2 {output}").exit_code == 0
+  })
+}
+
+test "output at a path that any revision lists is refused, after a broken chain and before a link"
+    with scenarios {
+  with_documents(() => {
+    write_latest()
+    add_link_and_pipe()
+    path = each("plan.txt", "photo.png", "draft.txt", "logs/run.log")
+    redirect_output("e/{path}")
+    file_details.make_hard_link(system.any_path("e/{path}"), "e/a3")
+    expect run_command("draft e m a1 a2")
+      == refusal("standard output is {path}, which a revision lists")
+    expect run_command("draft e m a2") == run_command("list m a2")
+  })
+}
+
+test "a draft isn't printed into one of its own documents" with scenarios {
+  with_documents(() => {
+    write_latest()
+    output = each("m", "e/m")
+    redirect_output(output)  // This empties it, which leaves a valid manifest.
+    expect run_command("draft e {output}") == refusal("standard output is one of the documents")
+  })
+}

@@ -32,9 +32,10 @@ fn change_line(action: Action) -> Text {
   }
 }
 
-// Why no document was printed. It has several lines, and no break after the last.
+// Why no document was printed. It may have several lines, and no break after the last.
 pub fn refusal(reason: Refusal) -> Text {
   match reason {
+    :output_listed(path) => "standard output is {names.spell(path)}, which a revision lists"
     :not_files(entries) => "only regular files can be evidence, and the folder has these:\n"
       + entries.map(((path, entry)) => "{names.spell(path)}: {describe(entry)}").join("\n")
   }

@@ -93,6 +93,17 @@ expect_exit 2 sh -c '"$PROGRAM" freeze run > /dev/full'
 diff expected run/manifest
 expect_exit 0 "$PROGRAM" check run run/manifest
 
+# So may a draft, but not over a file of the chain, or over a document.
+mv run/logs run/bench
+"$PROGRAM" draft run run/manifest > run/amendment-1
+printf 'amendment 1 with 1 change\nmove logs/run 1.log -> bench/run 1.log\n' | diff - run/amendment-1
+expect_exit 0 "$PROGRAM" check --latest 1 run run/manifest run/amendment-1
+for output in plan.txt manifest amendment-1; do
+  expect_exit 2 sh -c '"$PROGRAM" draft run run/manifest run/amendment-1 >> run/'$output
+  expect_text err 'standard output is'
+done
+expect_exit 0 "$PROGRAM" check --latest 1 run run/manifest run/amendment-1
+
 # A pipe in the folder is refused, even if it's the output.
 mkfifo run/pipe
 expect_exit 1 timeout 20 sh -c '"$PROGRAM" freeze run 1<> run/pipe'
