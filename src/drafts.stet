@@ -4,9 +4,10 @@ import ./documents { Action }
 import ./fingerprints { Fingerprint }
 import ./steps { Contents }
 import ./surveys { Entry, Survey, Surveyed }
+import ./undos
 import ./verdicts
 
-pub type Refusal = output_listed(path: Text) | not_files(List<(Text, Entry)>)
+pub type Refusal = output_listed(path: Text) | not_files(List<(Text, Entry)>) | undos(List<Action>)
 
 // The files of the folder's manifest.
 pub fn freeze(folder: Surveyed) -> Contents fails Refusal {
@@ -14,13 +15,19 @@ pub fn freeze(folder: Surveyed) -> Contents fails Refusal {
 }
 
 // The changes that take the chain's last valid revision to what the folder holds.
-pub fn draft(chain: Chain, folder: Surveyed) -> List<Action> fails Refusal {
+pub fn draft(chain: Chain, folder: Surveyed, may_undo: Bool) -> List<Action> fails Refusal {
   if folder.output.first_where(path => chain.ever_lists(path)) is some(listed) {
     fail Refusal.output_listed(listed)
   }
 
   found = regular_files(folder.entries, Set.of(verdicts.excused_paths(chain, folder)))
-  changes_between(chain.latest, found)
+  actions = changes_between(chain.latest, found)
+  if not may_undo {
+    undoing = undos.among(actions, chain)
+    if not undoing.is_empty() { fail Refusal.undos(undoing) }
+  }
+
+  actions
 }
 
 fn regular_files(entries: Survey, left_out: Set<Text>) -> Contents fails Refusal {

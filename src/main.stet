@@ -33,6 +33,7 @@ data ListOptions {
 
 data DraftOptions {
   latest: RevisionNumber?,  // the revision that the given chain must end at; the manifest is 0
+  undo: Bool,               // allow lines that reverse earlier amendments
 }
 
 type RevisionNumber = Int where it >= 0
@@ -167,7 +168,7 @@ fn draft(folder: Path, manifest: cli.File, amendments: [cli.File], options: Draf
   }
 
   found = surveys.survey(folder, given, output)
-  actions = drafts.draft(chain, found)
+  actions = drafts.draft(chain, found, options.undo)
   print(reports.amendment_text(chain.last() + 1, actions))
   passed
 }
@@ -178,7 +179,7 @@ fn refuse(refusal: drafts.Refusal) -> u8 {
   io.print_error("evidence: {reports.refusal(refusal)}")
   match refusal {
     :output_listed(_) => no_verdict
-    :not_files(_) => failed
+    :not_files(_) | :undos(_) => failed
   }
 }
 

@@ -985,3 +985,53 @@ test "a draft isn't printed into one of its own documents" with scenarios {
     expect run_command("draft e {output}") == refusal("standard output is one of the documents")
   })
 }
+
+fn refusal_of_undos(lines: Str) -> CommandResult {
+  CommandResult {
+    exit_code: 1,
+    stderr: "evidence: these lines would reverse earlier amendments, so they need --undo:\n{lines}",
+  }
+}
+
+test "a forgotten replacement is drafted only with --undo, though its file was moved"
+    with scenarios {
+  with_documents(() => {
+    write_moved_plan("plan\n")
+    expect run_command("draft run m a1 a2")
+      == refusal_of_undos("replace 134999544 5 docs/plan.txt\n")
+    expect run_command("draft --undo run m a1 a2")
+      == CommandResult { stdout: "amendment 3 with 1 change\nreplace 134999544 5 docs/plan.txt\n" }
+  })
+}
+
+test "a refusal gives each undo, and no other line" with scenarios {
+  with_documents(() => {
+    write_file("m", "134999544 5 plan.txt\n1191613487 3 run.log\n")
+    write_file("a1", "amendment 1\nadd 3788252777 9 rerun.log\n")
+    write_file("run/plan.txt", "plan\n")
+    write_file("run/run.log", "ok\n")
+    write_file("run/summary.txt", "all good\n")
+    expect run_command("draft run m a1") == refusal_of_undos("withdraw rerun.log\n")
+
+    write_file("a2", "amendment 2\n" + `move run.log -> "x\x0a\\"`)
+    expect run_command("draft run m a1 a2")
+      == refusal_of_undos("withdraw rerun.log\n" + `move "x\x0a\\" -> run.log` + "\n")
+  })
+}
+
+test "--undo doesn't get past any other refusal" with scenarios {
+  with_documents(() => {
+    write_moved_plan("better plan\n")
+    expect run_command("draft --undo --latest 2 run m a1") == CommandResult {
+      exit_code: 1,
+      stderr: "evidence: the chain is broken: amendment 2 is missing\n",
+    }
+
+    write_original()
+    add_link_and_pipe()
+    expect run_command("draft --undo e m a1 a2") == refusal_of_link_and_pipe()
+    redirect_output("e/plan.txt")
+    expect run_command("draft --undo e m a1 a2")
+      == refusal("standard output is plan.txt, which a revision lists")
+  })
+}

@@ -38,6 +38,8 @@ pub fn refusal(reason: Refusal) -> Text {
     :output_listed(path) => "standard output is {names.spell(path)}, which a revision lists"
     :not_files(entries) => "only regular files can be evidence, and the folder has these:\n"
       + entries.map(((path, entry)) => "{names.spell(path)}: {describe(entry)}").join("\n")
+    :undos(actions) => "these lines would reverse earlier amendments, so they need --undo:\n"
+      + actions.map(change_line).join("\n")
   }
 }
 
