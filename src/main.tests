@@ -1035,3 +1035,62 @@ test "--undo doesn't get past any other refusal" with scenarios {
       == refusal("standard output is plan.txt, which a revision lists")
   })
 }
+
+// Few contents, so that many files are taken for moved.
+type Contents = Int where 0 <= it <= 2
+
+fn fill_folder(drawn: [(List<Piece>, Contents)]) {
+  io.remove_tree("e")
+  io.make_folders("e")
+  for path, contents in files_of(drawn.map(((pieces, n)) => (copy pieces, concat(["{n}"])))) {
+    write_file("e/{path}", contents)
+  }
+}
+
+test "a folder passes with each draft, whatever its files are called" (
+  first: Few<(List<Piece>, Contents)>,
+  second: Few<(List<Piece>, Contents)>,
+) with scenarios {
+  with_documents(() => {
+    fill_folder(first)
+    write_file("m", run_command("freeze e").stdout)
+
+    // One file keeps its path and gets other contents, unless a new one is in its way.
+    fill_folder(
+      second + first.first_items(1).map(((pieces, n)) => (copy pieces, Contents((n + 1) % 3)))
+    )
+    write_file("a1", run_command("draft e m").stdout)
+    expect run_command("check --latest 1 e m a1").exit_code == 0
+
+    fill_folder(first)
+    write_file("a2", run_command("draft --undo e m a1").stdout)
+    expect run_command("check --latest 2 e m a1 a2").exit_code == 0
+    expect run_command("list m a1 a2") == run_command("list m")
+  })
+}
+
+test "a folder that changes meanwhile is frozen or drafted as it was, as it is, or not at all"
+    with scenarios {
+  with_documents(() => {
+    write_latest()
+    command = each("freeze e", "draft --undo e m a1 a2")
+    before = run_command(command)
+    operation = each(1..=60)
+    (printed, changed) = sim.pause_at_file_operation(
+      operation,
+      1m,
+      () => run_command(command),
+      _ => {
+        _ = tasks.sleep(1s)
+        inflict(:rewritten)
+        rewrite("e/plan.txt", "x")
+      },
+    )
+
+    if operation == 60 { expect changed is none }  // No operation was left out.
+    refusals = ["logs/run-1.log", "plan.txt"].map(
+      path => refusal("e/{path}: it has changed since it was read")
+    )
+    expect printed == before or printed == run_command(command) or refusals.has(printed)
+  })
+}
