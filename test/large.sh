@@ -21,6 +21,24 @@ code=0
 [ "$(grep -c 'carried out fully' out)" = 1000 ]
 [ "$(grep -c 'never carried out' out)" = 1000 ]
 
+# A draft would move the other half back, so each of its lines is an undo.
+code=0
+"$PROGRAM" draft many manifest chain/* > out 2> err || code=$?
+[ "$code" = 1 ]
+[ ! -s out ]
+"$PROGRAM" draft --undo many manifest chain/* > many/draft
+[ "$(head -n 1 many/draft)" = 'amendment 2001 with 1000 changes' ]
+[ "$(tail -n +2 err)" = "$(tail -n +2 many/draft)" ]
+"$PROGRAM" check --latest 2001 many manifest chain/* many/draft > out
+rm many/draft
+
+# A folder of files with the same contents is renamed, and each keeps its own name.
+"$PROGRAM" freeze many > manifest
+mv many/old many/renamed
+"$PROGRAM" draft many manifest > draft
+[ "$(grep -c '^move old/\([0-9]*\) -> renamed/\1$' draft)" = 19000 ]
+"$PROGRAM" check --latest 1 many manifest draft > out
+
 # Each amendment moves the same file on, and it's lost. All but the last say where it ends up.
 mkdir lost trail
 echo '4294967295 0 0' > manifest
@@ -39,6 +57,7 @@ mkdir deep
 (cd deep && mkdir -p "$path" && find . -type d -empty -execdir touch {}/file \;)
 echo "4294967295 0 ${path}file" > manifest
 "$PROGRAM" check deep manifest > out
+"$PROGRAM" freeze deep | cmp - manifest
 rm -r deep
 
 # The file is sparse, so it takes no room.
@@ -47,3 +66,4 @@ truncate -s 4100M huge/capture.bin
 printf 'end' >> huge/capture.bin
 (cd huge && cksum capture.bin) > manifest
 "$PROGRAM" check huge manifest > out
+"$PROGRAM" freeze huge | cmp - manifest

@@ -104,6 +104,12 @@ for output in plan.txt manifest amendment-1; do
 done
 expect_exit 0 "$PROGRAM" check --latest 1 run run/manifest run/amendment-1
 
+# Neither command changes anything.
+find run -printf '%p %s %C@\n' > before
+expect_exit 0 "$PROGRAM" freeze run
+expect_exit 0 "$PROGRAM" draft run run/manifest run/amendment-1
+find run -printf '%p %s %C@\n' | diff before -
+
 # A pipe in the folder is refused, even if it's the output.
 mkfifo run/pipe
 expect_exit 1 timeout 20 sh -c '"$PROGRAM" freeze run 1<> run/pipe'
