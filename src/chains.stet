@@ -32,7 +32,7 @@ pub spec fn is_ever_listed(revisions: [Steps], path: Str) -> Bool {
 }
 
 // Whether the last of `revisions` is the one before it, changed just as `amendment` says.
-spec fn ends_with(revisions: [Steps], amendment: Amendment) -> Bool {
+pub spec fn ends_with(revisions: [Steps], amendment: Amendment) -> Bool {
   if revisions.is_empty() { return false }
   before = revisions[..revisions.size - 1]
   (every change in amendment.changes { is_applied(change.action, before, revisions) })

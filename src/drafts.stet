@@ -1,26 +1,89 @@
 // Works out the documents that `freeze` and `draft` print, or why they can't.
-import ./chains { Chain }
-import ./documents { Action }
+import ./chains { Chain, is_ever_listed }
+import ./documents { Action, Amendment, Change }
 import ./fingerprints { Fingerprint }
-import ./steps { Contents, fills, takes }
+import ./matching { holds }
+import ./steps { Contents, Steps, expected, fills, takes }
 import ./surveys { Entry, Survey, Surveyed }
 import ./undos
-import ./verdicts
+import ./verdicts { is_excused }
 
 pub type Refusal = output_listed(path: Text) | not_files(List<(Text, Entry)>) | undos(List<Action>)
 
+spec fn has_only_files(entries: Survey) -> Bool {
+  every _, entry in entries { entry is :file(_) }
+}
+
+// Whether `found` is all that the folder holds, apart from what a check would leave out.
+spec fn is_evidence(found: Contents, chain: Chain, folder: Surveyed) -> Bool {
+  every path: Text {
+    if is_excused(chain, folder, path) {
+      not found.has(path)
+    } else {
+      holds(folder.entries, path, found.get(path))
+    }
+  }
+}
+
 // The files of the folder's manifest.
 pub fn freeze(folder: Surveyed) -> Contents fails Refusal {
+  claim succeeds == has_only_files(folder.entries)
+  claim if succeeds {
+    every path: Text {
+      if folder.documents.has(path) {
+        not result.has(path)
+      } else {
+        holds(folder.entries, path, result.get(path))
+      }
+    }
+  }
+
   regular_files(folder.entries, Set.of(folder.documents))
 }
 
 // The changes that take the chain's last valid revision to what the folder holds.
 pub fn draft(chain: Chain, folder: Surveyed, may_undo: Bool) -> List<Action> fails Refusal {
+  claim if succeeds {
+    any found: Contents {
+      is_evidence(found, chain, folder) and is_difference(result, chain.latest, found)
+    }
+  }
+
+  claim if succeeds and not may_undo {
+    every action in result { not undos.is_undo(action, chain.revisions) }
+  }
+
+  // A folder that was left at an earlier revision gets no change drafted, unless that's asked for.
+  claim if succeeds and not may_undo {
+    every number in 0..chain.last() {
+      result.is_empty() or not every path: Text {
+        is_excused(chain, folder, path)
+          or holds(folder.entries, path, expected(chain.revisions[..number + 1], path))
+      }
+    }
+  }
+
+  // Each refusal is for its reason, and the first that applies is given.
+  claim if (any path in folder.output { is_ever_listed(chain.revisions, path) }) {
+    fails :output_listed(_)
+  } else if not has_only_files(folder.entries) {
+    fails :not_files(_)
+  } else {
+    succeeds
+      or (not may_undo
+        and fails :undos(lines)
+        and not lines.is_empty()
+        and any changes_between(_, _) returned actions {
+          lines == actions.filter(action => undos.is_undo(action, chain.revisions))
+        })
+  }
+
   if folder.output.first_where(path => chain.ever_lists(path)) is some(listed) {
     fail Refusal.output_listed(listed)
   }
 
   found = regular_files(folder.entries, Set.of(verdicts.excused_paths(chain, folder)))
+  prove is_evidence(found, chain, folder)
   actions = changes_between(chain.latest, found)
   if not may_undo {
     undoing = undos.among(actions, chain)
@@ -30,8 +93,99 @@ pub fn draft(chain: Chain, folder: Surveyed, may_undo: Bool) -> List<Action> fai
   actions
 }
 
+// A draft takes no file that's absent, takes none twice and leaves no two at one path. Once it has
+// made the chain's next revision, the folder passes.
+pub proof fn folder_passes(
+  chain: Chain,
+  folder: Surveyed,
+  may_undo: Bool,
+  amendment: Amendment,
+  next: Chain,
+) {
+  require amendment.changes.map(change => change.action) == draft(chain, folder, may_undo)
+  claim steps.is_possible(chain.latest, amendment.changes)
+  claim if next.broken is none
+      and chains.ends_with(next.revisions, amendment)
+      and identical(next.revisions[..next.last()], chain.revisions) {
+    verdicts.should_pass(next, folder)
+  }
+
+  actions = amendment.changes.map(change => change.action)
+  prove every found: Contents {
+    if is_difference(actions, chain.latest, found) {
+      steps.is_possible(chain.latest, amendment.changes)
+    }
+  } by {
+    difference_is_possible(amendment.changes, chain.latest, found)
+  }
+
+  if next.broken is none
+      and chains.ends_with(next.revisions, amendment)
+      and identical(next.revisions[..next.last()], chain.revisions) {
+    prove every found: Contents {
+      if is_evidence(found, chain, folder) and is_difference(actions, chain.latest, found) {
+        verdicts.should_pass(next, folder)
+      }
+    } by {
+      prove every path: Text { next.latest.get(path) == found.get(path) } by {
+        difference_leads_there(amendment, next.revisions, chain.latest, found, path)
+      }
+
+      prove every path: Text {
+        if is_excused(chain, folder, path) { is_excused(next, folder, path) }
+      }
+    }
+  }
+}
+
+proof fn difference_is_possible(changes: [Change], latest: Contents, found: Contents) {
+  require is_difference(changes.map(change => change.action), latest, found)
+  claim steps.is_possible(latest, changes)
+
+  prove every path: Text {
+    named = times_named(changes.map(change => change.action), path)
+    changes.count(change => takes(change.action, path))
+        == (if latest.has(path) { named } else { 0 })
+      and changes.count(change => fills(change.action, path))
+        == (if found.has(path) { named } else { 0 })
+  } by {
+    counts_agree(changes, latest, found, path)
+  }
+}
+
+// A true line takes a path that it names if a file was there, and fills it if one is there now.
+proof fn counts_agree(changes: [Change], latest: Contents, found: Contents, path: Str) {
+  require every change in changes { is_true(change.action, latest, found) }
+  claim changes.count(change => takes(change.action, path))
+    == if latest.has(path) { times_named(changes.map(change => change.action), path) } else { 0 }
+  claim changes.count(change => fills(change.action, path))
+    == if found.has(path) { times_named(changes.map(change => change.action), path) } else { 0 }
+
+  if not changes.is_empty() {
+    counts_agree(changes[..changes.size - 1], latest, found, path)
+  }
+}
+
+proof fn difference_leads_there(
+  amendment: Amendment,
+  revisions: [Steps],
+  latest: Contents,
+  found: Contents,
+  path: Text,
+) {
+  require is_difference(amendment.changes.map(change => change.action), latest, found)
+  require chains.ends_with(revisions, amendment)
+  require every other: Text {
+    latest.get(other) == expected(revisions[..revisions.size - 1], other)
+  }
+
+  claim expected(revisions, path) == found.get(path)
+
+  counts_agree(amendment.changes, latest, found, path)
+}
+
 fn regular_files(entries: Survey, left_out: Set<Text>) -> Contents fails Refusal {
-  claim succeeds == every _, entry in entries { entry is :file(_) }
+  claim succeeds == has_only_files(entries)
   claim if succeeds {
     every path: Text {
       result.get(path)

@@ -152,12 +152,42 @@ fn list(chain: Chain, revision: RevisionNumber?) -> u8 {
 }
 
 fn freeze(folder: Path) -> u8 {
+  // All that's printed is the manifest of what the survey found, and a refusal prints nothing.
+  claim before print(text) {
+    any surveys.survey(surveyed, _, _) returned found {
+      surveyed == folder and text == reports.listing(drafts.freeze(found))
+    }
+  }
+
+  claim if succeeds { result == 0 and print.calls.size == 1 }
+
   files = drafts.freeze(surveys.survey(folder, output: identify_output()))
   print(reports.listing(files))
   passed
 }
 
 fn draft(folder: Path, manifest: cli.File, amendments: [cli.File], options: DraftOptions) -> u8 {
+  // All that's printed is the draft for an unbroken chain, and for what the survey found.
+  claim before print(text) {
+    any read_chain(original, later, due) returned chain {
+      any surveys.survey(surveyed, _, _) returned found {
+        identical(original, manifest)
+          and identical(later, amendments)
+          and due == options.latest
+          and surveyed == folder
+          and chain.broken is none
+          and text == reports.amendment_text(
+            chain.revisions.size,
+            drafts.draft(chain, found, options.undo),
+          )
+      }
+    }
+  }
+
+  claim if succeeds {
+    print.calls.size == if result == 0 { 1 } else { 0 }
+  }
+
   chain = read_chain(manifest, amendments, options.latest)
   if chain.describe_break() is some(reason) { return refuse_broken_chain(reason) }
 
