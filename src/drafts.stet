@@ -115,8 +115,6 @@ pub proof fn folder_passes(
     if is_difference(actions, chain.latest, found) {
       steps.is_possible(chain.latest, amendment.changes)
     }
-  } by {
-    difference_is_possible(amendment.changes, chain.latest, found)
   }
 
   if next.broken is none
@@ -135,21 +133,6 @@ pub proof fn folder_passes(
         if is_excused(chain, folder, path) { is_excused(next, folder, path) }
       }
     }
-  }
-}
-
-proof fn difference_is_possible(changes: [Change], latest: Contents, found: Contents) {
-  require is_difference(changes.map(change => change.action), latest, found)
-  claim steps.is_possible(latest, changes)
-
-  prove every path: Text {
-    named = times_named(changes.map(change => change.action), path)
-    changes.count(change => takes(change.action, path))
-        == (if latest.has(path) { named } else { 0 })
-      and changes.count(change => fills(change.action, path))
-        == (if found.has(path) { named } else { 0 })
-  } by {
-    counts_agree(changes, latest, found, path)
   }
 }
 
@@ -313,10 +296,6 @@ fn only_in(files: Contents, others: Contents) -> Map<Rank, Text> {
     invariant every rank, _ in ranked { rank.earlier < (counts.get(rank.file) else 0) }
     invariant every other: Text {
       paths[..done].has(other) == any _, seen in ranked { seen == other }
-    }
-
-    invariant every rank, seen in ranked {
-      every other_rank, other in ranked { other != seen or other_rank == rank }
     }
 
     prove not paths[..done].has(path)
