@@ -160,6 +160,8 @@ fn freeze(folder: Path) -> u8 {
   }
 
   claim if succeeds { result == 0 and print.calls.size == 1 }
+  claim never uses Stdout except [print]
+  claim never uses Console except [print]
 
   files = drafts.freeze(surveys.survey(folder, output: identify_output()))
   print(reports.listing(files))
@@ -187,6 +189,9 @@ fn draft(folder: Path, manifest: cli.File, amendments: [cli.File], options: Draf
   claim if succeeds {
     print.calls.size == if result == 0 { 1 } else { 0 }
   }
+
+  claim never uses Stdout except [print]
+  claim never uses Console except [print]
 
   chain = read_chain(manifest, amendments, options.latest)
   if chain.describe_break() is some(reason) { return refuse_broken_chain(reason) }
