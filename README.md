@@ -2,10 +2,13 @@
 
 Checks a folder of test evidence against a manifest and its chain of amendments. It says which
 revision the folder really matches, which amendments were carried out fully, partly or never, and
-which files no revision explains. It runs on Linux, and only reads.
+which files no revision explains. It can also print those documents for you. It runs on Linux, and
+only reads.
 
     evidence check [--latest N] FOLDER MANIFEST [AMENDMENT...]
     evidence list [--revision N] MANIFEST [AMENDMENT...]
+    evidence freeze FOLDER
+    evidence draft [--latest N] [--undo] FOLDER MANIFEST [AMENDMENT...]
 
 `check` exits with 0 if the chain is valid and the folder is exactly its latest revision, and with 1
 if not. `list` needs no folder. It prints a revision's files as a manifest, or exits with 1 if the
@@ -23,17 +26,26 @@ To build it, run `stet build`, and put tmp/main on your PATH as `evidence`.
 mkdir run
 echo 'plan' > run/plan.txt
 echo 'draft' > run/draft.txt
-(cd run && find . -type f -exec cksum {} +) > manifest
+evidence freeze run > run/manifest
 
 echo 'better plan' > run/plan.txt
-echo 'oops' > run/notes.txt
-cat > amendment-1 <<END
-amendment 1
-replace $(cd run && cksum plan.txt)
-withdraw draft.txt
-END
+rm run/draft.txt
+evidence draft run run/manifest > run/amendment-1
+cat run/amendment-1
+```
 
-evidence check run manifest amendment-1
+```text
+amendment 1 with 2 changes
+withdraw draft.txt
+replace 1126285821 12 plan.txt
+```
+
+Later, the withdrawn file comes back, with a stray one:
+
+```sh
+echo 'draft' > run/draft.txt
+echo 'oops' > run/notes.txt
+evidence check --latest 1 run run/manifest run/amendment-1
 ```
 
 ```text
@@ -52,7 +64,22 @@ Differences from revision 1
 Files that no revision explains
   notes.txt: checksum 3276391223 and size 5
 
+Left out, as documents of this check
+  amendment-1
+  manifest
+
 FAIL: the folder matches no revision, and is closest to 1 (2 differences). The latest is 1.
+```
+
+A new draft won't cover that up:
+
+```sh
+evidence draft run run/manifest run/amendment-1
+```
+
+```text
+evidence: these lines would reverse earlier amendments, so they need --undo:
+add 1917095873 6 draft.txt
 ```
 
 ## The documents
@@ -69,11 +96,11 @@ catches accidents, but not a forgery. The manifest is revision 0, and amendment 
 
 The count is optional, and may be followed by `change` or `changes`. An amendment that gives one
 must have exactly that many add, replace, move and withdraw lines, and a line break after the last.
-If not, both commands refuse it, and exit with 2.
+If not, it's refused, with exit code 2.
 
 A path is relative to the folder and may have spaces. One that begins with a quote, or has a line
 break, a carriage return or an arrow, goes in double quotes, inside which `\\`, `\"` and `\xHH` are
-escapes. `cksum` doesn't quote such names, so edit their lines by hand.
+escapes. `freeze` and `draft` quote such names, but `cksum` doesn't.
 
 An amendment's lines take effect together, so two files can swap places. The chain is invalid from
 the first amendment that:
@@ -85,6 +112,40 @@ the first amendment that:
 
 The folder is still compared with the revisions before that one.
 
+## Freezing and drafting
+
+`freeze` prints a folder's manifest, in the form and order that `list` uses. `draft` prints the next
+amendment, with its count, which takes the latest revision to what the folder holds. It treats the
+documents and `--latest` as `check` does, and leaves out the same files. Its lines are in the order
+of their first paths.
+
+- A path that's in both, with other contents, is replaced, and is never part of a move.
+- A path that's gone and a new one with the same checksum and size make a move. If several have
+  those contents, the first gone goes to the first new, and so on. **This is a guess,** since the
+  folder can't show which file went where, so read a draft's moves before you issue it.
+- Any other path that's gone is withdrawn, and any other new one is added.
+
+If an amendment wasn't carried out, a draft would just reverse it, and the folder would pass. So
+without `--undo`, a draft is refused if any of its lines is an *undo*, and the message gives those
+lines. An undo is a line that:
+
+- adds, replaces or moves a file, so that a path gets contents that an earlier revision had there
+- adds or replaces with contents that an earlier revision had anywhere, and the latest has nowhere
+- withdraws a path that an earlier revision lacked
+
+Standard output may be a regular file in the folder, which is then left out. Use `>` for that. A
+file that's written through a pipe, as by `tee`, can't be told from evidence. The shell empties the
+file before the command starts, so a refusal can't save one that you named by mistake.
+
+A refusal prints nothing on standard output. The first of these that applies gives its exit code:
+
+1. Bad arguments, or documents that `check` gives no report on: 2.
+2. A broken chain: 1.
+3. A folder that can't be read in full or is seen to change, or output that's at a path that some
+   revision lists or is one of the given documents: 2.
+4. Links, pipes, sockets or devices in the folder: 1.
+5. An undo, without `--undo`: 1.
+
 ## What can go unnoticed
 
 - Without `--latest`, nothing shows that the last amendments were left off. A folder that still
@@ -94,6 +155,8 @@ The folder is still compared with the revisions before that one.
   reads as one with no changes.
 - A manifest has no count. If it loses its last lines, a folder that lacks those files passes, and
   an empty folder passes with an empty manifest.
+- A draft records what's there. A lost or damaged file is drafted as withdrawn or replaced, unless
+  that's an undo.
 
 ## How an amendment is judged
 
@@ -154,7 +217,26 @@ Of the findings that go into the report, about the files that aren't left out:
 - The path that a step's file is "later moved to" is where the last of those moves puts it. That
   each single move is recorded with the right path is only tested, here and above.
 
-The program never changes a file.
+Of `freeze` and `draft`, given all that the survey found, and which of those files it took for
+documents or for the output:
+
+- The manifest's files are just the folder's, apart from the output. It's refused exactly when
+  there's a link, pipe, socket or device.
+- Each path at which the folder differs from the latest revision is in just one of a draft's
+  changes, and no other is in any. Each change is true of the folder, and a move is from a path
+  that's gone to a new one with the same contents. Which paths are paired, that none that could be
+  is left unpaired, and the order are only tested.
+- A draft takes no file that's absent, takes none twice and leaves no two at one path. Once those
+  changes have made the next revision, the folder passes. That the printed text of either document
+  reads back as it was meant, and has no name that's both a file and a folder, is only tested.
+- Without `--undo`, no draft has an undo, and a folder that's exactly an earlier revision gets no
+  draft with any change.
+- A draft is refused for output at a listed path, then for a link or the like, then for its undos,
+  of which the refusal has all and no others. Otherwise the survey gives a draft. The refusals
+  before the survey, and the words and exit codes of them all, are only tested.
+- Nothing is printed on standard output but that manifest, or that draft for an unbroken chain.
+
+The program never changes a file, apart from writing its standard output and error.
 
 ## What's only tested
 
@@ -168,9 +250,11 @@ The program never changes a file.
 - On drawn amendments that are acted out with some lines forgotten: that one isn't called fully
   carried out while its file is required and nowhere to be found, or never carried out while its
   file is where a revision has it. Also that the report asks for a file where it last belongs.
+- On drawn histories, against a slow model: a draft's whole text, and the undos that are refused. On
+  drawn folders with odd names: that the folder passes `check` with what `freeze` and `draft` print.
 - By examples: the rest of the report, that a name can't forge a line of it, which line is blamed
   for an invalid document, and the command line and its exit codes. Checksums are compared with GNU
-  `cksum`'s.
+  `cksum`'s. Telling which file is the output is tried on a simulated disk and on a real one.
 - On a simulated disk: that the survey finds everything, follows no link and tells documents by disk
   and inode. It's tried with failing calls, and with files that are rewritten, added, removed or
   swapped at each of its steps. Links, pipes and odd names are also tried on a real disk.
