@@ -182,6 +182,13 @@ pub fn Chain.ever_lists(self, path: Str) -> Bool {
   @revisions.any(revision => revision.has(path))
 }
 
+// The same for all paths at once, which is quicker if there are many to look up.
+pub fn Chain.listed_paths(self) -> Set<Text> {
+  claim every path: Text { result.has(path) == is_ever_listed(@revisions, path) }
+
+  Set.of(@revisions.flat_map(revision => revision.keys()))
+}
+
 pub fn Chain.contents_at(self, number: Int) -> Contents {
   require 0 <= number < @revisions.size
   claim every path: Text { result.get(path) == expected(@revisions[..number + 1], path) }

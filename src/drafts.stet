@@ -107,7 +107,7 @@ pub proof fn folder_passes(
   claim if next.broken is none
       and chains.ends_with(next.revisions, amendment)
       and identical(next.revisions[..next.last()], chain.revisions) {
-    verdicts.should_pass(next, folder)
+    verdicts.should_pass(next, folder, [])
   }
 
   actions = amendment.changes.map(change => change.action)
@@ -122,7 +122,7 @@ pub proof fn folder_passes(
       and identical(next.revisions[..next.last()], chain.revisions) {
     prove every found: Contents {
       if is_evidence(found, chain, folder) and is_difference(actions, chain.latest, found) {
-        verdicts.should_pass(next, folder)
+        verdicts.should_pass(next, folder, [])
       }
     } by {
       prove every path: Text { next.latest.get(path) == found.get(path) } by {

@@ -25,6 +25,7 @@ type Command =
 
 data CheckOptions {
   latest: RevisionNumber?,  // the revision that the chain must end at; the manifest is 0
+  ignore: FileNames,        // ignore regular files of this name, unless a revision lists them
 }
 
 data ListOptions {
@@ -38,8 +39,13 @@ data DraftOptions {
 
 type RevisionNumber = Int where it >= 0
 
+// AnyText lets a name begin with a dash.
+type FileNames = List<cli.AnyText>
+  where it.all(name => name.text() != "" and not name.text().has('/')),
+    "takes a file's name, which can't be empty or have a slash"
+
 Command is cli.Cli
-CheckOptions is cli.Cli { latest as "--latest N" }
+CheckOptions is cli.Cli { latest as "--latest N", ignore as "--ignore NAME" }
 ListOptions is cli.Cli { revision as "-r --revision N" }
 DraftOptions is cli.Cli { latest as "--latest N" }
 
@@ -102,7 +108,13 @@ fn identify_output() -> Metadata? {
   if output.kind is :file { output } else { none }
 }
 
-fn check(folder: Path, manifest: cli.File, amendments: [cli.File], latest: RevisionNumber?) -> u8 {
+fn check(
+  folder: Path,
+  manifest: cli.File,
+  amendments: [cli.File],
+  latest: RevisionNumber?,
+  ignore: [Text],
+) -> u8 {
   claim if succeeds and result == passed { matching.passes returned true }
   claim before reports.check_report(_, verdict) {
     not verdict.passes or matching.passes returned true
@@ -116,7 +128,7 @@ fn check(folder: Path, manifest: cli.File, amendments: [cli.File], latest: Revis
           and identical(later, amendments)
           and due == latest
           and surveyed == folder
-          and result == if verdicts.should_pass(chain, found) { 0 } else { 1 }
+          and result == if verdicts.should_pass(chain, found, ignore) { 0 } else { 1 }
       }
     }
   }
@@ -132,7 +144,7 @@ fn check(folder: Path, manifest: cli.File, amendments: [cli.File], latest: Revis
 
   chain = read_chain(manifest, amendments, latest)
   found = surveys.survey(folder, identify_documents(manifest, amendments))
-  verdict = verdicts.decide(chain, found)
+  verdict = verdicts.decide(chain, found, ignore)
   print(reports.check_report(chain, verdict))
   if verdict.passes { passed } else { failed }
 }
@@ -224,10 +236,12 @@ fn complain(exit_code: u8, message: Str) -> u8 {
   io.report(exit_code, "evidence: {system.unquoted_line(message)}")
 }
 
+fn texts(names: FileNames) -> List<Text> { names.map(name => name.text()) }
+
 fn run(command: Command) -> u8 {
   match command {
     :check(folder, manifest, amendments, options) =>
-      check(folder.path(), manifest, amendments, options.latest)
+      check(folder.path(), manifest, amendments, options.latest, texts(options.ignore))
     :list(manifest, amendments, options) =>
       list(read_chain(manifest, amendments, none), options.revision)
     :freeze(folder) => freeze(folder.path())

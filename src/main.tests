@@ -1094,3 +1094,166 @@ test "a folder that changes meanwhile is frozen or drafted as it was, as it is, 
     expect printed == before or printed == run_command(command) or refusals.has(printed)
   })
 }
+
+// The folder run, with just the files of its manifest.
+fn write_run() {
+  write_file("manifest", "815791956 4 logs/1.log\n134999544 5 plan.txt\n")
+  write_file("run/logs/1.log", "one\n")
+  write_file("run/plan.txt", "plan\n")
+}
+
+test "check ignores files by name at any depth, and names each once" with scenarios {
+  with_documents(() => {
+    write_run()
+    write_file("run/.DS_Store", "bud1\n")
+    write_file("run/logs/.DS_Store", "bud2\n")
+    write_file("run/photos/rig/Thumbs.db", "thumbs\n")
+    write_file("run/Icon\r", "")
+    options = ["Thumbs.db", ".DS_Store", "Icon\r", "desktop.ini", ".DS_Store"].map(
+      name => "--ignore '{name}'"
+    )
+    expect run_command("check {options.join(" ")} run manifest") == CommandResult {
+      stdout: """
+        Revisions
+          0: matches
+
+        Ignored
+          .DS_Store
+          "Icon\\x0d"
+          logs/.DS_Store
+          photos/rig/Thumbs.db
+
+        PASS: the folder matches revision 0. The latest is 0.
+
+        """,
+    }
+
+    expect run_command("check run manifest").exit_code == 1
+  })
+}
+
+test "only a file's whole name is ignored, as it's spelled, and no folder's" with scenarios {
+  with_documents(() => {
+    write_run()
+    write_file("run/Thumbs.db.bak", "a\n")
+    write_file("run/Thumbs.db/2.log", "two\n")
+    write_file("run/old Thumbs.db", "b\n")
+    write_file("run/thumbs.db", "c\n")
+    write_file("run/Thumbs.db/Thumbs.db", "thumbs\n")
+    expect run_command("check --ignore Thumbs.db --ignore '*.db' run manifest") == CommandResult {
+      exit_code: 1,
+      stdout: """
+        Revisions
+          0: 4 differences
+
+        Differences from revision 0
+          Thumbs.db.bak: not listed in any revision
+          Thumbs.db/2.log: not listed in any revision
+          old Thumbs.db: not listed in any revision
+          thumbs.db: not listed in any revision
+
+        Files that no revision explains
+          Thumbs.db.bak: checksum 2418082923 and size 2
+          Thumbs.db/2.log: checksum 4132719841 and size 4
+          old Thumbs.db: checksum 2454254050 and size 2
+          thumbs.db: checksum 2475711845 and size 2
+
+        Ignored
+          Thumbs.db/Thumbs.db
+
+        FAIL: the folder matches no revision, and is closest to 0 (4 differences). The latest is 0.
+
+        """,
+    }
+  })
+}
+
+test "a document with an ignored name is only left out" with scenarios {
+  with_documents(() => {
+    write_run()
+    io.rename("manifest", "run/manifest")
+    write_file("run/amendment-1", "amendment 1 with 1 change\nreplace 1126285821 12 plan.txt\n")
+    write_file("run/logs/.DS_Store", "bud1\n")
+    options = "--latest 1 --ignore .DS_Store --ignore manifest"
+    expect run_command("check {options} run run/manifest run/amendment-1") == CommandResult {
+      exit_code: 1,
+      stdout: """
+        Revisions
+          0: matches
+          1: 1 difference
+
+        Amendments
+          1: never carried out (1 outstanding)
+
+        Differences from revision 1
+          plan.txt: outdated, still as in revision 0
+
+        Left out, as documents of this check
+          amendment-1
+          manifest
+
+        Ignored
+          logs/.DS_Store
+
+        FAIL: the folder matches revision 0. The latest is 1.
+
+        """,
+    }
+  })
+}
+
+test "a name that matches nothing changes nothing" with scenarios {
+  with_documents(() => {
+    write_run()
+    name = each(".DS_Store", "logs", ".", "..", "-x", `'"plan.txt"'`)
+    expect run_command("check --ignore {name} run manifest") == CommandResult {
+      stdout: "Revisions\n  0: matches\n\nPASS: the folder matches revision 0. The latest is 0.\n",
+    }
+  })
+}
+
+test "ignored files are in list's order, and not a walk's" with scenarios {
+  with_documents(() => {
+    write_run()
+    for path in ["logs/-x", "logs.old/-x", "Z/-x"] { write_file("run/{path}", "") }
+    expect run_command("check --ignore -x run manifest").stdout
+      .contains("Ignored\n  Z/-x\n  logs.old/-x\n  logs/-x\n\nPASS")
+  })
+}
+
+test "a file at a path that a revision lists isn't ignored" with scenarios {
+  with_documents(() => {
+    write_latest()
+    options = "--ignore plan.txt --ignore draft.txt --ignore run.log --ignore photo.png"
+    expect run_command("check {options} e m a1 a2") == run_command("check e m a1 a2")
+
+    // It's altered or outdated, or is still there after it was withdrawn or moved.
+    write_file("e/{each("plan.txt", "photo.png", "draft.txt", "logs/run.log")}", each("b", "c"))
+    checked = run_command("check {options} e m a1 a2")
+    expect checked.exit_code == 1 and checked == run_command("check e m a1 a2")
+  })
+}
+
+test "a link, a pipe or a file that can't be read isn't ignored" with scenarios {
+  with_documents(() => {
+    write_original()
+    add_link_and_pipe()
+    checked = run_command("check --ignore pipe --ignore 'to\nplan' e m")
+    expect checked.exit_code == 1 and checked == run_command("check e m")
+
+    write_file("e/.DS_Store", "")
+    main_host().edit_disk(disk => { disk.denied = ["e/.DS_Store"] })
+    expect run_command("check --ignore .DS_Store e m") == refusal("e/.DS_Store: access is denied")
+  })
+}
+
+test "a name to ignore can't be empty or have a slash, and list takes none" with scenarios {
+  with_documents(() => {
+    write_run()
+    name = each("''", "logs/.DS_Store", "logs/", "/", "./a")
+    for command in ["check --ignore a --ignore {name} run manifest", "list --ignore a manifest"] {
+      refused = run_command(command)
+      expect refused.exit_code == 2 and refused.stdout == "" and refused.stderr.contains("--ignore")
+    }
+  })
+}

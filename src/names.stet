@@ -38,6 +38,9 @@ pub fn parse_pair(field: [u8]) -> (Text, Text) {
   (checked(field[..at]), parse(second))
 }
 
+// The last part of a path.
+pub fn file_name(path: Str) -> Str { path.cut_last('/').1 else path }
+
 // Spells a path so that `parse` reads it back, and so that it can't forge a line of a report or
 // control a terminal.
 pub fn spell(path: Str) -> Text {

@@ -15,6 +15,12 @@ test parse_pair {
   `a -> "b -> c"` => ("a", "b -> c")
 }
 
+test file_name {
+  "a"       => "a"
+  "a/b/.c"  => ".c"
+  `a/b\c d` => `b\c d`
+}
+
 test spell {
   "logs/café 1.txt" => "logs/café 1.txt"
   "a\nPASS"         => `"a\x0aPASS"`

@@ -194,7 +194,7 @@ test "an amendment whose file is where some revision has it was at least begun" 
 // The report's "still to add" and "still to replace" lines, each with its amendment's number.
 fn History.requests(self) -> List<(Int, Text)> {
   chain = @chain()
-  verdict = verdicts.decide(chain, Surveyed { entries: @survey(), documents: [] })
+  verdict = verdicts.decide(chain, Surveyed { entries: @survey(), documents: [] }, [])
   var requests = List<(Int, Text)>(), number = 0
   for line in reports.check_report(chain, verdict).lines() {
     if line.contains("carried out") { number += 1 }

@@ -64,6 +64,7 @@ pub fn check_report(chain: Chain, verdict: Verdict) -> Text {
       "Left out, as documents of this check",
       verdict.left_out.map(path => names.spell(path)),
     ),
+    section("Ignored", verdict.ignored.sorted().map(path => names.spell(path))),
     "{if verdict.passes { "PASS" } else { "FAIL" }}: {summary(chain, counts)}\n",
   ]
 

@@ -226,7 +226,7 @@ fn expect_agreement(chain: Chain, model: Model, folder: Files) {
   }
 
   // The model doesn't say why a chain is broken, which is the first section.
-  verdict = verdicts.decide(chain, surveys.Surveyed { entries: survey, documents: [] })
+  verdict = verdicts.decide(chain, surveys.Surveyed { entries: survey, documents: [] }, [])
   reason = chain.describe_break().map(text => "Broken chain\n  {text}\n\n") else ""
   expect check_report(chain, verdict)
     == reason + model_report(model, folder, counts, closest, amendments)

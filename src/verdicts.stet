@@ -1,13 +1,16 @@
-// Decides which of the folder's files are left out as documents, and whether the rest pass.
+// Decides which of the folder's files are left out as documents or ignored, and whether the rest
+// pass.
 import ./chains { Chain, is_ever_listed }
 import ./matching { holds }
+import ./names
 import ./steps { expected }
 import ./surveys { Survey, Surveyed }
 
-// `evidence` is all that the folder holds, apart from what's left out.
+// `evidence` is all that the folder holds, apart from what's left out or ignored.
 pub type Verdict {
   pub readonly evidence: Survey,
   pub readonly left_out: List<Text>,
+  pub readonly ignored: List<Text>,
   pub readonly passes: Bool,
 }
 
@@ -18,9 +21,20 @@ pub spec fn is_excused(chain: Chain, folder: Surveyed, path: Str) -> Bool {
     and not is_ever_listed(chain.revisions, path)
 }
 
-pub spec fn should_pass(chain: Chain, folder: Surveyed) -> Bool {
+// `ignore` has the names that were given to --ignore. A path that a revision lists is never
+// ignored, or a withdrawn or altered file could pass.
+pub spec fn is_ignored(chain: Chain, folder: Surveyed, ignore: [Text], path: Str) -> Bool {
+  ignore.has(names.file_name(path))
+    and folder.entries.get(path) is some(:file(_))
+    and not folder.documents.has(path)
+    and not is_ever_listed(chain.revisions, path)
+}
+
+pub spec fn should_pass(chain: Chain, folder: Surveyed, ignore: [Text]) -> Bool {
   chain.broken is none and chain.revisions.size > 0 and every path: Text {
-    is_excused(chain, folder, path) or holds(folder.entries, path, expected(chain.revisions, path))
+    is_excused(chain, folder, path)
+      or is_ignored(chain, folder, ignore, path)
+      or holds(folder.entries, path, expected(chain.revisions, path))
   }
 }
 
@@ -32,18 +46,41 @@ pub fn excused_paths(chain: Chain, folder: Surveyed) -> List<Text> {
   )
 }
 
-pub fn decide(chain: Chain, take folder: Surveyed) -> Verdict {
-  claim result.passes == should_pass(chain, old folder)
+pub fn ignored_paths(chain: Chain, folder: Surveyed, ignore: [Text]) -> List<Text> {
+  claim every path: Text { result.has(path) == is_ignored(chain, folder, ignore, path) }
+
+  if ignore.is_empty() { return [] }
+  listed = chain.listed_paths()
+  documents = Set.of(folder.documents)
+  folder.entries.keys().filter(path => {
+    ignore.has(names.file_name(path))
+      and folder.entries[path] is :file(_)
+      and not documents.has(path)
+      and not listed.has(path)
+  })
+}
+
+pub fn decide(chain: Chain, take folder: Surveyed, ignore: [Text]) -> Verdict {
+  claim result.passes == should_pass(chain, old folder, ignore)
   claim every path: Text {
     result.left_out.has(path) == is_excused(chain, old folder, path)
   }
 
   claim every path: Text {
-    result.evidence.get(path)
-      == if result.left_out.has(path) { none } else { (old folder).entries.get(path) }
+    result.ignored.has(path) == is_ignored(chain, old folder, ignore, path)
   }
 
-  // Whichever files are documents, no link or pipe passes, and no required file is lacking.
+  claim every path: Text {
+    result.evidence.get(path)
+      == if result.left_out.has(path) or result.ignored.has(path) {
+        none
+      } else {
+        (old folder).entries.get(path)
+      }
+  }
+
+  // Whichever files are documents, and whichever names are ignored, no link or pipe passes, and no
+  // required file is lacking or altered.
   claim if result.passes {
     (every _, found in (old folder).entries { found is :file(_) })
       and every path, file in chain.latest { (old folder).entries.get(path) == :file(file) }
@@ -57,11 +94,13 @@ pub fn decide(chain: Chain, take folder: Surveyed) -> Verdict {
   }
 
   left_out = excused_paths(chain, folder)
+  ignored = ignored_paths(chain, folder, ignore)
+  set_aside = left_out + ignored
   var evidence = take folder.entries
-  for done, path in left_out {
+  for done, path in set_aside {
     invariant every other: Text {
       evidence.get(other)
-        == if left_out[..done].has(other) { none } else { (old folder).entries.get(other) }
+        == if set_aside[..done].has(other) { none } else { (old folder).entries.get(other) }
     }
 
     _ = evidence.swap_remove(path)
@@ -69,5 +108,5 @@ pub fn decide(chain: Chain, take folder: Surveyed) -> Verdict {
 
   prove every path: Text { left_out.has(path) == is_excused(chain, old folder, path) }
   passes = matching.passes(chain, evidence)
-  Verdict { evidence, left_out, passes }
+  Verdict { evidence, left_out, ignored, passes }
 }
