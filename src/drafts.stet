@@ -3,10 +3,11 @@ import ./chains { Chain, is_ever_listed }
 import ./documents { Action, Amendment, Change }
 import ./fingerprints { Fingerprint }
 import ./matching { holds }
+import ./names
 import ./steps { Contents, Steps, expected, fills, takes }
 import ./surveys { Entry, Survey, Surveyed }
 import ./undos
-import ./verdicts { is_excused }
+import ./verdicts { is_excused, is_ignored }
 
 pub type Refusal = output_listed(path: Text) | not_files(List<(Text, Entry)>) | undos(List<Action>)
 
@@ -14,10 +15,10 @@ spec fn has_only_files(entries: Survey) -> Bool {
   every _, entry in entries { entry is :file(_) }
 }
 
-// Whether `found` is all that the folder holds, apart from what a check would leave out.
-spec fn is_evidence(found: Contents, chain: Chain, folder: Surveyed) -> Bool {
+// Whether `found` is all that the folder holds, apart from what a check would leave out or ignore.
+spec fn is_evidence(found: Contents, chain: Chain, folder: Surveyed, ignore: [Text]) -> Bool {
   every path: Text {
-    if is_excused(chain, folder, path) {
+    if is_excused(chain, folder, path) or is_ignored(chain, folder, ignore, path) {
       not found.has(path)
     } else {
       holds(folder.entries, path, found.get(path))
@@ -26,11 +27,11 @@ spec fn is_evidence(found: Contents, chain: Chain, folder: Surveyed) -> Bool {
 }
 
 // The files of the folder's manifest.
-pub fn freeze(folder: Surveyed) -> Contents fails Refusal {
+pub fn freeze(folder: Surveyed, ignore: [Text]) -> Contents fails Refusal {
   claim succeeds == has_only_files(folder.entries)
   claim if succeeds {
     every path: Text {
-      if folder.documents.has(path) {
+      if folder.documents.has(path) or ignore.has(names.file_name(path)) {
         not result.has(path)
       } else {
         holds(folder.entries, path, result.get(path))
@@ -38,14 +39,16 @@ pub fn freeze(folder: Surveyed) -> Contents fails Refusal {
     }
   }
 
-  regular_files(folder.entries, Set.of(folder.documents))
+  ignored = verdicts.files_named(folder.entries, ignore)
+  regular_files(folder.entries, Set.of(folder.documents + ignored))
 }
 
 // The changes that take the chain's last valid revision to what the folder holds.
-pub fn draft(chain: Chain, folder: Surveyed, may_undo: Bool) -> List<Action> fails Refusal {
+pub fn draft(chain: Chain, folder: Surveyed, ignore: [Text], may_undo: Bool) -> List<Action>
+    fails Refusal {
   claim if succeeds {
     any found: Contents {
-      is_evidence(found, chain, folder) and is_difference(result, chain.latest, found)
+      is_evidence(found, chain, folder, ignore) and is_difference(result, chain.latest, found)
     }
   }
 
@@ -58,6 +61,7 @@ pub fn draft(chain: Chain, folder: Surveyed, may_undo: Bool) -> List<Action> fai
     every number in 0..chain.last() {
       result.is_empty() or not every path: Text {
         is_excused(chain, folder, path)
+          or is_ignored(chain, folder, ignore, path)
           or holds(folder.entries, path, expected(chain.revisions[..number + 1], path))
       }
     }
@@ -82,8 +86,9 @@ pub fn draft(chain: Chain, folder: Surveyed, may_undo: Bool) -> List<Action> fai
     fail Refusal.output_listed(listed)
   }
 
-  found = regular_files(folder.entries, Set.of(verdicts.excused_paths(chain, folder)))
-  prove is_evidence(found, chain, folder)
+  set_aside = verdicts.excused_paths(chain, folder) + verdicts.ignored_paths(chain, folder, ignore)
+  found = regular_files(folder.entries, Set.of(set_aside))
+  prove is_evidence(found, chain, folder, ignore)
   actions = changes_between(chain.latest, found)
   if not may_undo {
     undoing = undos.among(actions, chain)
@@ -94,20 +99,21 @@ pub fn draft(chain: Chain, folder: Surveyed, may_undo: Bool) -> List<Action> fai
 }
 
 // A draft takes no file that's absent, takes none twice and leaves no two at one path. Once it has
-// made the chain's next revision, the folder passes.
+// made the chain's next revision, the folder passes with the same names ignored.
 pub proof fn folder_passes(
   chain: Chain,
   folder: Surveyed,
+  ignore: [Text],
   may_undo: Bool,
   amendment: Amendment,
   next: Chain,
 ) {
-  require amendment.changes.map(change => change.action) == draft(chain, folder, may_undo)
+  require amendment.changes.map(change => change.action) == draft(chain, folder, ignore, may_undo)
   claim steps.is_possible(chain.latest, amendment.changes)
   claim if next.broken is none
       and chains.ends_with(next.revisions, amendment)
       and identical(next.revisions[..next.last()], chain.revisions) {
-    verdicts.should_pass(next, folder, [])
+    verdicts.should_pass(next, folder, ignore)
   }
 
   actions = amendment.changes.map(change => change.action)
@@ -121,8 +127,8 @@ pub proof fn folder_passes(
       and chains.ends_with(next.revisions, amendment)
       and identical(next.revisions[..next.last()], chain.revisions) {
     prove every found: Contents {
-      if is_evidence(found, chain, folder) and is_difference(actions, chain.latest, found) {
-        verdicts.should_pass(next, folder, [])
+      if is_evidence(found, chain, folder, ignore) and is_difference(actions, chain.latest, found) {
+        verdicts.should_pass(next, folder, ignore)
       }
     } by {
       prove every path: Text { next.latest.get(path) == found.get(path) } by {

@@ -74,7 +74,7 @@ fn surveyed(files: Files) -> Surveyed {
 // What's printed, on standard output or else on standard error after the first line.
 fn printed(chain: Chain, folder: Files, may_undo: Bool) -> Text {
   found = surveyed(folder)
-  actions = draft(chain, found, may_undo) catch e {
+  actions = draft(chain, found, [], may_undo) catch e {
     return "{reports.refusal(e).cut('\n').1 else ""}\n"
   }
 
@@ -100,7 +100,7 @@ test "each draft of a drawn history is as the model has it, and so are its undos
     // A folder that was left at an earlier revision never gets a draft that puts that one back,
     // unless it's the same as the latest.
     for stale in copies.filter(files => files != copies[copies.size - 1]) {
-      expect draft(chain, surveyed(stale), false) fails Refusal.undos(_)
+      expect draft(chain, surveyed(stale), [], false) fails Refusal.undos(_)
     }
 
     amendments.push(amendment)

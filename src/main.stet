@@ -19,7 +19,7 @@ type Command =
   // print a revision's files
   | list(manifest: cli.File, amendments: List<cli.File>, ListOptions)
   // print a folder's manifest
-  | freeze(folder: cli.File)
+  | freeze(folder: cli.File, FreezeOptions)
   // print the amendment that takes the latest revision to what a folder holds
   | draft(folder: cli.File, manifest: cli.File, amendments: List<cli.File>, DraftOptions)
 
@@ -32,9 +32,14 @@ data ListOptions {
   revision: RevisionNumber?,  // which one, if not the latest; the manifest is 0
 }
 
+data FreezeOptions {
+  ignore: FileNames,  // ignore regular files of this name
+}
+
 data DraftOptions {
   latest: RevisionNumber?,  // the revision that the given chain must end at; the manifest is 0
   undo: Bool,               // allow lines that reverse earlier amendments
+  ignore: FileNames,        // ignore regular files of this name, unless a revision lists them
 }
 
 type RevisionNumber = Int where it >= 0
@@ -47,7 +52,8 @@ type FileNames = List<cli.AnyText>
 Command is cli.Cli
 CheckOptions is cli.Cli { latest as "--latest N", ignore as "--ignore NAME" }
 ListOptions is cli.Cli { revision as "-r --revision N" }
-DraftOptions is cli.Cli { latest as "--latest N" }
+FreezeOptions is cli.Cli { ignore as "--ignore NAME" }
+DraftOptions is cli.Cli { latest as "--latest N", ignore as "--ignore NAME" }
 
 const passed: u8 = 0
 const failed: u8 = 1
@@ -163,11 +169,11 @@ fn list(chain: Chain, revision: RevisionNumber?) -> u8 {
   passed
 }
 
-fn freeze(folder: Path) -> u8 {
+fn freeze(folder: Path, ignore: [Text]) -> u8 {
   // All that's printed is the manifest of what the survey found, and a refusal prints nothing.
   claim before print(text) {
     any surveys.survey(surveyed, _, _) returned found {
-      surveyed == folder and text == reports.listing(drafts.freeze(found))
+      surveyed == folder and text == reports.listing(drafts.freeze(found, ignore))
     }
   }
 
@@ -175,7 +181,7 @@ fn freeze(folder: Path) -> u8 {
   claim never uses Stdout except [print]
   claim never uses Console except [print]
 
-  files = drafts.freeze(surveys.survey(folder, output: identify_output()))
+  files = drafts.freeze(surveys.survey(folder, output: identify_output()), ignore)
   print(reports.listing(files))
   passed
 }
@@ -192,7 +198,7 @@ fn draft(folder: Path, manifest: cli.File, amendments: [cli.File], options: Draf
           and chain.broken is none
           and text == reports.amendment_text(
             chain.revisions.size,
-            drafts.draft(chain, found, options.undo),
+            drafts.draft(chain, found, texts(options.ignore), options.undo),
           )
       }
     }
@@ -215,7 +221,7 @@ fn draft(folder: Path, manifest: cli.File, amendments: [cli.File], options: Draf
   }
 
   found = surveys.survey(folder, given, output)
-  actions = drafts.draft(chain, found, options.undo)
+  actions = drafts.draft(chain, found, texts(options.ignore), options.undo)
   print(reports.amendment_text(chain.last() + 1, actions))
   passed
 }
@@ -244,7 +250,7 @@ fn run(command: Command) -> u8 {
       check(folder.path(), manifest, amendments, options.latest, texts(options.ignore))
     :list(manifest, amendments, options) =>
       list(read_chain(manifest, amendments, none), options.revision)
-    :freeze(folder) => freeze(folder.path())
+    :freeze(folder, options) => freeze(folder.path(), texts(options.ignore))
     :draft(folder, manifest, amendments, options) =>
       draft(folder.path(), manifest, amendments, options)
   }

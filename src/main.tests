@@ -1251,9 +1251,75 @@ test "a name to ignore can't be empty or have a slash, and list takes none" with
   with_documents(() => {
     write_run()
     name = each("''", "logs/.DS_Store", "logs/", "/", "./a")
-    for command in ["check --ignore a --ignore {name} run manifest", "list --ignore a manifest"] {
+    for command in [
+      "check --ignore a --ignore {name} run manifest",
+      "freeze --ignore {name} run",
+      "draft --ignore {name} run manifest",
+      "list --ignore a manifest",
+    ] {
       refused = run_command(command)
       expect refused.exit_code == 2 and refused.stdout == "" and refused.stderr.contains("--ignore")
     }
+  })
+}
+
+test "freeze says nothing of an ignored file" with scenarios {
+  with_documents(() => {
+    write_run()
+    write_file("run/.env", "rig=4\n")
+    write_file("run/.DS_Store", "bud1\n")
+    write_file("run/logs/Thumbs.db", "thumbs\n")
+    expect run_command("freeze --ignore .DS_Store --ignore Thumbs.db run") == CommandResult {
+      stdout: "170023272 6 .env\n815791956 4 logs/1.log\n134999544 5 plan.txt\n",
+    }
+  })
+}
+
+test "an ignored file gets no line in a draft, and is never part of a move" with scenarios {
+  with_documents(() => {
+    write_file(
+      "manifest",
+      "4294967295 0 errors.log\n815791956 4 logs/1.log\n134999544 5 plan.txt\n",
+    )
+    write_file("run/bench/1.log", "one\n")
+    write_file("run/plan.txt", "plan\n")
+    write_file("run/.DS_Store", "")
+    write_file("run/bench/.DS_Store", "bud1\n")
+    expect run_command("draft --ignore .DS_Store run manifest") == CommandResult {
+      stdout: "amendment 1 with 2 changes\nwithdraw errors.log\nmove logs/1.log -> bench/1.log\n",
+    }
+  })
+}
+
+test "a file at a path that a revision lists is drafted, whatever its name" with scenarios {
+  with_documents(() => {
+    write_latest()
+    options = "--ignore plan.txt --ignore draft.txt --ignore photo.png"
+    write_file("e/plan.txt", "x")
+    write_file("e/draft.txt", "c")
+    write_file("e/logs/draft.txt", "c")
+    expect run_command("draft {options} e m a1 a2")
+      == refusal_of_undos("add 3895519217 1 draft.txt\n")
+
+    drafted = run_command("draft --undo {options} e m a1 a2")
+    expect drafted == CommandResult {
+      stdout: "amendment 3 with 2 changes\nadd 3895519217 1 draft.txt\nreplace 12738659 1 plan.txt\n",
+    }
+
+    write_file("a3", drafted.stdout)
+    expect run_command("check --latest 3 {options} e m a1 a2 a3").exit_code == 0
+  })
+}
+
+test "--ignore doesn't get past a refusal for a link, a pipe or the output" with scenarios {
+  with_documents(() => {
+    write_original()
+    add_link_and_pipe()
+    options = "--ignore pipe --ignore 'to\nplan' --ignore plan.txt"
+    expect run_command(each("freeze {options} e", "draft {options} e m"))
+      == refusal_of_link_and_pipe()
+    redirect_output("e/plan.txt")
+    expect run_command("draft {options} e m")
+      == refusal("standard output is plan.txt, which a revision lists")
   })
 }

@@ -52,12 +52,22 @@ pub fn ignored_paths(chain: Chain, folder: Surveyed, ignore: [Text]) -> List<Tex
   if ignore.is_empty() { return [] }
   listed = chain.listed_paths()
   documents = Set.of(folder.documents)
-  folder.entries.keys().filter(path => {
-    ignore.has(names.file_name(path))
-      and folder.entries[path] is :file(_)
-      and not documents.has(path)
-      and not listed.has(path)
-  })
+  files_named(folder.entries, ignore)
+    .filter(path => not documents.has(path) and not listed.has(path))
+}
+
+// The paths of the regular files that have one of these names.
+pub fn files_named(entries: Survey, wanted: [Text]) -> List<Text> {
+  claim every path: Text {
+    result.has(path) == (entries.get(path) is some(:file(_)) and wanted.has(names.file_name(path)))
+  }
+
+  var paths = List<Text>()
+  for path, entry in entries {
+    if entry is :file(_) and wanted.has(names.file_name(path)) { paths.push(path) }
+  }
+
+  paths
 }
 
 pub fn decide(chain: Chain, take folder: Surveyed, ignore: [Text]) -> Verdict {
