@@ -72,38 +72,47 @@ fn surveyed(files: Files) -> Surveyed {
 }
 
 // What's printed, on standard output or else on standard error after the first line.
-fn printed(chain: Chain, folder: Files, may_undo: Bool) -> Text {
+fn printed(chain: Chain, folder: Files, ignore: [Text], may_undo: Bool) -> Text {
   found = surveyed(folder)
-  actions = draft(chain, found, [], may_undo) catch e {
+  actions = draft(chain, found, ignore, may_undo) catch e {
     return "{reports.refusal(e).cut('\n').1 else ""}\n"
   }
 
   reports.amendment_text(chain.last() + 1, actions)
 }
 
-test "each draft of a drawn history is as the model has it, and so are its undos" (
-  first: List<(Name, Content?)>,
-  later: Few<List<(Name, Content?)>>,
-) {
+fn expect_agreement(first: [(Name, Content?)], later: [List<(Name, Content?)>], ignored: [Name]) {
+  ignore = ignored.map(name => "{name.path.trim_prefix("a/")}")
   var copies: List<Files> = [edited(Files(), first)], amendments = List<Text>()
   for edits in later {
     chain = chain_of(manifest_of(copies[0]), amendments.map(text => text[..]))
-    folder = edited(copies[copies.size - 1], edits)
+    whole = edited(copies[copies.size - 1], edits)
+    var folder = copy whole
+    folder.retain((name, _) => not ignored.has(name) or copies.any(files => files.has(name)))
     lines = model_lines(copies, folder)
     amendment = "{copies.size} with {lines.size} change{if lines.size == 1 { "" } else { "s" }}\n{text_of(lines)}"
-    expect printed(chain, folder, true) == "amendment {amendment}"
+    expect printed(chain, whole, ignore, true) == "amendment {amendment}"
 
     undoing = text_of(lines.filter(line => line.is_undo))
-    expect printed(chain, folder, false)
+    expect printed(chain, whole, ignore, false)
       == if undoing == "" { "amendment {amendment}" } else { undoing }
 
     // A folder that was left at an earlier revision never gets a draft that puts that one back,
     // unless it's the same as the latest.
     for stale in copies.filter(files => files != copies[copies.size - 1]) {
-      expect draft(chain, surveyed(stale), [], false) fails Refusal.undos(_)
+      expect draft(chain, surveyed(stale), ignore, false) fails Refusal.undos(_)
     }
 
     amendments.push(amendment)
     copies.push(folder)
   }
+}
+
+test "each draft of a drawn history is as the model has it, and so are its undos" (
+  first: List<(Name, Content?)>,
+  later: Few<List<(Name, Content?)>>,
+  ignored: Few<Name>,
+) {
+  expect_agreement(first, later, [])
+  expect_agreement(first, later, ignored)
 }

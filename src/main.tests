@@ -1,10 +1,12 @@
 // These tests run the real main on a simulated machine.
+import shlex
 import sim
 import tasks
 import server/scenarios {
   CommandResult, main_host, remove_file, run_command, start_command, write_file,
 }
 import ./fingerprints { Summer }
+import ./names
 import ./samples { Piece, path_of }
 
 // The files hold "a", "b", "c" and "d", whose fingerprints here come from GNU cksum.
@@ -1322,4 +1324,48 @@ test "--ignore doesn't get past a refusal for a link, a pipe or the output" with
     expect run_command("draft {options} e m")
       == refusal("standard output is plan.txt, which a revision lists")
   })
+}
+
+test "a folder passes with the same names ignored, and each file is listed or named as ignored" (
+  first: Few<(List<Piece>, Contents)>,
+  second: Few<(List<Piece>, Contents)>,
+) with scenarios {
+  with_documents(() => {
+    // One name comes from each folder.
+    paths = (first.first_items(1) + second.first_items(1)).map(((pieces, _)) => path_of(pieces))
+    ignore = paths.filter_map(path => path.split('/').last().map(system.decode_file_name))
+    options = shlex.join(ignore.flat_map(name => ["--ignore", name[..]]))
+
+    fill_folder(first)
+    write_file("m", run_command("freeze {options} e").stdout)
+    expect_pass_that_hides_nothing(options, ignore, "m")
+
+    fill_folder(second + first)
+    write_file("a1", run_command("draft {options} e m").stdout)
+    expect_pass_that_hides_nothing(options, ignore, "m a1")
+  })
+}
+
+// For a chain whose documents were all made with `options`, which give the names in `ignore`.
+fn expect_pass_that_hides_nothing(options: Str, ignore: [Text], chain: Str) {
+  var listed = "", ignored = ""
+  everything = run_command("freeze e").stdout
+  for line in everything.lines() {
+    spelled = line.cut(' ').1?.cut(' ').1 else panic("a line has a checksum, a size and a path")
+    path = names.parse(spelled)
+    if ignore.any(name => "/{path}".ends_with("/{name}")) {
+      ignored.add("  {spelled}\n")
+    } else {
+      listed.add("{line}\n")
+    }
+  }
+
+  expect run_command("list {chain}") == CommandResult { stdout: listed }
+  checked = run_command("check {options} e {chain}")
+  expect checked.exit_code == 0
+  if ignored == "" {
+    expect not checked.stdout.contains("Ignored")
+  } else {
+    expect checked.stdout.contains("\n\nIgnored\n{ignored}\nPASS: ")
+  }
 }

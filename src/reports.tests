@@ -5,11 +5,11 @@ import ./samples { Piece, chain_of, file, folder_of, path_of }
 import ./documents
 
 // With so few names and contents, amendments often undo or collide with each other.
-table Name | path: Str {
-  a        | "a"
-  b        | "b"
-  c        | "c"
-  below_a  | "a/x"
+table Name | path: Str | last_part: Str {
+  a        | "a"       | "a"
+  b        | "b"       | "b"
+  c        | "c"       | "c"
+  below_a  | "a/x"     | "x"
 }
 
 type Content = u32 where 1 <= it <= 2
@@ -175,6 +175,7 @@ test "the check agrees with a slow model" (
   drafts: List<Draft>,
   start: u8,
   slips: List<(Name, Item)>,
+  ignore: List<Name>,
 ) {
   model = model_of(drafts)
   chain = chain_of("1 1 a\n2 2 b", model.texts.map(text => text[..]))
@@ -187,14 +188,23 @@ test "the check agrees with a slow model" (
 
   // The folder starts as some revision, and drifts from it one slip at a time.
   var folder = copy model.copies[Int(start) % model.copies.size]
-  expect_agreement(chain, model, folder)
+  expect_agreement(chain, model, folder, [])
   for (name, item) in slips {
     folder[name] = item
-    expect_agreement(chain, model, folder)
+    expect_agreement(chain, model, folder, [])
+    if not ignore.is_empty() { expect_agreement(chain, model, folder, ignore) }
   }
 }
 
-fn expect_agreement(chain: Chain, model: Model, folder: Files) {
+fn expect_agreement(chain: Chain, model: Model, whole: Files, ignore: [Name]) {
+  ignored = names_in_order().filter(name => {
+    ignore.has(name)
+      and at(whole, name) is :file(_)
+      and model.copies.all(files => not files.has(name))
+  })
+
+  var folder = copy whole
+  folder.retain((name, _) => not ignored.has(name))
   survey = survey_of(folder)
   wrong = model.copies.map(files => paths_where(name => at(files, name) != at(folder, name)))
   counts = matching.count_differences(chain.revisions, survey)
@@ -226,10 +236,14 @@ fn expect_agreement(chain: Chain, model: Model, folder: Files) {
   }
 
   // The model doesn't say why a chain is broken, which is the first section.
-  verdict = verdicts.decide(chain, surveys.Surveyed { entries: survey, documents: [] }, [])
+  verdict = verdicts.decide(
+    chain,
+    surveys.Surveyed { entries: survey_of(whole), documents: [] },
+    ignore.map(name => "{name.last_part}"),
+  )
   reason = chain.describe_break().map(text => "Broken chain\n  {text}\n\n") else ""
   expect check_report(chain, verdict)
-    == reason + model_report(model, folder, counts, closest, amendments)
+    == reason + model_report(model, folder, counts, closest, amendments, ignored)
 }
 
 fn names_in_order() -> List<Name> { Name.all.sorted_by(name => name.path) }
@@ -312,6 +326,7 @@ fn model_report(
   counts: [Size],
   closest: Int,
   take amendments: List<Text>,
+  ignored: [Name],
 ) -> Text {
   last = model.copies.size - 1
   amounts = counts.map(count => "{count} difference{if count == 1 { "" } else { "s" }}")
@@ -341,6 +356,7 @@ fn model_report(
     ("Amendments", amendments),
     ("Differences from revision {last}", problems),
     ("Files that no revision explains", unexplained),
+    ("Ignored", ignored.map(name => "{name.path}")),
   ]
 
   for (title, lines) in sections {
