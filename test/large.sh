@@ -21,6 +21,16 @@ code=0
 [ "$(grep -c 'carried out fully' out)" = 1000 ]
 [ "$(grep -c 'never carried out' out)" = 1000 ]
 
+# As many ignored files again only add a section to the report.
+mkdir many/browsed
+(cd many/browsed && seq $files | xargs mkdir && seq $files | sed 's|$|/.DS_Store|' | xargs touch)
+code=0
+"$PROGRAM" check --ignore .DS_Store many manifest chain/* > ignoring || code=$?
+[ "$code" = 1 ]
+[ "$(grep -c '^  browsed/[0-9]*/\.DS_Store$' ignoring)" = $files ]
+sed '/^Ignored$/,/^$/d' ignoring | cmp - out
+rm -r many/browsed
+
 # A draft would move the other half back, so each of its lines is an undo.
 code=0
 "$PROGRAM" draft many manifest chain/* > out 2> err || code=$?

@@ -116,6 +116,19 @@ expect_exit 1 timeout 20 sh -c '"$PROGRAM" freeze run 1<> run/pipe'
 expect_text err 'pipe: a pipe, socket or device'
 rm run/pipe
 
+# A name to ignore needn't be UTF-8, and is compared byte for byte. Nothing is deleted.
+mkdir -p desk/logs
+: > "desk/logs/$odd"
+: > desk/café
+"$PROGRAM" freeze --ignore "$odd" desk > desk/manifest
+(cd desk && cksum café) | diff - desk/manifest
+: > "desk/$odd"
+"$PROGRAM" draft --ignore "$odd" desk desk/manifest > desk/amendment-1
+echo 'amendment 1 with 0 changes' | diff - desk/amendment-1
+expect_exit 0 "$PROGRAM" check --ignore "$odd" desk desk/manifest desk/amendment-1
+[ "$(sed -n '/^Ignored$/,/^$/p' out)" = "$(printf '%s\n' Ignored '  "caf\xe9"' '  "logs/caf\xe9"')" ]
+expect_exit 1 "$PROGRAM" check --ignore "$(printf 'caf\350')" desk desk/manifest desk/amendment-1
+
 expect_exit 2 "$PROGRAM" list missing
 expect_text err 'no such file or folder'
 
