@@ -175,6 +175,7 @@ proof fn difference_leads_there(
 
 fn regular_files(entries: Survey, left_out: Set<Text>) -> Contents fails Refusal {
   claim succeeds == has_only_files(entries)
+  claim succeeds or fails :not_files(_)
   claim if succeeds {
     every path: Text {
       result.get(path)
