@@ -8,6 +8,7 @@ import ./chains { Chain }
 import ./documents { Amendment }
 import ./drafts
 import ./matching
+import ./names
 import ./reports
 import ./surveys
 import ./verdicts
@@ -144,6 +145,19 @@ fn check(
     any read_chain(_, _, _) returned chain { chain.broken is none and chain.last() == due }
   }
 
+  // The report that's printed names every file that was ignored.
+  claim before print(text) {
+    any read_chain(_, _, _) returned chain {
+      any surveys.survey(_, _, _) returned found {
+        every path: Text {
+          if verdicts.is_ignored(chain, found, ignore, path) {
+            text.contains("  {names.spell(path)}\n")
+          }
+        }
+      }
+    }
+  }
+
   claim before print(_) { surveys.survey returned _ }
   claim surveys.survey.calls.size <= 1
   claim read_chain.calls.size <= 1
@@ -242,7 +256,7 @@ fn complain(exit_code: u8, message: Str) -> u8 {
   io.report(exit_code, "evidence: {system.unquoted_line(message)}")
 }
 
-fn texts(names: FileNames) -> List<Text> { names.map(name => name.text()) }
+fn texts(given: FileNames) -> List<Text> { given.map(name => name.text()) }
 
 fn run(command: Command) -> u8 {
   match command {

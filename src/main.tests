@@ -6,7 +6,6 @@ import server/scenarios {
   CommandResult, main_host, remove_file, run_command, start_command, write_file,
 }
 import ./fingerprints { Summer }
-import ./names
 import ./samples { Piece, path_of }
 
 // The files hold "a", "b", "c" and "d", whose fingerprints here come from GNU cksum.

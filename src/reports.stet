@@ -45,6 +45,8 @@ pub fn refusal(reason: Refusal) -> Text {
 
 // The report of a check. Its last line is the verdict.
 pub fn check_report(chain: Chain, verdict: Verdict) -> Text {
+  claim every path in verdict.ignored { result.contains("  {names.spell(path)}\n") }
+
   survey = verdict.evidence
   counts = matching.count_differences(chain.revisions, survey)
   sections = [
