@@ -5,10 +5,10 @@ revision the folder really matches, which amendments were carried out fully, par
 which files no revision explains. It can also print those documents for you. It runs on Linux, and
 only reads.
 
-    evidence check [--latest N] FOLDER MANIFEST [AMENDMENT...]
+    evidence check [--latest N] [--ignore NAME]... FOLDER MANIFEST [AMENDMENT...]
     evidence list [--revision N] MANIFEST [AMENDMENT...]
-    evidence freeze FOLDER
-    evidence draft [--latest N] [--undo] FOLDER MANIFEST [AMENDMENT...]
+    evidence freeze [--ignore NAME]... FOLDER
+    evidence draft [--latest N] [--undo] [--ignore NAME]... FOLDER MANIFEST [AMENDMENT...]
 
 `check` exits with 0 if the chain is valid and the folder is exactly its latest revision, and with 1
 if not. `list` needs no folder. It prints a revision's files as a manifest, or exits with 1 if the
@@ -146,6 +146,27 @@ A refusal prints nothing on standard output. The first of these that applies giv
 4. Links, pipes, sockets or devices in the folder: 1.
 5. An undo, without `--undo`: 1.
 
+## Ignoring files
+
+Browsing a folder can leave `.DS_Store` or `Thumbs.db` in it. `check`, `freeze` and `draft` take
+`--ignore NAME`, as often as you like, and then ignore each regular file of that name, at any depth:
+
+    evidence check --ignore .DS_Store --ignore Thumbs.db run run/manifest
+
+NAME is compared with the last part of a path, byte for byte, with no wildcards, quotes or escapes.
+It may match nothing, but one that's empty or has a slash gives exit code 2.
+
+An ignored file is no difference from any revision, and isn't unexplained. The report lists it under
+`Ignored`, just before the verdict. `freeze` and `draft` say nothing of it, and the documents don't
+record the names, so give `check` the same options.
+
+Whatever their names, these aren't ignored:
+
+- A file at a path that any valid revision lists. So `--ignore` can't hide altered evidence or a
+  withdrawn file, even a `.DS_Store` that was recorded by mistake.
+- A folder, whose files count as usual, or a link, pipe, socket or device.
+- A document that's left out, which the report lists only as that.
+
 ## What can go unnoticed
 
 - Without `--latest`, nothing shows that the last amendments were left off. A folder that still
@@ -193,14 +214,19 @@ Of the folder, given all that the survey found, and which of those files it took
 
 - A file is left out exactly when it's a document, is a regular file, and is at a path that no valid
   revision lists.
+- A file is ignored exactly when it's a regular file with one of the given names, isn't a document,
+  and is at a path that no valid revision lists. Reading the option, and finding a path's last part,
+  are only tested.
+- The printed report has each ignored file's path. That it's under `Ignored`, once and in order, and
+  how it's spelled, are only tested.
 - The verdict is a pass exactly when the chain is unbroken and the rest of the folder is the latest
-  revision. So nothing passes with a withdrawn file, a missing one, a link or a pipe, even if that's
-  one of the documents.
+  revision. So nothing passes with a withdrawn file, a missing or altered one, a link or a pipe,
+  even if that's one of the documents or has a name to ignore.
 - If `check` gives a verdict, its code is 0 for a pass and 1 otherwise.
 - With `--latest N`, a pass needs an unbroken chain that ends at revision N. Reading the option, and
   what's reported if the chain ends elsewhere, are only tested.
 
-Of the findings that go into the report, about the files that aren't left out:
+Of the findings that go into the report, about the files that aren't left out or ignored:
 
 - A revision has no differences exactly when the folder has its files and nothing else.
 - Each path that differs from the last valid revision has a finding, and no other does. An outdated
@@ -220,15 +246,16 @@ Of the findings that go into the report, about the files that aren't left out:
 Of `freeze` and `draft`, given all that the survey found, and which of those files it took for
 documents or for the output:
 
-- The manifest's files are just the folder's, apart from the output. It's refused exactly when
-  there's a link, pipe, socket or device.
+- The manifest's files are just the folder's, apart from the output and those with a name to ignore.
+  It's refused exactly when there's a link, pipe, socket or device.
 - Each path at which the folder differs from the latest revision is in just one of a draft's
-  changes, and no other is in any. Each change is true of the folder, and a move is from a path
-  that's gone to a new one with the same contents. Which paths are paired, that none that could be
-  is left unpaired, and the order are only tested.
+  changes, and no other is in any. A file that's left out or ignored is no difference. Each change
+  is true of the folder, and a move is from a path that's gone to a new one with the same contents.
+  Which paths are paired, that none that could be is left unpaired, and the order are only tested.
 - A draft takes no file that's absent, takes none twice and leaves no two at one path. Once those
-  changes have made the next revision, the folder passes. That the printed text of either document
-  reads back as it was meant, and has no name that's both a file and a folder, is only tested.
+  changes have made the next revision, the folder passes with the same names ignored. That the
+  printed text of either document reads back as it was meant, and has no name that's both a file and
+  a folder, is only tested.
 - Without `--undo`, no draft has an undo, and a folder that's exactly an earlier revision gets no
   draft with any change.
 - A draft is refused for output at a listed path, then for a link or the like, then for its undos,
@@ -252,6 +279,7 @@ The program never changes a file, apart from writing its standard output and err
   file is where a revision has it. Also that the report asks for a file where it last belongs.
 - On drawn histories, against a slow model: a draft's whole text, and the undos that are refused. On
   drawn folders with odd names: that the folder passes `check` with what `freeze` and `draft` print.
+  These, and the report's model, are tried with and without names to ignore.
 - By examples: the rest of the report, that a name can't forge a line of it, which line is blamed
   for an invalid document, and the command line and its exit codes. Checksums are compared with GNU
   `cksum`'s. Telling which file is the output is tried on a simulated disk and on a real one.
