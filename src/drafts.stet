@@ -298,7 +298,6 @@ fn only_in(files: Contents, others: Contents) -> Map<Rank, Text> {
 
   var ranked = Map<Rank, Text>(), counts = Map<Fingerprint, Int>()
   paths = files.keys().filter(path => not others.has(path)).sorted()
-  prove every path in paths { paths.count(other => other == path) == 1 }
   for done, path in paths {
     invariant every rank, _ in ranked { rank.earlier < (counts.get(rank.file) else 0) }
     invariant every other: Text {

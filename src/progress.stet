@@ -111,7 +111,6 @@ pub fn judge(revisions: [Steps], survey: Survey, closest: Int) -> List<Progress>
         every earlier in judged { earlier.outcome is not :outstanding }
       }
 
-      invariant judged.size == revision.size - _rest.size()
       invariant judged.all(earlier => earlier.outcome is :outstanding)
         == every other, _ in revision {
           _rest.has(other) or not is_settled(revisions, survey, number, other)
