@@ -162,8 +162,8 @@ record the names, so give `check` the same options.
 
 Whatever their names, these aren't ignored:
 
-- A file at a path that any valid revision lists. So `--ignore` can't hide altered evidence or a
-  withdrawn file, even a `.DS_Store` that was recorded by mistake.
+- A file at a path that any valid revision lists. So `--ignore` can't hide an altered or withdrawn
+  file at its listed path, even a `.DS_Store` that was recorded by mistake.
 - A folder, whose files count as usual, or a link, pipe, socket or device.
 - A document that's left out, which the report lists only as that.
 
@@ -178,6 +178,11 @@ Whatever their names, these aren't ignored:
   an empty folder passes with an empty manifest.
 - A draft records what's there. A lost or damaged file is drafted as withdrawn or replaced, unless
   that's an undo.
+- Not all forgotten work makes an undo. For example, if a replacement is forgotten and the file is
+  then moved, a draft accepts the old contents as long as another listed file has them too. So run
+  `check` before you draft.
+- A withdrawn file is known only by its path. If it's moved or renamed, and then has a name that's
+  given to `--ignore`, the folder passes. The report lists the file under `Ignored`.
 
 ## How an amendment is judged
 
@@ -198,33 +203,37 @@ after a flat "never".
 
 ## What's proved
 
+The rules below are proved of what the program has read. The reading is only tested: that of the
+command line, the documents' files and the folder, including its checksums and which of its files
+are documents or the output. The `list` command and the report's wording, even its PASS or FAIL, are
+only tested too. Contents count as the same if their checksums and sizes are.
+
 Of the documents:
 
 - If one is accepted, each line that isn't blank, a comment or the header gives one change, in
   order, and nothing else does. What a line means is only tested.
 - If an amendment with a count is accepted, it has just that many changes, and a line break follows
-  each. Reading the count, and so that every cut is refused, is only tested.
+  each. That the count is read rightly, and that every cut is refused, are only tested.
 - Each revision is the one before it, changed just as the amendment of its number says. None comes
   from or after an amendment that replaces, moves or withdraws something absent, takes a file twice
   or leaves two at one path. No amendment is dropped without breaking the chain.
 - The chain breaks only at such an amendment, at a number that's really missing or repeated, or at a
   name that was found to be both a file and a folder. Finding those names is only tested.
 
-Of the folder, given all that the survey found, and which of those files it took for documents:
+Of the folder:
 
 - A file is left out exactly when it's a document, is a regular file, and is at a path that no valid
   revision lists.
 - A file is ignored exactly when it's a regular file with one of the given names, isn't a document,
-  and is at a path that no valid revision lists. Reading the option, and finding a path's last part,
-  are only tested.
+  and is at a path that no valid revision lists. Finding a path's last part is only tested.
 - The printed report has each ignored file's path. That it's under `Ignored`, once and in order, and
   how it's spelled, are only tested.
 - The verdict is a pass exactly when the chain is unbroken and the rest of the folder is the latest
-  revision. So nothing passes with a withdrawn file, a missing or altered one, a link or a pipe,
-  even if that's one of the documents or has a name to ignore.
+  revision. So nothing passes with a missing or altered file, a link, a pipe, or a withdrawn file at
+  its old path, even if that's one of the documents or has a name to ignore.
 - If `check` gives a verdict, its code is 0 for a pass and 1 otherwise.
-- With `--latest N`, a pass needs an unbroken chain that ends at revision N. Reading the option, and
-  what's reported if the chain ends elsewhere, are only tested.
+- With `--latest N`, a pass needs an unbroken chain that ends at revision N. What's reported if the
+  chain ends elsewhere is only tested.
 
 Of the findings that go into the report, about the files that aren't left out or ignored:
 
@@ -233,34 +242,35 @@ Of the findings that go into the report, about the files that aren't left out or
   file is as the revision that's named has it. A file that's still present was taken away by the
   amendment that's named, and never put back. One that's "not listed" is in no valid revision.
 - A file is unexplained exactly when no valid revision lists those contents at that path.
-- An amendment is judged fully carried out only if nothing is left to do for any of its steps. Each
-  path that it names is as that revision or a later one has it, or its file is where later moves
-  took it. A file that they took away is accounted for at its new path, in the same way.
+- An amendment is judged fully carried out only if nothing is left to do for any of its steps. That
+  means that each path it names is as that revision or a later one has it, or that the file is where
+  later moves took it. If a later amendment moves the file, its being gone from the old path isn't
+  enough: the same test applies to the new one.
 - If nothing is left to do, it's judged fully carried out, unless it comes after the closest
-  revision and all its steps are unclear.
+  revision and all its steps are unclear. Which revision is closest, and whether a step is called
+  done, superseded or unclear, are only tested.
 - It's judged never carried out, and not just presumably, exactly when it has steps and all of them
   are left to do.
 - The path that a step's file is "later moved to" is where the last of those moves puts it. That
   each single move is recorded with the right path is only tested, here and above.
 
-Of `freeze` and `draft`, given all that the survey found, and which of those files it took for
-documents or for the output:
+Of `freeze` and `draft`:
 
 - The manifest's files are just the folder's, apart from the output and those with a name to ignore.
   It's refused exactly when there's a link, pipe, socket or device.
 - Each path at which the folder differs from the latest revision is in just one of a draft's
   changes, and no other is in any. A file that's left out or ignored is no difference. Each change
   is true of the folder, and a move is from a path that's gone to a new one with the same contents.
-  Which paths are paired, that none that could be is left unpaired, and the order are only tested.
+  That every possible move is found, which paths are paired, and the lines' order are only tested.
 - A draft takes no file that's absent, takes none twice and leaves no two at one path. Once those
   changes have made the next revision, the folder passes with the same names ignored. That the
   printed text of either document reads back as it was meant, and has no name that's both a file and
   a folder, is only tested.
 - Without `--undo`, no draft has an undo, and a folder that's exactly an earlier revision gets no
   draft with any change.
-- A draft is refused for output at a listed path, then for a link or the like, then for its undos,
-  of which the refusal has all and no others. Otherwise the survey gives a draft. The refusals
-  before the survey, and the words and exit codes of them all, are only tested.
+- Once the folder has been read, a draft is refused for just three reasons, in this order: output at
+  a listed path, a link or the like, and undos without `--undo`. That last refusal has every undo
+  and no other line. Other refusals, and all refusals' words and exit codes, are only tested.
 - Nothing is printed on standard output but that manifest, or that draft for an unbroken chain.
 
 The program never changes a file, apart from writing its standard output and error.
