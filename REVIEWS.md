@@ -55,3 +55,55 @@ All were seen on the built program. The likeliest harm is first.
 - 200,000 files with 10,000 amendments kept among them, and a tree 3,000 deep with 256 descriptors.
   Each command took under 3 s.
 - Not tried: files that can't be read, since the review ran as root, and network or FAT disks.
+
+## 2027-01-07, of c5c80bd
+A second review, of the same code. **No bug found.**
+
+### For the owner to decide
+All were seen on the built program, and follow a ticket or a stated choice. The likeliest harm is
+first, and the numbers go on from those above.
+
+9. **Files that end in their own CRC can't be told apart.** All files of one size that end in their
+   big-endian CRC-32/MPEG-2 have the same `cksum`, as padded firmware images may. So it is with
+   CRC-32/BZIP2, but not with zlib's CRC. Freeze a folder after `printf 'v1\104\046\152\205' > fw`,
+   and then `printf 'v2\111\145\114\134' > fw`. Both are `1685945099 6`, so `check` passes. With
+   4 KiB images, `draft` printed `with 0 changes` for the wrong build, and a forgotten replacement
+   passed as "presumably carried out fully". Nobody forged anything, yet README.md says that the
+   checksum "catches accidents". Is such evidence kept, and should it have a warning or another sum?
+10. **The report can say to remove a file that's required.** Amendment 1 moves
+    `run.log -> run1.log`, and 2 adds a new `run.log`. Both are carried out, and the new log then
+    gains a line. The report says `still to remove: run.log` under 1, and has no step under 2 that
+    puts it back. Whoever obeys deletes the only copy. Only the differences show that it's required,
+    as "altered". Should that line say that a later amendment fills the path?
+11. **A flat "never carried out" can be untrue.** Amendments 1 and 2 each replace `plan`, or 1
+    withdraws it and 2 adds it anew. Both are carried out, and `plan` is then damaged. Both are
+    flatly "never carried out", though the manifest's contents are nowhere. NOTES.md blames only the
+    amendments that supplied or moved a damaged file, and 1 did neither. Should it say "presumably"
+    where a path has contents that no revision explains?
+12. **Some clutter blocks a check for good,** since reviewers mustn't delete it. An unreadable
+    `.DS_Store` gives exit code 2 despite `--ignore`, and so does an unreadable `lost+found` at the
+    top of a disk. A Mac's `._plan.txt` and its like each need an `--ignore` of their own.
+13. **A draft of the wrong folder exits with 0.** Against a manifest alone, an empty folder, such as
+    a disk that isn't mounted, gets a draft that withdraws everything.
+14. **A stray carriage return can hide a change.** In `amendment 1\n# why\rwithdraw a\r`, the
+    withdrawal is part of the comment, so the folder passes with `a`. A count catches it.
+15. **Two spellings of a name look the same.** If `café` is respelled with a combining accent, as a
+    Mac may do, the report has both `café: missing` and `café: not listed in any revision`, and the
+    draft is `move café -> café`.
+
+A file that was rewritten through a memory map during the survey passed, and so did a folder whose
+amendment was edited meanwhile. An earlier ticket accepts both.
+
+### What was tried
+- Files and folders that can't be read or searched, as root without its right to override modes.
+- 4,240 runs with one failing system call, such as EIO, ESTALE, ENOENT or EINTR, and with no
+  `openat2`. Each gave the same answer as before, or exit code 2 and no output.
+- A pipe, a reader and a stopped process that each waited 130 s, a read that took 70 s, a file under
+  a lease or a lock, file times at both ends of their range, and four checks at once.
+- The folder, the documents and the output by 2,352 odd names and links, and through `..`, /dev/fd,
+  a terminal and deleted files. A folder that's named as `/dev/fd/7` is refused, with exit code 2.
+- 2,500 histories made by `freeze` and five drafts kept in the folder, with files and folders that
+  trade names. Those without `--ignore` were then put back to each revision, and judged rightly.
+- Amendments of 300,000 changes in one flat folder, 40,000 amendments, 20,000 names to ignore, and a
+  1 GiB file given as the manifest. Each took under 6 s. A 30 GiB file agrees with `cksum`.
+- Not tried: real network or FAT disks, whose inode numbers may not stay the same.
