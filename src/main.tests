@@ -332,6 +332,81 @@ test "a file is followed to its last move, until it's replaced or withdrawn" wit
   })
 }
 
+// The log is rotated, and the new one then gains a line.
+fn write_rotated_log() {
+  write_file("a1", "amendment 1\nmove run.log -> run1.log\n")
+  write_file("run/run1.log", "one\n")
+  write_file("run/run.log", "two\nmore\n")
+}
+
+test "a path that a later amendment fills is to be checked, and not removed" with scenarios {
+  with_documents(() => {
+    write_rotated_log()
+    write_file("m", "815791956 4 run.log\n")
+    write_file("a2", "amendment 2\nadd 4132719841 4 run.log\n")
+    expect run_command("check run m a1 a2") == CommandResult {
+      exit_code: 1,
+      stdout: """
+        Revisions
+          0: 2 differences
+          1: 1 difference
+          2: 1 difference
+
+        Amendments
+          1: carried out partly (1 done, 1 outstanding)
+            still to check: run.log, filled again by amendment 2
+          2: never carried out (1 outstanding)
+
+        Differences from revision 2
+          run.log: altered, with checksum 1676657797 and size 9 in place of checksum 4132719841 and size 4
+
+        Files that no revision explains
+          run.log: checksum 1676657797 and size 9
+
+        FAIL: the folder matches no revision, and is closest to 2 (1 difference). The latest is 2.
+
+        """,
+    }
+  })
+}
+
+test "a move fills a path too, even if its file is then withdrawn" with scenarios {
+  with_documents(() => {
+    write_rotated_log()
+    write_file("m", "4132719841 4 next.log\n815791956 4 run.log\n")
+    write_file("a2", "amendment 2\nmove next.log -> run.log\n")
+    write_file("a3", "amendment 3\nwithdraw run.log\nadd 1191613487 3 summary.txt\n")
+    write_file("run/summary.txt", "ok\n")
+    expect run_command("check run m a1 a2 a3") == CommandResult {
+      exit_code: 1,
+      stdout: """
+        Revisions
+          0: 4 differences
+          1: 3 differences
+          2: 2 differences
+          3: 1 difference
+
+        Amendments
+          1: carried out partly (1 done, 1 outstanding)
+            still to check: run.log, filled again by amendment 2
+          2: carried out partly (1 done, 1 outstanding)
+            still to add: run.log
+          3: carried out partly (1 done, 1 outstanding)
+            still to remove: run.log
+
+        Differences from revision 3
+          run.log: still present, though amendment 3 withdrew it
+
+        Files that no revision explains
+          run.log: checksum 1676657797 and size 9
+
+        FAIL: the folder matches no revision, and is closest to 3 (1 difference). The latest is 3.
+
+        """,
+    }
+  })
+}
+
 test "a broken chain fails, and the revisions before the break are still compared" with scenarios {
   with_documents(() => {
     write_original()
