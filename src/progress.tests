@@ -191,16 +191,14 @@ test "an amendment whose file is where some revision has it was at least begun" 
   })
 }
 
-// The report's "still to add" and "still to replace" lines, each with its amendment's number.
-fn History.requests(self) -> List<(Int, Text)> {
+// The report's lines that say "still to" and one of `verbs`, each with its amendment's number.
+fn History.requests(self, verbs: [Str]) -> List<(Int, Text)> {
   chain = @chain()
   verdict = verdicts.decide(chain, Surveyed { entries: @survey(), documents: [] }, [])
   var requests = List<(Int, Text)>(), number = 0
   for line in reports.check_report(chain, verdict).lines() {
     if line.contains("carried out") { number += 1 }
-    if line.contains("still to add") or line.contains("still to replace") {
-      requests.push((number, line))
-    }
+    if verbs.any(verb => line.contains("still to {verb}")) { requests.push((number, line)) }
   }
 
   requests
@@ -221,9 +219,23 @@ test "a file that's still to be supplied is asked for where the revisions last h
   tasks: List<Task>,
 ) {
   act_out(tasks, (history, _) => {
-    for (number, line) in history.requests() {
+    for (number, line) in history.requests(["add", "replace"]) {
       places = line.words().filter_map(word => Place.from_name(word.trim_suffix(",")))
       expect places.last() == history.home_of(history.copies[number][places[0]])
+    }
+  })
+}
+
+test "no file is to be removed from a path where a later revision has one" (
+  tasks: List<Task>,
+  damaged: List<Place>,
+) {
+  act_out(tasks, (intact, _) => {
+    var history = copy intact
+    for place in damaged { history.folder[place] = 0 }
+    for (number, line) in history.requests(["remove"]) {
+      places = line.words().filter_map(Place.from_name)
+      expect history.copies[number..].all(files => not files.has(places[0]))
     }
   })
 }

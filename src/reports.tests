@@ -272,6 +272,11 @@ fn model_amendment(
   for name in names_in_order() {
     if status is not :partly and not is_presumably_never { break }
     if outcomes.get(name) != :outstanding { continue }
+    if model.copies[number..].find_where(files => files.has(name)) is some(wait) and wait > 0 {
+      lines.push("  still to check: {name.path}, filled again by amendment {number + wait}")
+      continue
+    }
+
     work = match (model.copies[number - 1].has(name), model.copies[number].has(name)) {
       (false, _) => "add"
       (true, true) => "replace"
