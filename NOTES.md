@@ -32,6 +32,7 @@
     prints nothing on standard output.
 14. The report names every file that the check ignored.
 15. Without `--ignore`, no file is ignored.
+16. The report never says to remove a path that a later valid amendment fills.
 
 ## Other rules that a user would notice
 - Each line of an amendment is measured against the previous revision, so adding a file and

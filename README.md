@@ -195,6 +195,10 @@ wrong there, and no later amendment accounts for that. The report names a step b
 adds where the last of those moves puts the file, if that's elsewhere, as in
 `still to replace: a, later moved to d`. A file is followed until it's replaced or withdrawn.
 
+If a step empties a path, and a later valid amendment adds or moves a file there, what's at the path
+may be that file. So the report doesn't say to remove it. It names the first such amendment, as in
+`still to check: run.log, filled again by amendment 2`.
+
 An amendment was carried out fully if no step is outstanding, partly if some are and some are done,
 and otherwise never. The report says "presumably" if no step is done or outstanding, and before
 "never" unless every step is outstanding. If all of them are unclear, it presumes that just the
@@ -253,6 +257,8 @@ Of the findings that go into the report, about the files that aren't left out or
   are left to do.
 - The path that a step's file is "later moved to" is where the last of those moves puts it. That
   each single move is recorded with the right path is only tested, here and above.
+- A step's line never says to remove a path that a later valid amendment fills. The amendment that
+  a path is "filled again by" is the first such one.
 
 Of `freeze` and `draft`:
 

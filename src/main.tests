@@ -407,6 +407,28 @@ test "a move fills a path too, even if its file is then withdrawn" with scenario
   })
 }
 
+test "the first valid amendment to fill a path again is the one that's named" with scenarios {
+  path = `"a\x0aPASS"`
+  (later, line): ([Text; 3], Text) = each(
+    (
+      ["add 2 2 {path}", "withdraw {path}", "add 3 3 {path}"],
+      "check: {path}, filled again by amendment 2",
+    ),
+    (["", "add 2 2 {path}", "move {path} -> d"], "check: {path}, filled again by amendment 3"),
+    (["", "add 2 2 {path}\nwithdraw absent", ""], "remove: {path}"),
+    (["withdraw absent", "add 2 2 {path}", ""], "remove: {path}"),
+  )
+
+  with_documents(() => {
+    write_file("m", "1 1 {path}\n1 1 gone")
+    write_file("a1", "amendment 1\nwithdraw {path}\nwithdraw gone")
+    for at, changes in later { write_file("a{at + 2}", "amendment {at + 2}\n{changes}") }
+    write_file("e/a\nPASS", "stale")
+    report = run_command("check e m a1 a2 a3 a4").stdout
+    expect report.lines().first_where(text => text.contains("still to")) == "    still to {line}"
+  })
+}
+
 test "a broken chain fails, and the revisions before the break are still compared" with scenarios {
   with_documents(() => {
     write_original()

@@ -6,8 +6,9 @@ import ./findings { Finding }
 import ./matching
 import ./names
 import ./progress { Judged, Outcome, Progress }
-import ./steps { Contents, Step }
+import ./steps { Contents, Steps }
 import ./surveys { Entry, Survey }
+import ./trails
 import ./verdicts { Verdict }
 
 // A revision's files, as a manifest.
@@ -98,7 +99,7 @@ fn amendment_lines(chain: Chain, survey: Survey, closest: Int) -> List<Text> {
     if amendment.is_flatly_never() { continue }  // That says that every step is outstanding.
     outstanding = amendment.steps.filter(step => step.outcome is :outstanding)
     for step in outstanding.sorted_by(step => step.path[..]) {
-      lines.push("  still to {verb(chain.revisions[number][step.path])}: {whereabouts(step)}")
+      lines.push("  still to {work_left(chain.revisions, number, step)}")
     }
   }
 
@@ -126,8 +127,23 @@ fn describe_progress(amendment: Progress) -> Text {
   "{if amendment.is_presumed() { "presumably " } else { "" }}{status} ({tally})"
 }
 
-fn verb(step: Step) -> Str {
-  if step.after is none { "remove" } else if step.before is none { "add" } else { "replace" }
+// What's still to do for an outstanding step of amendment `number`.
+fn work_left(revisions: [Steps], number: Size, judged: Judged) -> Text {
+  proved require judged.refilled_by == trails.next_fill(revisions, number, judged.path)
+
+  // Nobody is told to remove what may be a later amendment's file.
+  claim if result.starts_with("remove") {
+    every later in number + 1..revisions.size { revisions[later].get(judged.path)?.after is none }
+  }
+
+  step = revisions[number][judged.path]
+  if step.after is not none {
+    "{if step.before is none { "add" } else { "replace" }}: {whereabouts(judged)}"
+  } else if judged.refilled_by is some(amendment) {
+    "check: {names.spell(judged.path)}, filled again by amendment {amendment}"
+  } else {
+    "remove: {names.spell(judged.path)}"
+  }
 }
 
 // A step's own path may have to stay empty, if a later amendment moves its file.

@@ -1,4 +1,4 @@
-// Follows the file of each step through the later amendments that move it.
+// Follows each step through the later amendments that move its file, or fill its path again.
 import ./matching { agrees, holds, is_first_arrival }
 import ./steps { Steps, expected }
 import ./surveys { Survey }
@@ -7,8 +7,8 @@ import ./surveys { Survey }
 pub type Standing = moved_on | settled | unsettled
 
 // What became of a step's file. `destination` is where the last of the later moves put it, if any
-// did.
-pub data Trail { standing: Standing, destination: Text? }
+// did. `refilled_by` is the next amendment that puts a file at the step's own path.
+pub data Trail { standing: Standing, destination: Text?, refilled_by: Int? }
 
 // The revision that next moves the file that revision `number` has at `path`, and where to. It's
 // none if the file stays, or is replaced or withdrawn first.
@@ -28,6 +28,18 @@ pub spec fn last_move(revisions: [Steps], number: Int, path: Str) -> Text? {
 
   (later, to) = try next_move(revisions, number, path)
   last_move(revisions, later, to) else to
+}
+
+// The first revision after `number` that puts a file at `path`.
+pub spec fn next_fill(revisions: [Steps], number: Int, path: Str) -> Int? {
+  claim (result is none) == every later, revision in revisions {
+    number < -1 or later <= number or revision.get(path)?.after is none
+  }
+
+  decreases max(revisions.size - number, 0)
+
+  next = revisions.get(number + 1) else return none
+  if next.get(path)?.after is none { next_fill(revisions, number + 1, path) } else { number + 1 }
 }
 
 // Whether the folder has the file where later moves take it, and no earlier revision had it there.
@@ -63,6 +75,7 @@ spec fn is_true(trail: Trail, revisions: [Steps], survey: Survey, number: Int, p
   (trail.standing is :moved_on) == has_moved_on(revisions, survey, number, path)
     and (trail.standing is not :unsettled) == is_settled(revisions, survey, number, path)
     and trail.destination == last_move(revisions, number, path)
+    and trail.refilled_by == next_fill(revisions, number, path)
 }
 
 // A path that's as revision `number` or a later one has it got that way by one of their steps.
@@ -84,20 +97,23 @@ pub fn follow(revisions: [Steps], survey: Survey) -> Map<(Int, Text), Trail> {
   first_arrivals = matching.first_arrivals(revisions, survey)
   last_arrivals = matching.last_arrivals(revisions, survey)
   var trails = Map<(Int, Text), Trail>(), next_moves = Map<Text, (Int, Text)>()
+  var next_fills = Map<Text, Int>()
 
   // A step's trail depends on that of the move which takes its file, so later ones come first.
   for number in reverse 1..revisions.size {
     invariant every key, trail in trails { is_true(trail, revisions, survey, key.0, key.1) }
     invariant every path: Text {
       next_moves.get(path) == next_move(revisions, number - 1, path)
+        and next_fills.get(path) == next_fill(revisions, number - 1, path)
     }
 
     revision = revisions[number]
     for path, step in revision {
       invariant every key, trail in trails { is_true(trail, revisions, survey, key.0, key.1) }
       invariant every other: Text {
-        next_moves.get(other)
-          == next_move(revisions, if _rest.has(other) { number } else { number - 1 }, other)
+        since = if _rest.has(other) { number } else { number - 1 }
+        next_moves.get(other) == next_move(revisions, since, other)
+          and next_fills.get(other) == next_fill(revisions, since, other)
       }
 
       var onward: Standing? = none, destination: Text? = none
@@ -115,10 +131,11 @@ pub fn follow(revisions: [Steps], survey: Survey) -> Map<(Int, Text), Trail> {
       }
 
       standing = standing_of(agrees(survey.get(path), step.after), as_later, onward)
-      trail = Trail { standing, destination }
+      trail = Trail { standing, destination, refilled_by: next_fills.get(path) }
       prove is_true(trail, revisions, survey, number, path)
       trails[(number, path)] = trail
       if step.moved_to is some(to) { next_moves[path] = (number, to) }
+      if step.after is not none { next_fills[path] = number }
     }
   }
 
