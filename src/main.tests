@@ -1422,6 +1422,66 @@ test "--ignore doesn't get past a refusal for a link, a pipe or the output" with
   })
 }
 
+test "a withdrawn file isn't ignored at a new path, unless it's empty" with scenarios {
+  with_documents(() => {
+    write_file(
+      "m",
+      "4294967295 0 errors.log\n815791956 4 logs/1.log\n1125500457 7 logs/Thumbs.db\n",
+    )
+    write_file(
+      "a1",
+      "amendment 1\r\n# Not evidence.\r\nwithdraw logs/Thumbs.db\r\n"
+        + "withdraw errors.log\r\n# The end.\r",
+    )
+    write_file("a2", "amendment 2\nmove logs/1.log -> bench/1.log\n")
+    write_file("run/bench/1.log", "one\n")
+    write_file("run/bench/Thumbs.db", "thumbs\n")
+    write_file("run/Thumbs.db", "other\n")
+    write_file("run/-lock", "")
+    expect run_command("check --ignore Thumbs.db --ignore -lock run m a1 a2") == CommandResult {
+      exit_code: 1,
+      stdout: """
+        Revisions
+          0: 5 differences
+          1: 3 differences
+          2: 1 difference
+
+        Amendments
+          1: carried out fully (2 done)
+          2: carried out fully (2 done)
+
+        Differences from revision 2
+          bench/Thumbs.db: not listed in any revision
+
+        Files that no revision explains
+          bench/Thumbs.db: checksum 1125500457 and size 7
+
+        Ignored
+          -lock
+          Thumbs.db
+
+        FAIL: the folder matches no revision, and is closest to 2 (1 difference). The latest is 2.
+
+        """,
+    }
+  })
+}
+
+test "a withdrawn file that was renamed is drafted as it is without --ignore" with scenarios {
+  with_documents(() => {
+    write_plan_and_draft("v1")
+    write_file("a1", "amendment 1\nwithdraw draft.txt\n")
+    io.rename("e/draft.txt", "e/Thumbs.db")
+    line = "add 1917095873 6 Thumbs.db\n"
+    expect run_command("draft --ignore Thumbs.db e m a1") == refusal_of_undos(line)
+
+    drafted = run_command("draft --undo --ignore Thumbs.db e m a1")
+    expect drafted == CommandResult { stdout: "amendment 2 with 1 change\n{line}" }
+    write_file("a2", drafted.stdout)
+    expect run_command("check --ignore Thumbs.db e m a1 a2").exit_code == 0
+  })
+}
+
 test "a folder passes with the same names ignored, and each file is listed or named as ignored" (
   first: Few<(List<Piece>, Contents)>,
   second: Few<(List<Piece>, Contents)>,
