@@ -12,7 +12,7 @@ table Name | path: Str {
   two      | "b2"
 }
 
-type Content = u32 where 1 <= it <= 3
+type Content = u32 where it <= 3  // It's the size too, so 0 is an empty file.
 type Files = Map<Name, Content>
 type Few<T> = List<T> where it.size <= 4
 
@@ -27,7 +27,7 @@ fn edited(files: Files, edits: [(Name, Content?)]) -> Files {
   next
 }
 
-data Line { text: Text, is_undo: Bool }
+data Line { text: Text, is_undo: Bool, withdraws: Content? = none }
 
 // The lines that take the last of `copies` to `folder`.
 fn model_lines(copies: [Files], folder: Files) -> List<Line> {
@@ -55,7 +55,8 @@ fn model_lines(copies: [Files], folder: Files) -> List<Line> {
           is_undo,
         }
       } else {
-        Line { text: "withdraw {name.path}\n", is_undo: earlier.any(files => not files.has(name)) }
+        is_undo = earlier.any(files => not files.has(name))
+        Line { text: "withdraw {name.path}\n", is_undo, withdraws: latest[name] }
       }
     )
   }
@@ -84,18 +85,33 @@ fn printed(chain: Chain, folder: Files, ignore: [Text], may_undo: Bool) -> Text 
 fn expect_agreement(first: [(Name, Content?)], later: [List<(Name, Content?)>], ignored: [Name]) {
   ignore = ignored.map(name => "{name.path.trim_prefix("a/")}")
   var copies: List<Files> = [edited(Files(), first)], amendments = List<Text>()
+  var withdrawn = List<Content>()
   for edits in later {
     chain = chain_of(manifest_of(copies[0]), amendments.map(text => text[..]))
     whole = edited(copies[copies.size - 1], edits)
     var folder = copy whole
-    folder.retain((name, _) => not ignored.has(name) or copies.any(files => files.has(name)))
+    folder.retain((name, n) => {
+      not ignored.has(name) or withdrawn.has(n) or copies.any(files => files.has(name))
+    })
+
     lines = model_lines(copies, folder)
     amendment = "{copies.size} with {lines.size} change{if lines.size == 1 { "" } else { "s" }}\n{text_of(lines)}"
-    expect printed(chain, whole, ignore, true) == "amendment {amendment}"
+
+    // It's refused if it would leave a file that's neither listed nor ignored any longer.
+    withdrawn += lines.filter_map(line => line.withdraws).filter(size => size > 0)
+    exposed = Name.all.filter(
+      name => not folder.has(name) and whole.get(name) is some(n) and withdrawn.has(n)
+    )
+    answer = if exposed.is_empty() {
+      "amendment {amendment}"
+    } else {
+      exposed.map(name => "{name.path}\n").join("")
+    }
+
+    expect printed(chain, whole, ignore, true) == answer
 
     undoing = text_of(lines.filter(line => line.is_undo))
-    expect printed(chain, whole, ignore, false)
-      == if undoing == "" { "amendment {amendment}" } else { undoing }
+    expect printed(chain, whole, ignore, false) == if undoing == "" { answer } else { undoing }
 
     // A folder that was left at an earlier revision never gets a draft that puts that one back,
     // unless it's the same as the latest.

@@ -12,7 +12,7 @@ table Name | path: Str | last_part: Str {
   below_a  | "a/x"     | "x"
 }
 
-type Content = u32 where 1 <= it <= 2
+type Content = u32 where it <= 2  // It's the size too, so 0 is an empty file.
 type Edit = add(Name, Content) | replace(Name, Content) | move(Name, Name) | withdraw(Name)
 type Item = file(Content) | link | pipe | nothing
 type Files = Map<Name, Item>
@@ -99,6 +99,18 @@ fn model_of(drafts: [Draft]) -> Model {
 // For each revision, whether it has `name` as the folder does.
 fn Model.likeness(self, folder: Files, name: Name) -> List<Bool> {
   @copies.map(files => at(files, name) == at(folder, name))
+}
+
+// What each withdraw line of a valid amendment took away.
+fn Model.withdrawn(self) -> List<Item> {
+  var items = List<Item>()
+  for number, edits in @edits {
+    for change in edits {
+      if change is :withdraw(name) { items.push(at(@copies[number - 1], name)) }
+    }
+  }
+
+  items
 }
 
 // Each revision that moves the file which revision `number` has at `name`, and its new name there.
@@ -199,7 +211,8 @@ test "the check agrees with a slow model" (
 fn expect_agreement(chain: Chain, model: Model, whole: Files, ignore: [Name]) {
   ignored = names_in_order().filter(name => {
     ignore.has(name)
-      and at(whole, name) is :file(_)
+      and at(whole, name) is :file(size)
+      and (size == 0 or not model.withdrawn().has(at(whole, name)))
       and model.copies.all(files => not files.has(name))
   })
 

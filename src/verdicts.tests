@@ -1,0 +1,36 @@
+import ./samples { chain_of, folder_of }
+
+// Whether a file new/x that's listed as `contents` is ignored, after amendments that are parted by
+// " / ".
+fn ignores(amendments: Str, contents: Str) -> Bool {
+  var texts = List<Text>()
+  for changes in amendments.split_text(" / ") { texts.push("{texts.size + 1}\n{changes}") }
+  chain = chain_of("1 1 a\n2 2 b\n4294967295 0 empty", texts.map(text => text[..]))
+  folder = Surveyed { entries: folder_of("{contents} new/x"), documents: [] }
+  decide(chain, folder, ["x"]).ignored == ["new/x"]
+}
+
+test "withdrawn contents aren't ignored, whatever becomes of them or of their path" {
+  rest = each("", "\nadd 3 3 a", "\nmove b -> a", "\nadd 1 1 c", " / add 1 1 a", " / withdraw z")
+  expect not ignores("withdraw a{rest}", "1 1")
+  expect not ignores("add 3 3 a\nwithdraw a", "1 1")
+}
+
+test "a file's contents count as they were listed when it was withdrawn" {
+  expect not ignores("move a -> c / withdraw c", "1 1")
+  expect not ignores("replace 3 3 a / withdraw a", "3 3")
+  expect ignores("replace 3 3 a / withdraw a", each("1 1", "3 1", "1 3"))
+}
+
+test "only a valid amendment's withdraw line counts, and not for an empty file" {
+  expect ignores(each("replace 3 3 a", "move a -> c"), "1 1")
+  expect ignores("withdraw a\n{each("withdraw z", "add 3 3 b/c")}", "1 1")
+  expect ignores("withdraw z / withdraw a", "1 1")
+  expect ignores("withdraw empty", "4294967295 0")
+}
+
+test "a document is left out, even with withdrawn contents" {
+  folder = Surveyed { entries: folder_of("1 1 x"), documents: ["x"] }
+  verdict = decide(chain_of("1 1 a", ["1\nwithdraw a"]), folder, ["x"])
+  expect verdict.passes and verdict.left_out == ["x"] and verdict.ignored == []
+}
