@@ -1,11 +1,7 @@
 # Notes
 
 ## Open questions about the spec
-- Should `--ignore` cover a file at a path that a revision lists? The ticket makes no exception, but
-  then a withdrawn file or altered evidence could pass, against SPEC.md and rules 1, 2, 4 and 6. So
-  such a file isn't ignored: it's compared and drafted like any other, and isn't under `Ignored`,
-  even while it's intact. The cost is that a `.DS_Store` that was once recorded as evidence can
-  never be ignored at that path, even after it's withdrawn, short of freezing a new manifest.
+None.
 
 ## Rules that must always hold
 1. The check passes only if the folder holds exactly the files of the latest revision, apart from
@@ -14,8 +10,8 @@
 2. The folder is said to match a revision only if it really does, and no match is overlooked.
 3. An amendment that replaces, moves or withdraws something absent from the previous revision
    invalidates the chain from there on. Neither it nor a later one has any effect.
-4. A withdrawn file that's still present fails the check, even if it's one of the documents or has
-   a name that's given to `--ignore`.
+4. A withdrawn file that's still at its path fails the check, even if it's one of the documents or
+   has a name that's given to `--ignore`. Rules 1 and 17 cover it at any other path.
 5. A symbolic link never stands in for a required file, and none inside the folder is followed.
 6. An amendment is never called fully carried out while some of its work is still to do. Moving its
    file later neither hides that work nor takes away the credit for it.
@@ -33,6 +29,7 @@
 14. The report names every file that the check ignored.
 15. Without `--ignore`, no file is ignored.
 16. The report never says to remove a path that a later valid amendment fills.
+17. No file that's ignored has the contents of a withdrawn file, unless it's empty.
 
 ## Other rules that a user would notice
 - Each line of an amendment is measured against the previous revision, so adding a file and
@@ -71,7 +68,7 @@
 - A draft is refused if standard output is one of the documents that it was given, wherever that's
   kept, since the chain would be spoiled (rule 11). That ranks with output at a listed path.
 - A refusal for undos has one line that names `--undo`, and then the undos in the draft's order. One
-  for links, pipes, sockets or devices has a line for each, in `list`'s order.
+  for links, pipes, sockets or devices, or for ignored files, has a line for each, in `list`'s order.
 - An ignored file is surveyed like any other, so one that can't be read, or is seen to change, gives
   exit code 2 (rule 7).
 - The argument after `--ignore` is its NAME, even if it begins with a dash.

@@ -145,6 +145,9 @@ A refusal prints nothing on standard output. The first of these that applies giv
    revision lists or is one of the given documents: 2.
 4. Links, pipes, sockets or devices in the folder: 1.
 5. An undo, without `--undo`: 1.
+6. A draft that would withdraw a file that isn't empty, while an ignored file has those contents: 1.
+   The folder would fail with that draft, so `--undo` doesn't lift this. The message names each such
+   ignored file.
 
 ## Ignoring files
 
@@ -164,6 +167,9 @@ Whatever their names, these aren't ignored:
 
 - A file at a path that any valid revision lists. So `--ignore` can't hide an altered or withdrawn
   file at its listed path, even a `.DS_Store` that was recorded by mistake.
+- A file that isn't empty, and has the checksum and size that a file was listed with when a valid
+  amendment withdrew it, even if a revision still lists those contents elsewhere. Only `withdraw`
+  lines count, and not what was replaced or moved.
 - A folder, whose files count as usual, or a link, pipe, socket or device.
 - A document that's left out, which the report lists only as that.
 
@@ -181,8 +187,9 @@ Whatever their names, these aren't ignored:
 - Not all forgotten work makes an undo. For example, if a replacement is forgotten and the file is
   then moved, a draft accepts the old contents as long as another listed file has them too. So run
   `check` before you draft.
-- A withdrawn file is known only by its path. If it's moved or renamed, and then has a name that's
-  given to `--ignore`, the folder passes. The report lists the file under `Ignored`.
+- A withdrawn file is known only by its path and its contents. So at a new path with a name that's
+  given to `--ignore`, an empty or edited withdrawn file still passes. The report lists it under
+  `Ignored`.
 
 ## How an amendment is judged
 
@@ -229,12 +236,14 @@ Of the folder:
 - A file is left out exactly when it's a document, is a regular file, and is at a path that no valid
   revision lists.
 - A file is ignored exactly when it's a regular file with one of the given names, isn't a document,
-  and is at a path that no valid revision lists. Finding a path's last part is only tested.
+  is at a path that no valid revision lists, and is empty or has contents that no valid amendment's
+  `withdraw` line took away. Finding a path's last part is only tested.
 - The printed report has each ignored file's path. That it's under `Ignored`, once and in order, and
   how it's spelled, are only tested.
 - The verdict is a pass exactly when the chain is unbroken and the rest of the folder is the latest
   revision. So nothing passes with a missing or altered file, a link, a pipe, or a withdrawn file at
-  its old path, even if that's one of the documents or has a name to ignore.
+  its old path, even if that's one of the documents or has a name to ignore. At another path, a
+  withdrawn file passes only if it's empty, is a document, or is what the latest revision has there.
 - If `check` gives a verdict, its code is 0 for a pass and 1 otherwise.
 - With `--latest N`, a pass needs an unbroken chain that ends at revision N. What's reported if the
   chain ends elsewhere is only tested.
@@ -274,9 +283,11 @@ Of `freeze` and `draft`:
   a folder, is only tested.
 - Without `--undo`, no draft has an undo, and a folder that's exactly an earlier revision gets no
   draft with any change.
-- Once the folder has been read, a draft is refused for just three reasons, in this order: output at
-  a listed path, a link or the like, and undos without `--undo`. That last refusal has every undo
-  and no other line. Other refusals, and all refusals' words and exit codes, are only tested.
+- Once the folder has been read, a draft is refused for just four reasons, in this order: output at
+  a listed path, a link or the like, undos without `--undo`, and withdrawing the contents of an
+  ignored file that isn't empty. The third has every undo and no other line, and the fourth every
+  such file and no other. The order of those files, other refusals, and all refusals' words and exit
+  codes are only tested.
 - Nothing is printed on standard output but that manifest, or that draft for an unbroken chain.
 
 The program never changes a file, apart from writing its standard output and error.

@@ -1,6 +1,7 @@
 // The revisions that a manifest and its amendments define, up to the first amendment that's
 // invalid.
 import ./documents { Action, Amendment }
+import ./fingerprints { Fingerprint }
 import ./layouts { Layout }
 import ./names
 import ./steps { Contents, Steps, expected, fills, takes }
@@ -31,11 +32,19 @@ pub spec fn is_ever_listed(revisions: [Steps], path: Str) -> Bool {
   any number in 0..revisions.size { expected(revisions[..number + 1], path) is not none }
 }
 
+// Whether any of `revisions` withdrew a file that was listed as `file`.
+pub spec fn is_withdrawn(revisions: [Steps], file: Fingerprint) -> Bool {
+  any revision in revisions {
+    any _, step in revision { step.is_withdrawal and step.before == file }
+  }
+}
+
 // Whether the last of `revisions` is the one before it, changed just as `amendment` says.
 pub spec fn ends_with(revisions: [Steps], amendment: Amendment) -> Bool {
   if revisions.is_empty() { return false }
   before = revisions[..revisions.size - 1]
   (every change in amendment.changes { is_applied(change.action, before, revisions) })
+    and steps.marks_withdrawals(revisions[revisions.size - 1], amendment.changes)
     and every path: Text {
       (any change in amendment.changes { fills(change.action, path) })
         or expected(revisions, path)
@@ -187,6 +196,20 @@ pub fn Chain.listed_paths(self) -> Set<Text> {
   claim every path: Text { result.has(path) == is_ever_listed(@revisions, path) }
 
   Set.of(@revisions.flat_map(revision => revision.keys()))
+}
+
+// The contents of each file that a valid amendment withdrew.
+pub fn Chain.withdrawn_files(self) -> Set<Fingerprint> {
+  claim every file: Fingerprint { result.has(file) == is_withdrawn(@revisions, file) }
+
+  var files = Set<Fingerprint>()
+  for revision in @revisions {
+    for _, step in revision {
+      if step.is_withdrawal and step.before is some(file) { files.add(file) }
+    }
+  }
+
+  files
 }
 
 pub fn Chain.contents_at(self, number: Int) -> Contents {

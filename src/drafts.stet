@@ -9,7 +9,11 @@ import ./surveys { Entry, Survey, Surveyed }
 import ./undos
 import ./verdicts { is_excused, is_ignored }
 
-pub type Refusal = output_listed(path: Text) | not_files(List<(Text, Entry)>) | undos(List<Action>)
+pub type Refusal =
+  | output_listed(path: Text)
+  | not_files(List<(Text, Entry)>)
+  | undos(List<Action>)
+  | withdraws_ignored(paths: List<Text>)
 
 spec fn has_only_files(entries: Survey) -> Bool {
   every _, entry in entries { entry is :file(_) }
@@ -24,6 +28,13 @@ spec fn is_evidence(found: Contents, chain: Chain, folder: Surveyed, ignore: [Te
       holds(folder.entries, path, found.get(path))
     }
   }
+}
+
+// Whether `entry` is a file that isn't empty, and a line withdraws one with the same contents.
+spec fn withdraws_contents(actions: [Action], latest: Contents, entry: Entry?) -> Bool {
+  entry is some(:file(file))
+    and file.size > 0
+    and any action in actions { action is :withdraw(path) and latest.get(path) == file }
 }
 
 // The files of the folder's manifest.
@@ -67,6 +78,15 @@ pub fn draft(chain: Chain, folder: Surveyed, ignore: [Text], may_undo: Bool) -> 
     }
   }
 
+  // What's ignored now is still ignored afterward.
+  claim if succeeds {
+    every path: Text {
+      if is_ignored(chain, folder, ignore, path) {
+        not withdraws_contents(result, chain.latest, folder.entries.get(path))
+      }
+    }
+  }
+
   // Each refusal is for its reason, and the first that applies is given.
   claim if (any path in folder.output { is_ever_listed(chain.revisions, path) }) {
     fails :output_listed(_)
@@ -80,13 +100,24 @@ pub fn draft(chain: Chain, folder: Surveyed, ignore: [Text], may_undo: Bool) -> 
         and any changes_between(_, _) returned actions {
           lines == actions.filter(action => undos.is_undo(action, chain.revisions))
         })
+      or (fails :withdraws_ignored(paths)
+        and not paths.is_empty()
+        and any changes_between(_, _) returned actions {
+          (may_undo or every action in actions { not undos.is_undo(action, chain.revisions) })
+            and every path: Text {
+              paths.has(path)
+                == (is_ignored(chain, folder, ignore, path)
+                  and withdraws_contents(actions, chain.latest, folder.entries.get(path)))
+            }
+        })
   }
 
   if folder.output.first_where(path => chain.ever_lists(path)) is some(listed) {
     fail Refusal.output_listed(listed)
   }
 
-  set_aside = verdicts.excused_paths(chain, folder) + verdicts.ignored_paths(chain, folder, ignore)
+  ignored = verdicts.ignored_paths(chain, folder, ignore)
+  set_aside = verdicts.excused_paths(chain, folder) + ignored
   found = regular_files(folder.entries, Set.of(set_aside))
   prove is_evidence(found, chain, folder, ignore)
   actions = changes_between(chain.latest, found)
@@ -95,7 +126,26 @@ pub fn draft(chain: Chain, folder: Surveyed, ignore: [Text], may_undo: Bool) -> 
     if not undoing.is_empty() { fail Refusal.undos(undoing) }
   }
 
+  // A check wouldn't ignore these any longer, so the folder would fail.
+  withdrawn = withdrawn_by(actions, chain.latest)
+  exposed = ignored.filter(path => verdicts.is_one_of(folder.entries[path], withdrawn))
+  if not exposed.is_empty() { fail Refusal.withdraws_ignored(exposed.sorted()) }
+
   actions
+}
+
+fn withdrawn_by(actions: [Action], latest: Contents) -> Set<Fingerprint> {
+  claim every file: Fingerprint {
+    result.has(file)
+      == any action in actions { action is :withdraw(path) and latest.get(path) == file }
+  }
+
+  var files = Set<Fingerprint>()
+  for action in actions {
+    if action is :withdraw(path) { files.add(latest[path]) }
+  }
+
+  files
 }
 
 // A draft takes no file that's absent, takes none twice and leaves no two at one path. Once it has

@@ -246,7 +246,7 @@ fn refuse(refusal: drafts.Refusal) -> u8 {
   io.print_error("evidence: {reports.refusal(refusal)}")
   match refusal {
     :output_listed(_) => no_verdict
-    :not_files(_) | :undos(_) => failed
+    :not_files(_) | :undos(_) | :withdraws_ignored(_) => failed
   }
 }
 

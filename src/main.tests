@@ -1137,12 +1137,14 @@ test "--undo doesn't get past any other refusal" with scenarios {
 // Few contents, so that many files are taken for moved.
 type Contents = Int where 0 <= it <= 2
 
+fn numbered_files(drawn: [(List<Piece>, Contents)]) -> Map<Text, List<u8>> {
+  files_of(drawn.map(((pieces, n)) => (copy pieces, concat(["{n}"]))))
+}
+
 fn fill_folder(drawn: [(List<Piece>, Contents)]) {
   io.remove_tree("e")
   io.make_folders("e")
-  for path, contents in files_of(drawn.map(((pieces, n)) => (copy pieces, concat(["{n}"])))) {
-    write_file("e/{path}", contents)
-  }
+  for path, contents in numbered_files(drawn) { write_file("e/{path}", contents) }
 }
 
 test "a folder passes with each draft, whatever its files are called" (
@@ -1395,7 +1397,7 @@ test "a file at a path that a revision lists is drafted, whatever its name" with
     options = "--ignore plan.txt --ignore draft.txt --ignore photo.png"
     write_file("e/plan.txt", "x")
     write_file("e/draft.txt", "c")
-    write_file("e/logs/draft.txt", "c")
+    write_file("e/logs/draft.txt", "y")
     expect run_command("draft {options} e m a1 a2")
       == refusal_of_undos("add 3895519217 1 draft.txt\n")
 
@@ -1482,10 +1484,59 @@ test "a withdrawn file that was renamed is drafted as it is without --ignore" wi
   })
 }
 
+fn refusal_of_ignored(paths: Str) -> CommandResult {
+  CommandResult {
+    exit_code: 1,
+    stderr: "evidence: the draft would withdraw the contents of these files, "
+      + "which --ignore then wouldn't cover:\n{paths}",
+  }
+}
+
+test "a draft doesn't withdraw what ignored files hold, and names them in list's order"
+    with scenarios {
+  with_documents(() => {
+    write_plan_and_draft("v1")
+    io.remove("e/draft.txt")
+    for folder in ["old", "old.2", "Z\n"] { write_file("e/{folder}/Thumbs.db", "draft\n") }
+    write_file("e/Thumbs.db", "v1\n")
+    command = "draft {each("", "--undo")} --ignore Thumbs.db e m"
+    expect run_command(command)
+      == refusal_of_ignored(`"Z\x0a/Thumbs.db"` + "\nold.2/Thumbs.db\nold/Thumbs.db\n")
+
+    write_file("e/kept.txt", "draft\n")
+    expect run_command(command)
+      == CommandResult { stdout: "amendment 1 with 1 change\nmove draft.txt -> kept.txt\n" }
+  })
+}
+
+test "the refusal for ignored files comes after every other" with scenarios {
+  with_documents(() => {
+    write_latest()
+    io.rename("e/photo.png", "e/Thumbs.db")
+    command = "draft --ignore Thumbs.db e m a1 a2"
+    expect run_command("{command} --undo") == refusal_of_ignored("Thumbs.db\n")
+    expect run_command(command) == refusal_of_undos("withdraw photo.png\n")
+    add_link_and_pipe()
+    expect run_command("{command} --undo") == refusal_of_link_and_pipe()
+  })
+}
+
 test "a folder passes with the same names ignored, and each file is listed or named as ignored" (
   first: Few<(List<Piece>, Contents)>,
   second: Few<(List<Piece>, Contents)>,
 ) with scenarios {
+  expect_pass_after_each_document(first, second)
+}
+
+test "the same holds where a new folder displaces a file that an ignored one matches"
+    with scenarios {
+  expect_pass_after_each_document([([:dash], 0), ([:letter], 0)], [([:letter, :slash, :hash], 1)])
+}
+
+fn expect_pass_after_each_document(
+  first: [(List<Piece>, Contents)],
+  second: [(List<Piece>, Contents)],
+) {
   with_documents(() => {
     // One name comes from each folder.
     paths = (first.first_items(1) + second.first_items(1)).map(((pieces, _)) => path_of(pieces))
@@ -1497,8 +1548,35 @@ test "a folder passes with the same names ignored, and each file is listed or na
     expect_pass_that_hides_nothing(options, ignore, "m")
 
     fill_folder(second + first)
+    exposed = exposed_paths(numbered_files(first), numbered_files(second + first), ignore)
+    if not exposed.is_empty() {
+      expect run_command("draft {options} e m")
+        == refusal_of_ignored(exposed.map(path => "{names.spell(path)}\n").join(""))
+      for path in exposed { write_file("e/{path}", "") }
+    }
+
     write_file("a1", run_command("draft {options} e m").stdout)
     expect_pass_that_hides_nothing(options, ignore, "m a1")
+  })
+}
+
+fn has_name_in(ignore: [Text], path: Str) -> Bool {
+  ignore.any(name => "/{path}".ends_with("/{name}"))
+}
+
+// The ignored files in `now` whose contents are withdrawn, since more paths lost them than got
+// them.
+fn exposed_paths(
+  frozen: Map<Text, List<u8>>,
+  now: Map<Text, List<u8>>,
+  ignore: [Text],
+) -> List<Text> {
+  gone = frozen.keys().filter(path => not has_name_in(ignore, path) and not now.has(path))
+  new = now.keys().filter(path => not has_name_in(ignore, path) and not frozen.has(path))
+  now.keys().sorted().filter(path => {
+    has_name_in(ignore, path)
+      and gone.count(other => frozen[other] == now[path])
+        > new.count(other => now[other] == now[path])
   })
 }
 
@@ -1509,11 +1587,7 @@ fn expect_pass_that_hides_nothing(options: Str, ignore: [Text], chain: Str) {
   for line in everything.lines() {
     spelled = line.cut(' ').1?.cut(' ').1 else panic("a line has a checksum, a size and a path")
     path = names.parse(spelled)
-    if ignore.any(name => "/{path}".ends_with("/{name}")) {
-      ignored.add("  {spelled}\n")
-    } else {
-      listed.add("{line}\n")
-    }
+    if has_name_in(ignore, path) { ignored.add("  {spelled}\n") } else { listed.add("{line}\n") }
   }
 
   expect run_command("list {chain}") == CommandResult { stdout: listed }

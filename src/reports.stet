@@ -41,6 +41,9 @@ pub fn refusal(reason: Refusal) -> Text {
       + entries.map(((path, entry)) => "{names.spell(path)}: {describe(entry)}").join("\n")
     :undos(actions) => "these lines would reverse earlier amendments, so they need --undo:\n"
       + actions.map(change_line).join("\n")
+    :withdraws_ignored(paths) =>
+      "the draft would withdraw the contents of these files, which --ignore then wouldn't cover:\n"
+        + paths.map(path => names.spell(path)).join("\n")
   }
 }
 

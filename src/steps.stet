@@ -7,7 +7,12 @@ import ./fingerprints { Fingerprint }
 pub type Contents = Map<Text, Fingerprint>
 
 // What a path holds in the previous revision and in the new one. A move takes two steps.
-pub data Step { before: Fingerprint?, after: Fingerprint?, moved_to: Text? = none }
+pub data Step {
+  before: Fingerprint?,
+  after: Fingerprint?,
+  moved_to: Text? = none,
+  is_withdrawal: Bool = false,  // by a withdraw line, even if another line fills the path
+}
 
 pub type Steps = Map<Text, Step>
 
@@ -82,6 +87,13 @@ pub spec fn takes(action: Action, path: Str) -> Bool {
   }
 }
 
+pub spec fn marks_withdrawals(steps: Steps, changes: [Change]) -> Bool {
+  every path: Text {
+    (steps.get(path) is some(step) and step.is_withdrawal)
+      == any change in changes { change.action is :withdraw(taken) and taken == path }
+  }
+}
+
 spec fn times_taken(changes: [Change], path: Str) -> Int {
   changes.count(change => takes(change.action, path))
 }
@@ -122,6 +134,8 @@ pub fn work_out(previous: Contents, changes: [Change]) -> Steps fails Invalid {
       step.before == previous.get(path) and (step.before is not none or step.after is not none)
     }
   }
+
+  claim if succeeds { marks_withdrawals(result, changes) }
 
   var steps = take_sources(previous, changes)
   for done, change in changes {
@@ -182,6 +196,8 @@ fn take_sources(previous: Contents, changes: [Change]) -> Steps fails Invalid {
     }
   }
 
+  claim if succeeds { marks_withdrawals(result, changes) }
+
   var steps = Steps()
   for done, change in changes {
     invariant every other: Text {
@@ -195,7 +211,8 @@ fn take_sources(previous: Contents, changes: [Change]) -> Steps fails Invalid {
     }
 
     moved_to: Text? = if change.action is :move(_, to) { to } else { none }
-    steps[path] = Step { before: file, after: none, moved_to }
+    is_withdrawal = change.action is :withdraw(_)
+    steps[path] = Step { before: file, after: none, moved_to, is_withdrawal }
   }
 
   steps

@@ -11,7 +11,8 @@ fn steps_of(lines: Str) -> Steps {
 test "each kind of change" {
   expect steps_of("add 3 3 c") == Map.of_pairs([("c", Step { before: none, after: three })])
   expect steps_of("replace 3 3 a") == Map.of_pairs([("a", Step { before: one, after: three })])
-  expect steps_of("withdraw a") == Map.of_pairs([("a", Step { before: one, after: none })])
+  expect steps_of("withdraw a")
+    == Map.of_pairs([("a", Step { before: one, after: none, is_withdrawal: true })])
   expect steps_of("move a -> c") == Map.of_pairs([
     ("a", Step { before: one, after: none, moved_to: "c" }),
     ("c", Step { before: none, after: one }),

@@ -1,10 +1,11 @@
 // Decides which of the folder's files are left out as documents or ignored, and whether the rest
 // pass.
-import ./chains { Chain, is_ever_listed }
+import ./chains { Chain, is_ever_listed, is_withdrawn }
+import ./fingerprints { Fingerprint }
 import ./matching { holds }
 import ./names
 import ./steps { expected }
-import ./surveys { Survey, Surveyed }
+import ./surveys { Entry, Survey, Surveyed }
 
 // `evidence` is all that the folder holds, apart from what's left out or ignored.
 pub type Verdict {
@@ -22,12 +23,14 @@ pub spec fn is_excused(chain: Chain, folder: Surveyed, path: Str) -> Bool {
 }
 
 // `ignore` has the names that were given to --ignore. A path that a revision lists is never
-// ignored, or a withdrawn or altered file could pass.
+// ignored, or a withdrawn or altered file could pass. Nor are a withdrawn file's contents, unless
+// it's empty, since all empty files look the same.
 pub spec fn is_ignored(chain: Chain, folder: Surveyed, ignore: [Text], path: Str) -> Bool {
   ignore.has(names.file_name(path))
-    and folder.entries.get(path) is some(:file(_))
+    and folder.entries.get(path) is some(:file(file))
     and not folder.documents.has(path)
     and not is_ever_listed(chain.revisions, path)
+    and (file.size == 0 or not is_withdrawn(chain.revisions, file))
 }
 
 pub spec fn should_pass(chain: Chain, folder: Surveyed, ignore: [Text]) -> Bool {
@@ -52,8 +55,17 @@ pub fn ignored_paths(chain: Chain, folder: Surveyed, ignore: [Text]) -> List<Tex
   if ignore.is_empty() { return [] }
   listed = chain.listed_paths()
   documents = Set.of(folder.documents)
-  files_named(folder.entries, ignore)
-    .filter(path => not documents.has(path) and not listed.has(path))
+  withdrawn = chain.withdrawn_files()
+  files_named(folder.entries, ignore).filter(path => {
+    not documents.has(path)
+      and not listed.has(path)
+      and not is_one_of(folder.entries[path], withdrawn)
+  })
+}
+
+// Whether its contents show `entry` to be one of `files`, as those of an empty file can't.
+pub fn is_one_of(entry: Entry, files: Set<Fingerprint>) -> Bool {
+  entry is :file(file) and file.size > 0 and files.has(file)
 }
 
 // The paths of the regular files that have one of these names.
@@ -100,6 +112,15 @@ pub fn decide(chain: Chain, take folder: Surveyed, ignore: [Text]) -> Verdict {
   claim if result.passes {
     every revision in chain.revisions {
       every path, _ in revision { chain.latest.has(path) or not (old folder).entries.has(path) }
+    }
+  }
+
+  // Under any other name, a withdrawn file passes only if it's empty, a document or required there.
+  claim if result.passes {
+    every path, found in (old folder).entries {
+      if found is :file(file) and is_withdrawn(chain.revisions, file) {
+        file.size == 0 or (old folder).documents.has(path) or chain.latest.get(path) == file
+      }
     }
   }
 
