@@ -602,6 +602,20 @@ test "an amendment without a count needs no last line break" with scenarios {
   })
 }
 
+test "a comment can't hide a line behind a carriage return" with scenarios {
+  with_documents(() => {
+    write_file("run/a", "a\n")
+    write_file("m", "2418082923 2 a\n")
+    write_file("a1", "amendment 1\n# why\rwithdraw a\r")
+    message = "line 2: a comment can't have a carriage return before the end of its line"
+    command = each("check run", "list", "draft run")
+    expect run_command("{command} m a1") == refusal("a1, {message}")
+
+    write_file("m", "2418082923 2 a\n# rig 4\r2454254050 2 b\n")
+    expect run_command("{command} m") == refusal("m, {message}")
+  })
+}
+
 test "a folder that can't be read in full gets no verdict" with scenarios {
   with_documents(() => {
     write_latest()
