@@ -47,6 +47,13 @@ spec fn lines_that_count(text: [u8], last: Int) -> [Int] {
   })
 }
 
+// An editor may show a carriage return as a line break, so what follows one can't be a comment.
+spec fn comments_hide_nothing(text: [u8]) -> Bool {
+  every line in 1..=raw_lines(text).size {
+    content_at(text, line).first() != '#' or not content_at(text, line).has('\r')
+  }
+}
+
 // Each line that counts gives one change, in order. How a line is read is only tested.
 pub fn parse_manifest(text: [u8]) -> Amendment fails Malformed {
   claim if succeeds {
@@ -58,6 +65,8 @@ pub fn parse_manifest(text: [u8]) -> Amendment fails Malformed {
       change.action == parse_addition(content_at(text, change.line))
     }
   }
+
+  claim if succeeds { comments_hide_nothing(text) }
 
   var changes = List<Change>()
   lines = lines_of(text)
@@ -87,6 +96,7 @@ pub fn parse_amendment(text: [u8]) -> Amendment fails Malformed {
   }
 
   claim if succeeds { result.number > 0 }
+  claim if succeeds { comments_hide_nothing(text) }
 
   // With a count, it has just that many changes, and a line break follows each of them.
   claim if succeeds {
