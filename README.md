@@ -98,6 +98,9 @@ The count is optional, and may be followed by `change` or `changes`. An amendmen
 must have exactly that many add, replace, move and withdraw lines, and a line break after the last.
 If not, it's refused, with exit code 2.
 
+In either document, a comment with a carriage return anywhere but as the last byte of its line is
+refused too, since an editor may show the rest as a line of its own.
+
 A path is relative to the folder and may have spaces. One that begins with a quote, or has a line
 break, a carriage return or an arrow, goes in double quotes, inside which `\\`, `\"` and `\xHH` are
 escapes. `freeze` and `draft` quote such names, but `cksum` doesn't.
@@ -223,6 +226,7 @@ Of the documents:
 
 - If one is accepted, each line that isn't blank, a comment or the header gives one change, in
   order, and nothing else does. What a line means is only tested.
+- If one is accepted, none of its comments has a carriage return before the last byte of its line.
 - If an amendment with a count is accepted, it has just that many changes, and a line break follows
   each. That the count is read rightly, and that every cut is refused, are only tested.
 - Each revision is the one before it, changed just as the amendment of its number says. None comes

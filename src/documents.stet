@@ -22,6 +22,7 @@ table BadLine    | message: Str {
   no_header      | `expected "amendment N" first, where N is 1 or more`
   bad_count      | `expected "with N changes" after the number, where N is 0 or more`
   cut_short      | "the last change has no line break, so it may have been cut short"
+  split_comment  | "a comment can't have a carriage return before the end of its line"
   unknown_action | "expected add, replace, move or withdraw"
   bad_checksum   | "expected a checksum, in decimal, from 0 to 4294967295"
   bad_size       | "expected a size in bytes after the checksum"
@@ -40,18 +41,25 @@ spec fn content_at(text: [u8], line: Int) -> [u8] {
   if raw.ends_with("\r") { raw[..raw.size - 1] } else { raw }
 }
 
-// The numbers of the lines, up to `last`, that are neither blank nor comments.
+// The numbers of the lines, up to `last`, that are neither blank nor well-formed comments.
 spec fn lines_that_count(text: [u8], last: Int) -> [Int] {
+  claim every line in 1..=last {
+    result.has(line) or not is_split_comment(content_at(text, line))
+  } by {
+    prove range_list(1, last + 1)[line - 1] == line
+  }
+
   range_list(1, last + 1).filter(line => {
-    not content_at(text, line).trim().is_empty() and content_at(text, line).first() != '#'
+    content = content_at(text, line)
+    if content.first() == '#' { content.has('\r') } else { not content.trim().is_empty() }
   })
 }
 
 // An editor may show a carriage return as a line break, so what follows one can't be a comment.
+spec fn is_split_comment(content: [u8]) -> Bool { content.first() == '#' and content.has('\r') }
+
 spec fn comments_hide_nothing(text: [u8]) -> Bool {
-  every line in 1..=raw_lines(text).size {
-    content_at(text, line).first() != '#' or not content_at(text, line).has('\r')
-  }
+  every line in 1..=raw_lines(text).size { not is_split_comment(content_at(text, line)) }
 }
 
 // Each line that counts gives one change, in order. How a line is read is only tested.
@@ -68,18 +76,7 @@ pub fn parse_manifest(text: [u8]) -> Amendment fails Malformed {
 
   claim if succeeds { comments_hide_nothing(text) }
 
-  var changes = List<Change>()
-  lines = lines_of(text)
-  for done, line in lines {
-    invariant changes.map(change => change.line) == lines[..done].map(each => each.number)
-    invariant every change in changes {
-      change.action == parse_addition(content_at(text, change.line))
-    }
-
-    changes.push(Change { line: line.number, action: parse_line(line, parse_addition) })
-  }
-
-  Amendment { number: 0, changes }
+  Amendment { number: 0, changes: parse_changes(proof_only(text), lines_of(text), parse_addition) }
 }
 
 // The first line that counts is the header, and each of the others gives one change, in order.
@@ -111,16 +108,7 @@ pub fn parse_amendment(text: [u8]) -> Amendment fails Malformed {
   lines = lines_of(text)
   first = lines.first() else fail Malformed { line: 1, message: BadLine.no_header.message }
   header = parse_line(first, parse_header)
-  var changes = List<Change>()
-  for done, line in lines[1..] {
-    invariant changes.map(change => change.line) == lines[1..][..done].map(each => each.number)
-    invariant every change in changes {
-      change.action == parse_action(content_at(text, change.line))
-    }
-
-    changes.push(Change { line: line.number, action: parse_line(line, parse_action) })
-  }
-
+  changes = parse_changes(proof_only(text), lines[1..], parse_action)
   if header.count is some(count) { refuse_incomplete(first, lines[1..], count) }
   Amendment { number: header.number, changes }
 }
@@ -143,7 +131,8 @@ fn refuse_incomplete(header: Line, changes: [Line], count: Int) fails Malformed 
   }
 }
 
-// The lines that aren't blank or comments.
+// The lines that aren't blank or comments. A comment with a carriage return in it is kept, for
+// `parse_line` to refuse in its turn.
 fn lines_of(text: [u8]) -> List<Line> {
   claim result.map(line => line.number) == lines_that_count(text, raw_lines(text).size)
   claim every line in result { line.content == content_at(text, line.number) }
@@ -160,16 +149,63 @@ fn lines_of(text: [u8]) -> List<Line> {
     number += 1
     content = raw.strip_suffix("\r") else raw
     prove content == content_at(text, number)
-    if content.trim().is_empty() or content.starts_with("#") { continue }
-    lines.push(Line { number, content, has_line_break: number < last })
+    counts = if content.starts_with("#") {
+      content.has('\r')
+    } else {
+      not content.trim().is_empty()
+    }
+
+    if counts {
+      lines.push(Line { number, content, has_line_break: number < last })
+    }
   }
 
   lines
 }
 
+// `text` is the document that the lines come from.
+fn parse_changes(
+  text: ProofOnly<[u8]>,
+  lines: [Line],
+  parse: fn([u8]) -> Action fails BadLine | names.BadPath,
+) -> List<Change> fails Malformed {
+  proved require every line in lines { line.content == content_at(text, line.number) }
+  claim if succeeds {
+    result.map(change => change.line) == lines.map(line => line.number)
+  }
+
+  claim if succeeds {
+    every change in result {
+      parse(content_at(text, change.line)) returns action and change.action == action
+    }
+  }
+
+  claim if succeeds {
+    every change in result { content_at(text, change.line).first() != '#' }
+  }
+
+  var changes = List<Change>()
+  for done, line in lines {
+    invariant changes.map(change => change.line) == lines[..done].map(each => each.number)
+    invariant every change in changes {
+      parse(content_at(text, change.line)) returns action and change.action == action
+    }
+
+    invariant every change in changes { content_at(text, change.line).first() != '#' }
+
+    changes.push(Change { line: line.number, action: parse_line(line, parse) })
+  }
+
+  changes
+}
+
 // Adds the line's number to any failure.
 fn parse_line<T: Owned>(line: Line, parse: fn([u8]) -> T fails BadLine | names.BadPath) -> T
     fails Malformed {
+  if line.content.starts_with("#") {
+    fail Malformed { line: line.number, message: BadLine.split_comment.message }
+  }
+
   parse(line.content) catch e {
     message = match e {
       BadLine(problem) => problem.message

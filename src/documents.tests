@@ -100,6 +100,29 @@ test "a bad line is refused, with its number and the reason" {
   expect refusal_of("amendment 1\n\n{content}\n") == Malformed { line: 3, message }
 }
 
+test "a comment may have a carriage return only as the last byte of its line" {
+  (above, below, line) = each(
+    ("", "", 1),
+    ("\u{feff}", "\namendment 1", 1),
+    ("amendment 1\n", "", 2),
+    ("amendment 1 with 1 change\r\n", "\r\n", 2),
+    ("amendment 1\n\n", "\ndelete a", 3),
+  )
+
+  expect refusal_of("{above}{each("#\r\r", "#\r ", "#\r#", "# why\rwithdraw a")}{below}")
+    == Malformed { line, message: BadLine.split_comment.message }
+}
+
+test "a bad line is blamed before a later comment with a carriage return" {
+  expect refusal_of("amendment 1\ndelete a\n#\ra")
+    == Malformed { line: 2, message: BadLine.unknown_action.message }
+}
+
+test "a blank line or a path may have a carriage return in it" {
+  expect parse_amendment("amendment 1\n\r \r\r\nwithdraw #\ra\n#\r").changes
+    == [Change { line: 3, action: :withdraw("#\ra") }]
+}
+
 // The rest draws documents, and writes them out as README.md says, with no help from the program.
 type Spelling = bare | after_dot | quoted | in_hex
 data DrawnPath { pieces: List<Piece>, spelling: Spelling }
@@ -158,7 +181,8 @@ fn Page.write(edit self, content: [u8], framing: Framing) -> Int {
   ending = if framing.has_carriage_return { "\r" } else { "" }
   for filler in framing.fillers {
     @lines.push(match filler {
-      :comment(pieces) => concat(["#", bytes_of(pieces).replace("\n", ""), ending])
+      :comment(pieces) =>
+        concat(["#", bytes_of(pieces).filter(byte => byte is not '\n' | '\r'), ending])
       :empty => concat([ending])
       :spaces => concat([" \t ", ending])
     })
