@@ -1377,6 +1377,17 @@ test "a name to ignore can't be empty or have a slash, and list takes none" with
   })
 }
 
+test "a name to ignore can't begin with two dashes" with scenarios {
+  with_documents(() => {
+    write_run()
+    option = each("--ignore --latest=1", "--ignore=--x", "--ignore --", "--ignore a --ignore ---")
+    refused = run_command(
+      each("check {option} run manifest", "freeze {option} run", "draft {option} run manifest")
+    )
+    expect refused.exit_code == 2 and refused.stdout == "" and refused.stderr.contains("--ignore")
+  })
+}
+
 test "freeze says nothing of an ignored file" with scenarios {
   with_documents(() => {
     write_run()
