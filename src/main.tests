@@ -1388,6 +1388,26 @@ test "a name to ignore can't begin with two dashes" with scenarios {
   })
 }
 
+test "an option whose value is forgotten is named, and never swallows the next" with scenarios {
+  (command, option, operands) = each(
+    ("check", "--ignore", "run manifest"),
+    ("check", "--latest", "run manifest"),
+    ("list", "--revision", "manifest"),
+    ("freeze", "--ignore", "run"),
+    ("draft", "--ignore", "run manifest"),
+    ("draft", "--latest", "run manifest"),
+  )
+
+  with_documents(() => {
+    write_run()
+    for next in ["--latest=1", "--latest 1", "--ignore=a", "--ignore a", "--undo", "--help", "--"] {
+      refused = run_command("{command} {option} {next} {operands}")
+      expect refused.exit_code == 2 and refused.stdout == ""
+      expect refused.stderr.lines()[0].contains(option)
+    }
+  })
+}
+
 test "freeze says nothing of an ignored file" with scenarios {
   with_documents(() => {
     write_run()
