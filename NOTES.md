@@ -71,4 +71,3 @@ None.
   for links, pipes, sockets or devices, or for ignored files, has a line for each, in `list`'s order.
 - An ignored file is surveyed like any other, so one that can't be read, or is seen to change, gives
   exit code 2 (rule 7).
-- The argument after `--ignore` is its NAME, even if it begins with a dash.

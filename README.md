@@ -160,7 +160,8 @@ Browsing a folder can leave `.DS_Store` or `Thumbs.db` in it. `check`, `freeze` 
     evidence check --ignore .DS_Store --ignore Thumbs.db run run/manifest
 
 NAME is compared with the last part of a path, byte for byte, with no wildcards, quotes or escapes.
-It may match nothing, but one that's empty or has a slash gives exit code 2.
+It may match nothing, and may begin with one dash. One that's empty, has a slash or begins with two
+dashes gives exit code 2, so a forgotten NAME can't swallow `--latest`.
 
 An ignored file is no difference from any revision, and isn't unexplained. The report lists it under
 `Ignored`, just before the verdict. `freeze` and `draft` say nothing of it, and the documents don't

@@ -47,8 +47,13 @@ type RevisionNumber = Int where it >= 0
 
 // AnyText lets a name begin with a dash.
 type FileNames = List<cli.AnyText>
-  where it.all(name => name.text() != "" and not name.text().has('/')),
-    "takes a file's name, which can't be empty or have a slash"
+  where it.all(name => is_name_to_ignore(name.text())),
+    "takes a file's name, which can't be empty, have a slash or begin with two dashes"
+
+// What begins with two dashes is likely the next option, after a name that was forgotten.
+fn is_name_to_ignore(name: Str) -> Bool {
+  name != "" and not name.has('/') and not name.starts_with("--")
+}
 
 Command is cli.Cli
 CheckOptions is cli.Cli { latest as "--latest N", ignore as "--ignore NAME" }
@@ -240,6 +245,22 @@ fn draft(folder: Path, manifest: cli.File, amendments: [cli.File], options: Draf
   passed
 }
 
+// If --ignore swallowed the next option, the parser may blame that one's value, as an extra
+// operand.
+fn refuse_arguments(error: cli.Error) -> u8 {
+  args = Env.args()
+  for at, arg in args {
+    if arg == "--" { break }
+    if arg == "--ignore" and args.get(at + 1) is some(name) and name.starts_with("--") {
+      return cli.report(
+        cli.invalid("evidence", "--ignore needs a name after it, which can't begin with two dashes")
+      )
+    }
+  }
+
+  cli.report(error)
+}
+
 fn refuse_broken_chain(reason: Str) -> u8 { complain(failed, "the chain is broken: {reason}") }
 
 fn refuse(refusal: drafts.Refusal) -> u8 {
@@ -273,7 +294,7 @@ fn run(command: Command) -> u8 {
 fn main() -> u8 {
   claim never uses files except [files.read]
 
-  command = cli.read<Command>("evidence") catch e { return cli.report(e) }
+  command = cli.read<Command>("evidence") catch e { return refuse_arguments(e) }
   run(command) catch failure {
     match failure {
       Trouble(trouble) => complain(no_verdict, trouble.message)

@@ -1583,9 +1583,11 @@ fn expect_pass_after_each_document(
   second: [(List<Piece>, Contents)],
 ) {
   with_documents(() => {
-    // One name comes from each folder.
+    // One name comes from each folder, unless --ignore would refuse it.
     paths = (first.first_items(1) + second.first_items(1)).map(((pieces, _)) => path_of(pieces))
-    ignore = paths.filter_map(path => path.split('/').last().map(system.decode_file_name))
+    ignore = paths
+      .filter_map(path => path.split('/').last().map(system.decode_file_name))
+      .filter(name => not name.starts_with("--"))
     options = shlex.join(ignore.flat_map(name => ["--ignore", name[..]]))
 
     fill_folder(first)
