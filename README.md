@@ -85,7 +85,14 @@ add 1917095873 6 draft.txt
 ## The documents
 
 A manifest has a line for each file, as POSIX `cksum` prints it: `CHECKSUM SIZE PATH`. That checksum
-catches accidents, but not a forgery. The manifest is revision 0, and amendment N makes revision N:
+catches most accidents, but not a forgery.
+
+**It can't tell apart files of one size that each end in their own big-endian CRC-32/MPEG-2,** as
+firmware images may. They all have the same checksum, so the wrong build passes. The same goes for
+CRC-32/BZIP2 and CRC-32/CKSUM, but not for zlib's CRC-32. To avoid it, compress such a file with
+`gzip` before it's recorded, and keep the compressed file as the evidence.
+
+The manifest is revision 0, and amendment N makes revision N:
 
     amendment 2 with 4 changes
     # Blank lines and lines like this are skipped.
@@ -186,6 +193,7 @@ Whatever their names, these aren't ignored:
   reads as one with no changes.
 - A manifest has no count. If it loses its last lines, a folder that lacks those files passes, and
   an empty folder passes with an empty manifest.
+- A file that ends in its own CRC may be swapped for another like it, as "The documents" explains.
 - A draft records what's there. A lost or damaged file is drafted as withdrawn or replaced, unless
   that's an undo.
 - Not all forgotten work makes an undo. For example, if a replacement is forgotten and the file is

@@ -129,6 +129,15 @@ expect_exit 0 "$PROGRAM" check --ignore "$odd" desk desk/manifest desk/amendment
 [ "$(sed -n '/^Ignored$/,/^$/p' out)" = "$(printf '%s\n' Ignored '  "caf\xe9"' '  "logs/caf\xe9"')" ]
 expect_exit 1 "$PROGRAM" check --ignore "$(printf 'caf\350')" desk desk/manifest desk/amendment-1
 
+# Two builds that each end in their own CRC-32/MPEG-2 look the same, until they're compressed.
+mkdir plain packed
+printf 'v1\104\046\152\205' | tee plain/fw | gzip -n > packed/fw.gz
+"$PROGRAM" freeze plain > plain/manifest
+"$PROGRAM" freeze packed > packed/manifest
+printf 'v2\111\145\114\134' | tee plain/fw | gzip -n > packed/fw.gz
+expect_exit 0 "$PROGRAM" check plain plain/manifest
+expect_exit 1 "$PROGRAM" check packed packed/manifest
+
 expect_exit 2 "$PROGRAM" list missing
 expect_text err 'no such file or folder'
 
