@@ -61,6 +61,25 @@ code=0
 [ "$code" = 1 ]
 [ "$(grep -c 'still to add: [0-9]*, later moved to 2000$' out)" = 1999 ]
 
+# Many files are withdrawn while ignored copies of them stay, and each path is then filled again.
+mkdir copies
+(cd copies && seq $files | xargs mkdir && for n in $(seq $files); do echo "$n" > "$n/.DS_Store"; done)
+"$PROGRAM" freeze copies | sed 's|/\.DS_Store$|/log|' > manifest
+code=0
+"$PROGRAM" draft --ignore .DS_Store copies manifest > out 2> err || code=$?
+[ "$code" = 1 ]
+[ "$(grep -c '^[0-9]*/\.DS_Store$' err)" = $files ]
+
+(echo 'amendment 1' && seq $files | sed 's|.*|withdraw &/log|') > first
+(echo 'amendment 2' && sed 's|^|add |' manifest) > second
+(cd copies && seq 2 $files | sed 's|$|/log|' | xargs touch)
+code=0
+"$PROGRAM" check --ignore .DS_Store copies manifest first second > out || code=$?
+[ "$code" = 1 ]
+[ "$(grep -c 'DS_Store: not listed in any revision$' out)" = $files ]
+[ "$(grep -c 'still to check: [0-9]*/log, filled again by amendment 2$' out)" = $((files - 1)) ]
+rm -r copies
+
 # This path is longer than any that a system call takes.
 path=$(printf 'level/%.0s' $(seq 1500))
 mkdir deep
