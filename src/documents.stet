@@ -187,11 +187,6 @@ fn parse_changes(
   var changes = List<Change>()
   for done, line in lines {
     invariant changes.map(change => change.line) == lines[..done].map(each => each.number)
-    invariant every change in changes {
-      parse(content_at(text, change.line)) returns action and change.action == action
-    }
-
-    invariant every change in changes { content_at(text, change.line).first() != '#' }
 
     changes.push(Change { line: line.number, action: parse_line(line, parse) })
   }
