@@ -43,6 +43,7 @@ None.
 - Amendments go by the numbers in them, not by their file names or their order on the command line.
 - A document with a line that can't be parsed, or an invalid manifest, gives exit code 2 and no
   report. Of two amendments with the same number, neither is applied.
+- Of several lines that can't be parsed, the first is blamed, whether or not it's a comment.
 - An amendment above `--latest` is reported once every document has been parsed, and before the
   manifest's validity, the chain or the folder is looked at.
 - A count is checked once all of the amendment's lines have been parsed. A line break is LF or
@@ -68,6 +69,7 @@ None.
 - A draft is refused if standard output is one of the documents that it was given, wherever that's
   kept, since the chain would be spoiled (rule 11). That ranks with output at a listed path.
 - A refusal for undos has one line that names `--undo`, and then the undos in the draft's order. One
-  for links, pipes, sockets or devices, or for ignored files, has a line for each, in `list`'s order.
+  for links, pipes, sockets or devices, or for ignored files, has a line for each, in `list`'s
+  order.
 - An ignored file is surveyed like any other, so one that can't be read, or is seen to change, gives
   exit code 2 (rule 7).

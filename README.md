@@ -106,7 +106,7 @@ must have exactly that many add, replace, move and withdraw lines, and a line br
 If not, it's refused, with exit code 2.
 
 In either document, a comment with a carriage return anywhere but as the last byte of its line is
-refused too, since an editor may show the rest as a line of its own.
+refused too, with exit code 2, since an editor may show the rest as a line of its own.
 
 A path is relative to the folder and may have spaces. One that begins with a quote, or has a line
 break, a carriage return or an arrow, goes in double quotes, inside which `\\`, `\"` and `\xHH` are
@@ -255,8 +255,9 @@ Of the folder:
   how it's spelled, are only tested.
 - The verdict is a pass exactly when the chain is unbroken and the rest of the folder is the latest
   revision. So nothing passes with a missing or altered file, a link, a pipe, or a withdrawn file at
-  its old path, even if that's one of the documents or has a name to ignore. At another path, a
-  withdrawn file passes only if it's empty, is a document, or is what the latest revision has there.
+  its old path, even if that's one of the documents or has a name to ignore. At any path, a file
+  with a withdrawn file's contents passes only if it's empty, is a document, or is what the latest
+  revision has there.
 - If `check` gives a verdict, its code is 0 for a pass and 1 otherwise.
 - With `--latest N`, a pass needs an unbroken chain that ends at revision N. What's reported if the
   chain ends elsewhere is only tested.
@@ -279,8 +280,8 @@ Of the findings that go into the report, about the files that aren't left out or
   are left to do.
 - The path that a step's file is "later moved to" is where the last of those moves puts it. That
   each single move is recorded with the right path is only tested, here and above.
-- A step's line never says to remove a path that a later valid amendment fills. The amendment that
-  a path is "filled again by" is the first such one.
+- The work that's left for a step is never to remove a path that a later valid amendment fills. The
+  amendment that's found to fill it again is the first that does. Printing that is only tested.
 
 Of `freeze` and `draft`:
 
