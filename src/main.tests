@@ -9,7 +9,7 @@ import ./fingerprints { Summer }
 import ./samples { Piece, path_of }
 
 // The files hold "a", "b", "c" and "d", whose fingerprints here come from GNU cksum.
-const manifest = """
+const original_manifest = """
   1220704766 1 ./plan.txt
   975775277 1 ./logs/run.log
   3895519217 1 ./draft.txt
@@ -27,11 +27,11 @@ const second_amendment = """
   withdraw draft.txt
   """
 
-// Runs a test's commands on a machine that has the documents m, a1 and a2. Its standard output is a
-// device.
+// Runs a test's commands on a machine that has the documents manifest, a1 and a2. Its standard
+// output is a device.
 fn with_documents(scene: fn()) {
   files: List<(Str, [u8])> = [
-    ("m", manifest),
+    ("manifest", original_manifest),
     ("a1", first_amendment),
     ("a2", second_amendment),
     ("/dev/stdout", ""),
@@ -45,15 +45,15 @@ fn refusal(message: Str) -> CommandResult {
 
 test "list prints any revision as a manifest" with scenarios {
   with_documents(() => {
-    expect run_command("list m a2 a1") == CommandResult {
+    expect run_command("list manifest a2 a1") == CommandResult {
       stdout: "975775277 1 logs/run-1.log\n1220704766 1 photo.png\n3758070155 1 plan.txt\n",
     }
 
-    expect run_command("list --revision 0 m a1 a2") == CommandResult {
+    expect run_command("list --revision 0 manifest a1 a2") == CommandResult {
       stdout: "3895519217 1 draft.txt\n975775277 1 logs/run.log\n1220704766 1 plan.txt\n",
     }
 
-    expect run_command("list -r 3 m a1 a2") == refusal("the latest revision is 2")
+    expect run_command("list -r 3 manifest a1 a2") == refusal("the latest revision is 2")
   })
 }
 
@@ -64,47 +64,47 @@ test "list prints only the revisions before a break" with scenarios {
       stderr: "evidence: the chain is broken: amendment 1 is missing\n",
     }
 
-    expect run_command("list m a2") == broken
-    expect run_command("list -r 1 m a2") == broken
-    expect run_command("list -r 0 m a2") == run_command("list m")
+    expect run_command("list manifest a2") == broken
+    expect run_command("list -r 1 manifest a2") == broken
+    expect run_command("list -r 0 manifest a2") == run_command("list manifest")
   })
 }
 
 test "a document that can't be read is named" with scenarios {
   with_documents(() => {
     write_file("twice", "1 1 a\n2 2 a\n")
-    expect run_command("list m x") == refusal("x: no such file or folder")
+    expect run_command("list manifest x") == refusal("x: no such file or folder")
     expect run_command("list twice") == refusal("twice, line 2: a is listed twice")
-    expect run_command("list m m")
-      == refusal(`m, line 1: expected "amendment N" first, where N is 1 or more`)
+    expect run_command("list manifest manifest")
+      == refusal(`manifest, line 1: expected "amendment N" first, where N is 1 or more`)
   })
 }
 
 test "a reader that goes away ends the tool with 141" with scenarios {
   with_documents(() => {
-    process = start_command("list m")
+    process = start_command("list manifest")
     process.close_output()
     expect process.wait_for_exit(1m) == 141
   })
 }
 
-// Each fills the folder e with a revision.
+// Each fills the folder run with a revision.
 fn write_original() {
-  write_file("e/plan.txt", "a")
-  write_file("e/logs/run.log", "b")
-  write_file("e/draft.txt", "c")
+  write_file("run/plan.txt", "a")
+  write_file("run/logs/run.log", "b")
+  write_file("run/draft.txt", "c")
 }
 
 fn write_latest() {
-  write_file("e/plan.txt", "d")
-  write_file("e/photo.png", "a")
-  write_file("e/logs/run-1.log", "b")
+  write_file("run/plan.txt", "d")
+  write_file("run/photo.png", "a")
+  write_file("run/logs/run-1.log", "b")
 }
 
 test "a folder at the latest revision passes" with scenarios {
   with_documents(() => {
     write_latest()
-    expect run_command("check e m a1 a2") == CommandResult {
+    expect run_command("check run manifest a1 a2") == CommandResult {
       stdout: """
         Revisions
           0: 5 differences
@@ -125,7 +125,7 @@ test "a folder at the latest revision passes" with scenarios {
 test "a folder that was never amended fails" with scenarios {
   with_documents(() => {
     write_original()
-    expect run_command("check e m a1 a2") == CommandResult {
+    expect run_command("check run manifest a1 a2") == CommandResult {
       exit_code: 1,
       stdout: """
         Revisions
@@ -154,9 +154,9 @@ test "a folder that was never amended fails" with scenarios {
 test "files that no revision explains are listed, and a name can't forge a verdict" with scenarios {
   with_documents(() => {
     write_latest()
-    write_file("e/plan.txt", "x")
-    write_file("e/x\nPASS", "x")
-    expect run_command("check e m a1 a2") == CommandResult {
+    write_file("run/plan.txt", "x")
+    write_file("run/x\nPASS", "x")
+    expect run_command("check run manifest a1 a2") == CommandResult {
       exit_code: 1,
       stdout: """
         Revisions
@@ -186,11 +186,11 @@ test "files that no revision explains are listed, and a name can't forge a verdi
 
 test "a name can't forge a line in any other part of the report" with scenarios {
   with_documents(() => {
-    write_file("e/old", "a")
-    write_file("e/m\nPASS", "1220704766 1 old\n1 1 gone")
+    write_file("run/old", "a")
+    write_file("run/manifest\nPASS", "1220704766 1 old\n1 1 gone")
     write_file("a1", "amendment 1\nwithdraw gone\n" + `move old -> "new\x0aPASS"`)
     write_file("a2", "amendment 2\n" + `withdraw "none\x0aPASS"`)
-    expect run_command("check e 'e/m\nPASS' a1 a2") == CommandResult {
+    expect run_command("check run 'run/manifest\nPASS' a1 a2") == CommandResult {
       exit_code: 1,
       stdout: """
         Broken chain
@@ -211,7 +211,7 @@ test "a name can't forge a line in any other part of the report" with scenarios 
           old: still present, though amendment 1 moved it to "new\\x0aPASS"
 
         Left out, as documents of this check
-          "m\\x0aPASS"
+          "manifest\\x0aPASS"
 
         FAIL: the folder matches no revision, and is closest to 0 (1 difference). The chain is broken at amendment 2.
 
@@ -222,25 +222,27 @@ test "a name can't forge a line in any other part of the report" with scenarios 
 
 test "a forgotten replacement is asked for where a later amendment moved the file" with scenarios {
   with_documents(() => {
-    write_file("m", "2371713802 4 a\n")
+    write_file("manifest", "2371713802 4 a\n")
     write_file("a1", "amendment 1\nreplace 4264829891 4 a\nadd 2164743594 2 z\n")
     write_file("a2", "amendment 2\nmove a -> d\n")
-    write_file("e/d", "old\n")
-    write_file("e/z", "z\n")
-    expect run_command("check e m a1 a2").stdout.lines().filter(line => line.contains("still to"))
+    write_file("run/d", "old\n")
+    write_file("run/z", "z\n")
+    expect run_command("check run manifest a1 a2").stdout
+        .lines()
+        .filter(line => line.contains("still to"))
       == ["    still to replace: a, later moved to d", "    still to add: d"]
   })
 }
 
 test "the steps of an amendment that's presumably never carried out are listed" with scenarios {
   with_documents(() => {
-    write_file("m", "2371713802 4 a\n")
+    write_file("manifest", "2371713802 4 a\n")
     write_file("a1", "amendment 1\nreplace 4264829891 4 a\nadd 2164743594 2 z\n")
     write_file("a2", "amendment 2\nmove a -> d\n")
     write_file("a3", "amendment 3\nmove d -> archive/e\n")
-    write_file("e/archive/e", "old\n")
-    write_file("e/z", "z\n")
-    expect run_command("check e m a1 a2 a3") == CommandResult {
+    write_file("run/archive/e", "old\n")
+    write_file("run/z", "z\n")
+    expect run_command("check run manifest a1 a2 a3") == CommandResult {
       exit_code: 1,
       stdout: """
         Revisions
@@ -272,9 +274,9 @@ test "the steps of an amendment that's presumably never carried out are listed" 
 
 // The folder has the draft, and `plan` is "v1", "v2" or "v3".
 fn write_plan_and_draft(plan: Str) {
-  write_file("m", "4081086391 3 plan.txt\n1917095873 6 draft.txt\n")
-  write_file("e/plan.txt", "{plan}\n")
-  write_file("e/draft.txt", "draft\n")
+  write_file("manifest", "4081086391 3 plan.txt\n1917095873 6 draft.txt\n")
+  write_file("run/plan.txt", "{plan}\n")
+  write_file("run/draft.txt", "draft\n")
 }
 
 test "with a superseded step, an amendment is only presumably never carried out" with scenarios {
@@ -282,7 +284,7 @@ test "with a superseded step, an amendment is only presumably never carried out"
     write_plan_and_draft("v3")
     write_file("a1", "amendment 1\nreplace 4046035518 3 plan.txt\nwithdraw draft.txt\n")
     write_file("a2", "amendment 2\nreplace 4042340025 3 plan.txt\n")
-    expect run_command("check e m a1 a2") == CommandResult {
+    expect run_command("check run manifest a1 a2") == CommandResult {
       exit_code: 1,
       stdout: """
         Revisions
@@ -320,13 +322,13 @@ test "a file is followed to its last move, until it's replaced or withdrawn" wit
   )
 
   with_documents(() => {
-    write_file("m", "")
+    write_file("manifest", "")
     write_file("a1", "amendment 1\nadd 2 2 a\nadd 2164743594 2 z\nadd 2164743594 2 kept")
     write_file("a2", "amendment 2\n{second}")
     write_file("a3", "amendment 3\n{third}")
-    write_file("e/kept", "z\n")
-    write_file("e/a", "stale")
-    report = run_command("check e m a1 a2 a3").stdout
+    write_file("run/kept", "z\n")
+    write_file("run/a", "stale")
+    report = run_command("check run manifest a1 a2 a3").stdout
     expect report.lines().first_where(line => line.contains("still to"))
       == "    still to add: a{onward}"
   })
@@ -342,9 +344,9 @@ fn write_rotated_log() {
 test "a path that a later amendment fills is to be checked, and not removed" with scenarios {
   with_documents(() => {
     write_rotated_log()
-    write_file("m", "815791956 4 run.log\n")
+    write_file("manifest", "815791956 4 run.log\n")
     write_file("a2", "amendment 2\nadd 4132719841 4 run.log\n")
-    expect run_command("check run m a1 a2") == CommandResult {
+    expect run_command("check run manifest a1 a2") == CommandResult {
       exit_code: 1,
       stdout: """
         Revisions
@@ -373,11 +375,11 @@ test "a path that a later amendment fills is to be checked, and not removed" wit
 test "a move fills a path too, even if its file is then withdrawn" with scenarios {
   with_documents(() => {
     write_rotated_log()
-    write_file("m", "4132719841 4 next.log\n815791956 4 run.log\n")
+    write_file("manifest", "4132719841 4 next.log\n815791956 4 run.log\n")
     write_file("a2", "amendment 2\nmove next.log -> run.log\n")
     write_file("a3", "amendment 3\nwithdraw run.log\nadd 1191613487 3 summary.txt\n")
     write_file("run/summary.txt", "ok\n")
-    expect run_command("check run m a1 a2 a3") == CommandResult {
+    expect run_command("check run manifest a1 a2 a3") == CommandResult {
       exit_code: 1,
       stdout: """
         Revisions
@@ -420,11 +422,11 @@ test "the first valid amendment to fill a path again is the one that's named" wi
   )
 
   with_documents(() => {
-    write_file("m", "1 1 {path}\n1 1 gone")
+    write_file("manifest", "1 1 {path}\n1 1 gone")
     write_file("a1", "amendment 1\nwithdraw {path}\nwithdraw gone")
     for at, changes in later { write_file("a{at + 2}", "amendment {at + 2}\n{changes}") }
-    write_file("e/a\nPASS", "stale")
-    report = run_command("check e m a1 a2 a3 a4").stdout
+    write_file("run/a\nPASS", "stale")
+    report = run_command("check run manifest a1 a2 a3 a4").stdout
     expect report.lines().first_where(text => text.contains("still to")) == "    still to {line}"
   })
 }
@@ -433,7 +435,7 @@ test "a broken chain fails, and the revisions before the break are still compare
   with_documents(() => {
     write_original()
     write_file("bad", "amendment 1\nreplace 1 1 photo.png\n")
-    expect run_command("check e m bad a2") == CommandResult {
+    expect run_command("check run manifest bad a2") == CommandResult {
       exit_code: 1,
       stdout: """
         Broken chain
@@ -456,25 +458,26 @@ test "with --latest, a chain that ends too soon is broken at the next amendment"
   with_documents(() => {
     write_plan_and_draft("v2")
     write_file("a1", "amendment 1\nreplace 4046035518 3 plan.txt\n")
-    expect run_command("check e m a1").exit_code == 0
-    expect run_command("check --latest {each(2, 3, Int.max_value())} e m a1") == CommandResult {
-      exit_code: 1,
-      stdout: """
-        Broken chain
-          amendment 2 is missing
+    expect run_command("check run manifest a1").exit_code == 0
+    expect run_command("check --latest {each(2, 3, Int.max_value())} run manifest a1")
+      == CommandResult {
+        exit_code: 1,
+        stdout: """
+          Broken chain
+            amendment 2 is missing
 
-        Revisions
-          0: 1 difference
-          1: matches
+          Revisions
+            0: 1 difference
+            1: matches
 
-        Amendments
-          1: carried out fully (1 done)
-          2 and later: invalid, so not judged
+          Amendments
+            1: carried out fully (1 done)
+            2 and later: invalid, so not judged
 
-        FAIL: the folder matches revision 1. The chain is broken at amendment 2.
+          FAIL: the folder matches revision 1. The chain is broken at amendment 2.
 
-        """,
-    }
+          """,
+      }
   })
 }
 
@@ -483,7 +486,7 @@ test "an amendment above --latest gets no report, whatever else is wrong" with s
     write_plan_and_draft("v3")
     write_file("a2", "amendment 2\nreplace 4042340025 3 plan.txt\n")
     write_file("twice", "1 1 a\n2 2 a\n")
-    expect run_command("check --latest 1 {each("e m", "e twice", "absent m")} a2")
+    expect run_command("check --latest 1 {each("run manifest", "run twice", "absent manifest")} a2")
       == refusal("a2: amendment 2 is above --latest 1")
   })
 }
@@ -491,8 +494,8 @@ test "an amendment above --latest gets no report, whatever else is wrong" with s
 test "--latest takes a whole number, 0 or more" with scenarios {
   with_documents(() => {
     write_original()
-    expect run_command("check --latest 0 e m").exit_code == 0
-    checked = run_command("check e m --latest {each("-1", "1.5", "two", "''", "")}")
+    expect run_command("check --latest 0 run manifest").exit_code == 0
+    checked = run_command("check run manifest --latest {each("-1", "1.5", "two", "''", "")}")
     expect checked.exit_code == 2 and checked.stdout == "" and checked.stderr.contains("--latest")
   })
 }
@@ -516,20 +519,20 @@ test "--latest changes nothing else, whichever amendments are given" with scenar
     )
 
     latest = each(0..=4)
-    checked = run_command("check --latest {latest} e m {given}")
+    checked = run_command("check --latest {latest} run manifest {given}")
     if highest > latest {
       expect checked.exit_code == 2 and checked.stdout == "" and checked.stderr.contains("--latest")
     } else if highest < latest and not is_broken {
-      expect checked.exit_code == 1 and checked == run_command("check e m {given} far")
+      expect checked.exit_code == 1 and checked == run_command("check run manifest {given} far")
     } else {
-      expect checked == run_command("check e m {given}")
+      expect checked == run_command("check run manifest {given}")
     }
   })
 }
 
 test "amendments with counts pass, up to the revision that's due" with scenarios {
   with_documents(() => {
-    write_file("m", "4081086391 3 plan.txt\n1917095873 6 draft.txt\n")
+    write_file("manifest", "4081086391 3 plan.txt\n1917095873 6 draft.txt\n")
     write_file(
       "a1",
       "# Approved.\r\namendment 1 with 2 changes\r\n\r\nreplace 4046035518 3 plan.txt\r\n"
@@ -537,8 +540,8 @@ test "amendments with counts pass, up to the revision that's due" with scenarios
     )
     write_file("a2", "amendment 2 with 1 change\nmove plan.txt -> final plan.txt\n")
     write_file("a3", "amendment 3 with 0 changes\n")
-    write_file("e/final plan.txt", "v2\n")
-    expect run_command("check --latest 3 e m a3 a1 a2") == CommandResult {
+    write_file("run/final plan.txt", "v2\n")
+    expect run_command("check --latest 3 run manifest a3 a1 a2") == CommandResult {
       stdout: """
         Revisions
           0: 3 differences
@@ -561,13 +564,16 @@ test "amendments with counts pass, up to the revision that's due" with scenarios
 test "both commands refuse an amendment with a count that's cut short" with scenarios {
   with_documents(() => {
     write_plan_and_draft("v2")
-    command = each("check e m a1", "list m a1", "list -r 0 m a1")
+    command = each("check run manifest a1", "list manifest a1", "list -r 0 manifest a1")
     write_file("a1", "amendment 1 with 2 changes\nreplace 4046035518 3 plan.txt\n")
     expect run_command(command)
       == refusal("a1, line 1: the header says 2 changes, but the amendment has 1")
 
     // What's left of "withdraw draft.txt.bak" names another file.
-    write_file("m", "4081086391 3 plan.txt\n1917095873 6 draft.txt\n2371713802 4 draft.txt.bak\n")
+    write_file(
+      "manifest",
+      "4081086391 3 plan.txt\n1917095873 6 draft.txt\n2371713802 4 draft.txt.bak\n",
+    )
     write_file("a1", "amendment 1 with 1 change\nwithdraw draft.txt")
     expect run_command(command)
       == refusal("a1, line 2: the last change has no line break, so it may have been cut short")
@@ -579,7 +585,7 @@ test "an amendment without a count needs no last line break" with scenarios {
     write_plan_and_draft("v1")
     write_file("a1", "amendment 1\nreplace 4046035518 3 plan.txt\nwithdraw draft.txt")
     write_file("a2", "amendment 2 with 1 changes\nreplace 4042340025 3 plan.txt\n")
-    expect run_command("check --latest 2 e m a1 a2") == CommandResult {
+    expect run_command("check --latest 2 run manifest a1 a2") == CommandResult {
       exit_code: 1,
       stdout: """
         Revisions
@@ -605,41 +611,41 @@ test "an amendment without a count needs no last line break" with scenarios {
 test "a comment can't hide a line behind a carriage return" with scenarios {
   with_documents(() => {
     write_file("run/a", "a\n")
-    write_file("m", "2418082923 2 a\n")
+    write_file("manifest", "2418082923 2 a\n")
     write_file("a1", "amendment 1\n# why\rwithdraw a\r")
     message = "line 2: a comment can't have a carriage return before the end of its line"
     command = each("check run", "list", "draft run")
-    expect run_command("{command} m a1") == refusal("a1, {message}")
+    expect run_command("{command} manifest a1") == refusal("a1, {message}")
 
-    write_file("m", "2418082923 2 a\n# rig 4\r2454254050 2 b\n")
-    expect run_command("{command} m") == refusal("m, {message}")
+    write_file("manifest", "2418082923 2 a\n# rig 4\r2454254050 2 b\n")
+    expect run_command("{command} manifest") == refusal("manifest, {message}")
   })
 }
 
 test "a folder that can't be read in full gets no verdict" with scenarios {
   with_documents(() => {
     write_latest()
-    write_file("e/locked/draft.txt", "c")
-    main_host().edit_disk(disk => { disk.denied = ["e/locked"] })
-    expect run_command("check e m a1 a2") == refusal("e/locked: access is denied")
-    expect run_command("check x m") == refusal("x: no such file or folder")
-    expect run_command("check m m") == refusal("m: it isn't a folder")
+    write_file("run/locked/draft.txt", "c")
+    main_host().edit_disk(disk => { disk.denied = ["run/locked"] })
+    expect run_command("check run manifest a1 a2") == refusal("run/locked: access is denied")
+    expect run_command("check x manifest") == refusal("x: no such file or folder")
+    expect run_command("check manifest manifest") == refusal("manifest: it isn't a folder")
   })
 }
 
 test "a withdrawn file that's moved about during the check doesn't slip past it" with scenarios {
   with_documents(() => {
     write_latest()
-    write_file("e/z/draft.txt", "c")
+    write_file("run/z/draft.txt", "c")
     operation = each(1..=90)
     (checked, moved) = sim.pause_at_file_operation(
       operation,
       1m,
-      () => run_command("check e m a1 a2"),
+      () => run_command("check run manifest a1 a2"),
       _ => {
         _ = tasks.sleep(1s)
-        write_file(each("e/draft.txt", "e/logs/draft.txt"), "c")
-        remove_file("e/z/draft.txt")
+        write_file(each("run/draft.txt", "run/logs/draft.txt"), "c")
+        remove_file("run/z/draft.txt")
       },
     )
 
@@ -668,20 +674,21 @@ type Damage =
 // Each of these is at a place that the walk reaches before plan.txt.
 fn inflict(damage: Damage) {
   match damage {
-    :rewritten => rewrite("e/logs/run-1.log", "x")
+    :rewritten => rewrite("run/logs/run-1.log", "x")
     // No time changes.
-    :grown_within_a_tick => main_host().edit_disk(disk => disk.files["e/logs/run-1.log"].push('x'))
-    :removed => io.remove("e/logs/run-1.log")
+    :grown_within_a_tick =>
+      main_host().edit_disk(disk => disk.files["run/logs/run-1.log"].push('x'))
+    :removed => io.remove("run/logs/run-1.log")
     :swapped_for_link => {
-      io.rename("e/logs/run-1.log", "outside")
-      file_details.make_symlink("../../outside", "e/logs/run-1.log")
+      io.rename("run/logs/run-1.log", "outside")
+      file_details.make_symlink("../../outside", "run/logs/run-1.log")
     }
     :swapped_for_pipe => {
-      io.remove("e/logs/run-1.log")
-      file_details.make_pipe("e/logs/run-1.log", 0o644)
+      io.remove("run/logs/run-1.log")
+      file_details.make_pipe("run/logs/run-1.log", 0o644)
     }
-    :stray_below => write_file("e/logs/draft.txt", "c")
-    :stray_on_top => write_file("e/draft.txt", "c")
+    :stray_below => write_file("run/logs/draft.txt", "c")
+    :stray_on_top => write_file("run/draft.txt", "c")
   }
 }
 
@@ -690,32 +697,35 @@ test "a folder that changes during the check is reported as it was, as it is, or
   with_documents(() => {
     // The folder is wrong at every moment, but a walk could see each part while it's right.
     write_latest()
-    write_file("e/plan.txt", "x")
-    before = run_command("check e m a1 a2")
+    write_file("run/plan.txt", "x")
+    before = run_command("check run manifest a1 a2")
     damage = each(Damage.all)
     operation = each(1..=50)
     (checked, changed) = sim.pause_at_file_operation(
       operation,
       1m,
-      () => run_command("check e m a1 a2"),
+      () => run_command("check run manifest a1 a2"),
       _ => {
         _ = tasks.sleep(1s)
         inflict(damage)
-        rewrite("e/plan.txt", "d")
+        rewrite("run/plan.txt", "d")
       },
     )
 
     if operation == 50 { expect changed is none }  // No operation was left out.
-    after = run_command("check e m a1 a2")
+    after = run_command("check run manifest a1 a2")
     expect before.exit_code == 1 and after.exit_code == 1
     changeable = ["", "/draft.txt", "/logs", "/logs/draft.txt", "/logs/run-1.log", "/plan.txt"]
-    var refusals = changeable.map(path => refusal("e{path}: it has changed since it was read"))
+    var refusals = changeable.map(path => refusal("run{path}: it has changed since it was read"))
 
     // These are for a swap that comes just before the file is opened.
-    if damage is :swapped_for_link { refusals.push(refusal("e/logs/run-1.log: access is denied")) }
+    if damage is :swapped_for_link {
+      refusals.push(refusal("run/logs/run-1.log: access is denied"))
+    }
+
     if damage is :swapped_for_pipe {
       refusals.push(
-        refusal("e/logs/run-1.log: it's a pipe, a socket or a device that can't be used here")
+        refusal("run/logs/run-1.log: it's a pipe, a socket or a device that can't be used here")
       )
     }
 
@@ -726,44 +736,46 @@ test "a folder that changes during the check is reported as it was, as it is, or
 test "the documents may be kept in the folder, but not copies of them" with scenarios {
   with_documents(() => {
     write_latest()
-    write_file("e/docs/m", manifest)
-    write_file("e/docs/a1", first_amendment)
-    checked = run_command("check e e/docs/m e/docs/a1 a2")
+    write_file("run/docs/manifest", original_manifest)
+    write_file("run/docs/a1", first_amendment)
+    checked = run_command("check run run/docs/manifest run/docs/a1 a2")
     expect checked.exit_code == 0
-    expect checked.stdout.contains("Left out, as documents of this check\n  docs/a1\n  docs/m\n")
-    expect run_command("check e e/docs/m a1 a2").stdout.contains("docs/a1: not listed")
+    expect checked.stdout.contains(
+      "Left out, as documents of this check\n  docs/a1\n  docs/manifest\n"
+    )
+    expect run_command("check run run/docs/manifest a1 a2").stdout.contains("docs/a1: not listed")
   })
 }
 
 test "a document at a withdrawn path still fails the check" with scenarios {
   with_documents(() => {
     write_latest()
-    write_file("e/draft.txt", manifest)
-    checked = run_command("check e e/draft.txt a1 a2")
+    write_file("run/draft.txt", original_manifest)
+    checked = run_command("check run run/draft.txt a1 a2")
     expect checked.exit_code == 1 and checked.stdout.contains("draft.txt: still present")
   })
 }
 
 test "a document at a path that only amendments have listed still fails the check" with scenarios {
   with_documents(() => {
-    write_file("e/m", "")
-    write_file("a1", "amendment 1\nadd 4294967295 0 m")
-    write_file("a2", "amendment 2\n{each("withdraw m", "move m -> n")}")
-    expect run_command("check e e/m a1").exit_code == 0
-    checked = run_command("check e e/m a1 a2")
-    expect checked.exit_code == 1 and checked.stdout.contains("m: still present")
+    write_file("run/manifest", "")
+    write_file("a1", "amendment 1\nadd 4294967295 0 manifest")
+    write_file("a2", "amendment 2\n{each("withdraw manifest", "move manifest -> n")}")
+    expect run_command("check run run/manifest a1").exit_code == 0
+    checked = run_command("check run run/manifest a1 a2")
+    expect checked.exit_code == 1 and checked.stdout.contains("manifest: still present")
   })
 }
 
 test "a document may be named through a link, which isn't itself left out" with scenarios {
   with_documents(() => {
     write_latest()
-    write_file("e/docs/m", manifest)
-    file_details.make_symlink("e/docs/m", "current")
-    expect run_command("check e current a1 a2").exit_code == 0
+    write_file("run/docs/manifest", original_manifest)
+    file_details.make_symlink("run/docs/manifest", "current")
+    expect run_command("check run current a1 a2").exit_code == 0
 
-    file_details.make_symlink("docs/m", "e/current")
-    checked = run_command("check e e/current a1 a2")
+    file_details.make_symlink("docs/manifest", "run/current")
+    checked = run_command("check run run/current a1 a2")
     expect checked.exit_code == 1 and checked.stdout.contains("current: a symbolic link")
   })
 }
@@ -793,23 +805,23 @@ test "what list prints is a manifest of the same files, whatever their names" (
   drawn: Few<(List<Piece>, List<u8>)>,
 ) with scenarios {
   scenarios.run(main, autostart: false, () => {
-    io.make_folders("e")
+    io.make_folders("run")
     var amendment = "amendment 1\n"
     for path, contents in files_of(drawn) {
-      write_file("e/{path}", contents)
+      write_file("run/{path}", contents)
       var summer = Summer.new()
       summer.add(contents)
       amendment.add("add {summer.finish()} {in_hex(path)}\n")
     }
 
-    write_file("m", "")
+    write_file("manifest", "")
     write_file("a1", amendment)
-    expect run_command("check e m a1").exit_code == 0
+    expect run_command("check run manifest a1").exit_code == 0
 
-    listed = run_command("list m a1")
+    listed = run_command("list manifest a1")
     write_file("listed", listed.stdout)
     expect run_command("list listed") == listed
-    expect run_command("check e listed") == CommandResult {
+    expect run_command("check run listed") == CommandResult {
       stdout: "Revisions\n  0: matches\n\nPASS: the folder matches revision 0. The latest is 0.\n",
     }
   })
@@ -841,14 +853,14 @@ test "freeze prints the folder's manifest, as list would" with scenarios {
 
 test "a folder with no files gives an empty manifest" with scenarios {
   with_documents(() => {
-    io.make_folders(each("e", "e/logs/old"))
-    expect run_command("freeze e") == CommandResult {}
+    io.make_folders(each("run", "run/logs/old"))
+    expect run_command("freeze run") == CommandResult {}
   })
 }
 
 fn add_link_and_pipe() {
-  file_details.make_symlink("plan.txt", "e/to\nplan")
-  file_details.make_pipe("e/logs/pipe", 0o644)
+  file_details.make_symlink("plan.txt", "run/to\nplan")
+  file_details.make_pipe("run/logs/pipe", 0o644)
 }
 
 fn refusal_of_link_and_pipe() -> CommandResult {
@@ -867,13 +879,13 @@ test "freeze names each link and pipe, if it can read the whole folder" with sce
   with_documents(() => {
     write_original()
     add_link_and_pipe()
-    expect run_command("freeze e") == refusal_of_link_and_pipe()
+    expect run_command("freeze run") == refusal_of_link_and_pipe()
 
-    write_file("e/z/draft.txt", "c")
-    main_host().edit_disk(disk => { disk.denied = ["e/z"] })
-    expect run_command("freeze e") == refusal("e/z: access is denied")
+    write_file("run/z/draft.txt", "c")
+    main_host().edit_disk(disk => { disk.denied = ["run/z"] })
+    expect run_command("freeze run") == refusal("run/z: access is denied")
     expect run_command("freeze x") == refusal("x: no such file or folder")
-    expect run_command("freeze m") == refusal("m: it isn't a folder")
+    expect run_command("freeze manifest") == refusal("manifest: it isn't a folder")
   })
 }
 
@@ -881,12 +893,12 @@ test "a folder passes with what freeze prints, whatever its files are called" (
   drawn: Few<(List<Piece>, List<u8>)>,
 ) with scenarios {
   with_documents(() => {
-    io.make_folders("e")
-    for path, contents in files_of(drawn) { write_file("e/{path}", contents) }
-    frozen = run_command("freeze e")
-    write_file("m", frozen.stdout)
-    expect run_command("list m") == frozen
-    expect run_command("check e m").exit_code == 0
+    io.make_folders("run")
+    for path, contents in files_of(drawn) { write_file("run/{path}", contents) }
+    frozen = run_command("freeze run")
+    write_file("manifest", frozen.stdout)
+    expect run_command("list manifest") == frozen
+    expect run_command("check run manifest").exit_code == 0
   })
 }
 
@@ -901,15 +913,15 @@ test "freeze leaves out its output, under each of its names" with scenarios {
   with_documents(() => {
     write_original()
     redirect_output("elsewhere")
-    expect run_command("freeze e") == run_command("list m")
+    expect run_command("freeze run") == run_command("list manifest")
 
-    redirect_output("e/logs/manifest")
-    file_details.make_hard_link("e/logs/manifest", "e/hard")
-    frozen = run_command("freeze e")
-    expect frozen == run_command("list m")
+    redirect_output("run/logs/manifest")
+    file_details.make_hard_link("run/logs/manifest", "run/hard")
+    frozen = run_command("freeze run")
+    expect frozen == run_command("list manifest")
 
-    io.open_to_write("e/logs/manifest").add(frozen.stdout)
-    expect run_command("check e e/logs/manifest").exit_code == 0
+    io.open_to_write("run/logs/manifest").add(frozen.stdout)
+    expect run_command("check run run/logs/manifest").exit_code == 0
   })
 }
 
@@ -917,8 +929,8 @@ test "only check and list work where there's no telling what the output is" with
   with_documents(() => {
     write_original()
     io.remove("/dev/stdout")
-    expect run_command("freeze e") == refusal("/dev/stdout: no such file or folder")
-    expect run_command(each("check e m", "list m")).exit_code == 0
+    expect run_command("freeze run") == refusal("/dev/stdout: no such file or folder")
+    expect run_command(each("check run manifest", "list manifest")).exit_code == 0
   })
 }
 
@@ -954,7 +966,7 @@ test "draft prints the next amendment, and leaves out the documents" with scenar
 test "files with the same contents are paired in order, and a swap is no move" with scenarios {
   with_documents(() => {
     write_file(
-      "m",
+      "manifest",
       "2228247750 5 a\n2228247750 5 b\n2228247750 5 c\n"
         + "877958266 4 log\n3292260158 5 p\n2351592628 5 q\n",
     )
@@ -964,7 +976,7 @@ test "files with the same contents are paired in order, and a swap is no move" w
     write_file("run/log/2", "log\n")
     write_file("run/p", "FAIL\n")
     write_file("run/q", "PASS\n")
-    expect run_command("draft run m") == CommandResult {
+    expect run_command("draft run manifest") == CommandResult {
       stdout: """
         amendment 1 with 7 changes
         move a -> x
@@ -982,7 +994,7 @@ test "files with the same contents are paired in order, and a swap is no move" w
 
 // The plan is replaced and then moved, and the folder has `plan` at its new path.
 fn write_moved_plan(plan: Str) {
-  write_file("m", "134999544 5 plan.txt\n1191613487 3 run.log\n")
+  write_file("manifest", "134999544 5 plan.txt\n1191613487 3 run.log\n")
   write_file("a1", "amendment 1\nreplace 1126285821 12 plan.txt\n")
   write_file("a2", "amendment 2\nmove plan.txt -> docs/plan.txt\n")
   write_file("run/docs/plan.txt", plan)
@@ -992,20 +1004,20 @@ fn write_moved_plan(plan: Str) {
 test "a draft has no changes if nothing differs" with scenarios {
   with_documents(() => {
     write_moved_plan("better plan\n")
-    expect run_command("draft run m a2 a1")
+    expect run_command("draft run manifest a2 a1")
       == CommandResult { stdout: "amendment 3 with 0 changes\n" }
   })
 }
 
 test "a document at a path that a revision lists is drafted like any file" with scenarios {
   with_documents(() => {
-    write_file("m", "1 1 old\n")
-    write_file("e/old", "amendment 1\nwithdraw old\n")
-    drafted = run_command("draft e m e/old")
+    write_file("manifest", "1 1 old\n")
+    write_file("run/old", "amendment 1\nwithdraw old\n")
+    drafted = run_command("draft run manifest run/old")
     expect drafted == CommandResult { stdout: "amendment 2 with 1 change\nadd 3524986882 25 old\n" }
 
     write_file("a2", drafted.stdout)
-    expect run_command("check e m e/old a2").exit_code == 0
+    expect run_command("check run manifest run/old a2").exit_code == 0
   })
 }
 
@@ -1015,9 +1027,16 @@ test "draft treats the documents and --latest as check does" with scenarios {
     add_link_and_pipe()
     write_file("twice", "1 1 a\n2 2 a\n")
     write_file("cut", "amendment 1 with 1 change\n")
-    given = each("m x", "twice a2", "m m", "m cut", "m a2 --latest 1", "twice a2 --latest 1")
-    drafted = run_command("draft e {given}")
-    expect drafted.exit_code == 2 and drafted == run_command("check e {given}")
+    given = each(
+      "manifest x",
+      "twice a2",
+      "manifest manifest",
+      "manifest cut",
+      "manifest a2 --latest 1",
+      "twice a2 --latest 1",
+    )
+    drafted = run_command("draft run {given}")
+    expect drafted.exit_code == 2 and drafted == run_command("check run {given}")
   })
 }
 
@@ -1027,13 +1046,13 @@ test "a broken chain gets no draft, whatever is wrong with the folder" with scen
     add_link_and_pipe()
     write_file("bad", "amendment 2\nwithdraw absent")
     (given, like) = each(
-      ("m a2", "m a2"),
-      ("m a1 a1", "m a1 a1"),
-      ("m a1 bad", "m a1 bad"),
-      ("--latest 1 m", "m a2"),
+      ("manifest a2", "manifest a2"),
+      ("manifest a1 a1", "manifest a1 a1"),
+      ("manifest a1 bad", "manifest a1 bad"),
+      ("--latest 1 manifest", "manifest a2"),
     )
 
-    drafted = run_command("draft {each("e", "absent")} {given}")
+    drafted = run_command("draft {each("run", "absent")} {given}")
     expect drafted.exit_code == 1 and drafted == run_command("list {like}")
   })
 }
@@ -1042,11 +1061,11 @@ test "draft names each link and pipe, if it can read the whole folder" with scen
   with_documents(() => {
     write_original()
     add_link_and_pipe()
-    expect run_command("draft e m a1 a2") == refusal_of_link_and_pipe()
+    expect run_command("draft run manifest a1 a2") == refusal_of_link_and_pipe()
 
-    write_file("e/z/draft.txt", "c")
-    main_host().edit_disk(disk => { disk.denied = ["e/z"] })
-    expect run_command("draft e m a1 a2") == refusal("e/z: access is denied")
+    write_file("run/z/draft.txt", "c")
+    main_host().edit_disk(disk => { disk.denied = ["run/z"] })
+    expect run_command("draft run manifest a1 a2") == refusal("run/z: access is denied")
   })
 }
 
@@ -1054,7 +1073,13 @@ test "freeze and draft refuse bad arguments" with scenarios {
   with_documents(() => {
     write_original()
     refused = run_command(
-      each("freeze", "freeze e m", "freeze --undo e", "draft e", "draft --latest -1 e m")
+      each(
+        "freeze",
+        "freeze run manifest",
+        "freeze --undo run",
+        "draft run",
+        "draft --latest -1 run manifest",
+      )
     )
     expect refused.exit_code == 2 and refused.stdout == "" and refused.stderr != ""
   })
@@ -1063,15 +1088,15 @@ test "freeze and draft refuse bad arguments" with scenarios {
 test "draft leaves out its output" with scenarios {
   with_documents(() => {
     write_latest()
-    write_file("e/notes.txt", "a")
-    output = each("elsewhere", "e/a3", "e/logs/a3")
+    write_file("run/notes.txt", "a")
+    output = each("elsewhere", "run/a3", "run/logs/a3")
     redirect_output(output)
-    drafted = run_command("draft e m a1 a2")
+    drafted = run_command("draft run manifest a1 a2")
     expect drafted
       == CommandResult { stdout: "amendment 3 with 1 change\nadd 1220704766 1 notes.txt\n" }
 
     write_file(output, drafted.stdout)
-    expect run_command("check --latest 3 e m a1 a2 {output}").exit_code == 0
+    expect run_command("check --latest 3 run manifest a1 a2 {output}").exit_code == 0
   })
 }
 
@@ -1081,20 +1106,20 @@ test "output at a path that any revision lists is refused, after a broken chain 
     write_latest()
     add_link_and_pipe()
     path = each("plan.txt", "photo.png", "draft.txt", "logs/run.log")
-    redirect_output("e/{path}")
-    file_details.make_hard_link(system.any_path("e/{path}"), "e/a3")
-    expect run_command("draft e m a1 a2")
+    redirect_output("run/{path}")
+    file_details.make_hard_link(system.any_path("run/{path}"), "run/a3")
+    expect run_command("draft run manifest a1 a2")
       == refusal("standard output is {path}, which a revision lists")
-    expect run_command("draft e m a2") == run_command("list m a2")
+    expect run_command("draft run manifest a2") == run_command("list manifest a2")
   })
 }
 
 test "a draft isn't printed into one of its own documents" with scenarios {
   with_documents(() => {
     write_latest()
-    output = each("m", "e/m")
+    output = each("manifest", "run/manifest")
     redirect_output(output)  // This empties it, which leaves a valid manifest.
-    expect run_command("draft e {output}") == refusal("standard output is one of the documents")
+    expect run_command("draft run {output}") == refusal("standard output is one of the documents")
   })
 }
 
@@ -1109,24 +1134,24 @@ test "a forgotten replacement is drafted only with --undo, though its file was m
     with scenarios {
   with_documents(() => {
     write_moved_plan("plan\n")
-    expect run_command("draft run m a1 a2")
+    expect run_command("draft run manifest a1 a2")
       == refusal_of_undos("replace 134999544 5 docs/plan.txt\n")
-    expect run_command("draft --undo run m a1 a2")
+    expect run_command("draft --undo run manifest a1 a2")
       == CommandResult { stdout: "amendment 3 with 1 change\nreplace 134999544 5 docs/plan.txt\n" }
   })
 }
 
 test "a refusal gives each undo, and no other line" with scenarios {
   with_documents(() => {
-    write_file("m", "134999544 5 plan.txt\n1191613487 3 run.log\n")
+    write_file("manifest", "134999544 5 plan.txt\n1191613487 3 run.log\n")
     write_file("a1", "amendment 1\nadd 3788252777 9 rerun.log\n")
     write_file("run/plan.txt", "plan\n")
     write_file("run/run.log", "ok\n")
     write_file("run/summary.txt", "all good\n")
-    expect run_command("draft run m a1") == refusal_of_undos("withdraw rerun.log\n")
+    expect run_command("draft run manifest a1") == refusal_of_undos("withdraw rerun.log\n")
 
     write_file("a2", "amendment 2\n" + `move run.log -> "x\x0a\\"`)
-    expect run_command("draft run m a1 a2")
+    expect run_command("draft run manifest a1 a2")
       == refusal_of_undos("withdraw rerun.log\n" + `move "x\x0a\\" -> run.log` + "\n")
   })
 }
@@ -1134,16 +1159,17 @@ test "a refusal gives each undo, and no other line" with scenarios {
 test "--undo doesn't get past any other refusal" with scenarios {
   with_documents(() => {
     write_moved_plan("better plan\n")
-    expect run_command("draft --undo --latest 2 run m a1") == CommandResult {
+    expect run_command("draft --undo --latest 2 run manifest a1") == CommandResult {
       exit_code: 1,
       stderr: "evidence: the chain is broken: amendment 2 is missing\n",
     }
 
+    io.remove_tree("run")
     write_original()
     add_link_and_pipe()
-    expect run_command("draft --undo e m a1 a2") == refusal_of_link_and_pipe()
-    redirect_output("e/plan.txt")
-    expect run_command("draft --undo e m a1 a2")
+    expect run_command("draft --undo run manifest a1 a2") == refusal_of_link_and_pipe()
+    redirect_output("run/plan.txt")
+    expect run_command("draft --undo run manifest a1 a2")
       == refusal("standard output is plan.txt, which a revision lists")
   })
 }
@@ -1156,9 +1182,9 @@ fn numbered_files(drawn: [(List<Piece>, Contents)]) -> Map<Text, List<u8>> {
 }
 
 fn fill_folder(drawn: [(List<Piece>, Contents)]) {
-  io.remove_tree("e")
-  io.make_folders("e")
-  for path, contents in numbered_files(drawn) { write_file("e/{path}", contents) }
+  io.remove_tree("run")
+  io.make_folders("run")
+  for path, contents in numbered_files(drawn) { write_file("run/{path}", contents) }
 }
 
 test "a folder passes with each draft, whatever its files are called" (
@@ -1167,19 +1193,19 @@ test "a folder passes with each draft, whatever its files are called" (
 ) with scenarios {
   with_documents(() => {
     fill_folder(first)
-    write_file("m", run_command("freeze e").stdout)
+    write_file("manifest", run_command("freeze run").stdout)
 
     // One file keeps its path and gets other contents, unless a new one is in its way.
     fill_folder(
       second + first.first_items(1).map(((pieces, n)) => (copy pieces, Contents((n + 1) % 3)))
     )
-    write_file("a1", run_command("draft e m").stdout)
-    expect run_command("check --latest 1 e m a1").exit_code == 0
+    write_file("a1", run_command("draft run manifest").stdout)
+    expect run_command("check --latest 1 run manifest a1").exit_code == 0
 
     fill_folder(first)
-    write_file("a2", run_command("draft --undo e m a1").stdout)
-    expect run_command("check --latest 2 e m a1 a2").exit_code == 0
-    expect run_command("list m a1 a2") == run_command("list m")
+    write_file("a2", run_command("draft --undo run manifest a1").stdout)
+    expect run_command("check --latest 2 run manifest a1 a2").exit_code == 0
+    expect run_command("list manifest a1 a2") == run_command("list manifest")
   })
 }
 
@@ -1187,7 +1213,7 @@ test "a folder that changes meanwhile is frozen or drafted as it was, as it is, 
     with scenarios {
   with_documents(() => {
     write_latest()
-    command = each("freeze e", "draft --undo e m a1 a2")
+    command = each("freeze run", "draft --undo run manifest a1 a2")
     before = run_command(command)
     operation = each(1..=60)
     (printed, changed) = sim.pause_at_file_operation(
@@ -1197,13 +1223,13 @@ test "a folder that changes meanwhile is frozen or drafted as it was, as it is, 
       _ => {
         _ = tasks.sleep(1s)
         inflict(:rewritten)
-        rewrite("e/plan.txt", "x")
+        rewrite("run/plan.txt", "x")
       },
     )
 
     if operation == 60 { expect changed is none }  // No operation was left out.
     refusals = ["logs/run-1.log", "plan.txt"].map(
-      path => refusal("e/{path}: it has changed since it was read")
+      path => refusal("run/{path}: it has changed since it was read")
     )
     expect printed == before or printed == run_command(command) or refusals.has(printed)
   })
@@ -1339,12 +1365,13 @@ test "a file at a path that a revision lists isn't ignored" with scenarios {
   with_documents(() => {
     write_latest()
     options = "--ignore plan.txt --ignore draft.txt --ignore run.log --ignore photo.png"
-    expect run_command("check {options} e m a1 a2") == run_command("check e m a1 a2")
+    expect run_command("check {options} run manifest a1 a2")
+      == run_command("check run manifest a1 a2")
 
     // It's altered or outdated, or is still there after it was withdrawn or moved.
-    write_file("e/{each("plan.txt", "photo.png", "draft.txt", "logs/run.log")}", each("b", "c"))
-    checked = run_command("check {options} e m a1 a2")
-    expect checked.exit_code == 1 and checked == run_command("check e m a1 a2")
+    write_file("run/{each("plan.txt", "photo.png", "draft.txt", "logs/run.log")}", each("b", "c"))
+    checked = run_command("check {options} run manifest a1 a2")
+    expect checked.exit_code == 1 and checked == run_command("check run manifest a1 a2")
   })
 }
 
@@ -1352,12 +1379,13 @@ test "a link, a pipe or a file that can't be read isn't ignored" with scenarios 
   with_documents(() => {
     write_original()
     add_link_and_pipe()
-    checked = run_command("check --ignore pipe --ignore 'to\nplan' e m")
-    expect checked.exit_code == 1 and checked == run_command("check e m")
+    checked = run_command("check --ignore pipe --ignore 'to\nplan' run manifest")
+    expect checked.exit_code == 1 and checked == run_command("check run manifest")
 
-    write_file("e/.DS_Store", "")
-    main_host().edit_disk(disk => { disk.denied = ["e/.DS_Store"] })
-    expect run_command("check --ignore .DS_Store e m") == refusal("e/.DS_Store: access is denied")
+    write_file("run/.DS_Store", "")
+    main_host().edit_disk(disk => { disk.denied = ["run/.DS_Store"] })
+    expect run_command("check --ignore .DS_Store run manifest")
+      == refusal("run/.DS_Store: access is denied")
   })
 }
 
@@ -1440,19 +1468,19 @@ test "a file at a path that a revision lists is drafted, whatever its name" with
   with_documents(() => {
     write_latest()
     options = "--ignore plan.txt --ignore draft.txt --ignore photo.png"
-    write_file("e/plan.txt", "x")
-    write_file("e/draft.txt", "c")
-    write_file("e/logs/draft.txt", "y")
-    expect run_command("draft {options} e m a1 a2")
+    write_file("run/plan.txt", "x")
+    write_file("run/draft.txt", "c")
+    write_file("run/logs/draft.txt", "y")
+    expect run_command("draft {options} run manifest a1 a2")
       == refusal_of_undos("add 3895519217 1 draft.txt\n")
 
-    drafted = run_command("draft --undo {options} e m a1 a2")
+    drafted = run_command("draft --undo {options} run manifest a1 a2")
     expect drafted == CommandResult {
       stdout: "amendment 3 with 2 changes\nadd 3895519217 1 draft.txt\nreplace 12738659 1 plan.txt\n",
     }
 
     write_file("a3", drafted.stdout)
-    expect run_command("check --latest 3 {options} e m a1 a2 a3").exit_code == 0
+    expect run_command("check --latest 3 {options} run manifest a1 a2 a3").exit_code == 0
   })
 }
 
@@ -1461,10 +1489,10 @@ test "--ignore doesn't get past a refusal for a link, a pipe or the output" with
     write_original()
     add_link_and_pipe()
     options = "--ignore pipe --ignore 'to\nplan' --ignore plan.txt"
-    expect run_command(each("freeze {options} e", "draft {options} e m"))
+    expect run_command(each("freeze {options} run", "draft {options} run manifest"))
       == refusal_of_link_and_pipe()
-    redirect_output("e/plan.txt")
-    expect run_command("draft {options} e m")
+    redirect_output("run/plan.txt")
+    expect run_command("draft {options} run manifest")
       == refusal("standard output is plan.txt, which a revision lists")
   })
 }
@@ -1472,7 +1500,7 @@ test "--ignore doesn't get past a refusal for a link, a pipe or the output" with
 test "a withdrawn file isn't ignored at a new path, unless it's empty" with scenarios {
   with_documents(() => {
     write_file(
-      "m",
+      "manifest",
       "4294967295 0 errors.log\n815791956 4 logs/1.log\n1125500457 7 logs/Thumbs.db\n",
     )
     write_file(
@@ -1485,32 +1513,33 @@ test "a withdrawn file isn't ignored at a new path, unless it's empty" with scen
     write_file("run/bench/Thumbs.db", "thumbs\n")
     write_file("run/Thumbs.db", "other\n")
     write_file("run/-lock", "")
-    expect run_command("check --ignore Thumbs.db --ignore -lock run m a1 a2") == CommandResult {
-      exit_code: 1,
-      stdout: """
-        Revisions
-          0: 5 differences
-          1: 3 differences
-          2: 1 difference
+    expect run_command("check --ignore Thumbs.db --ignore -lock run manifest a1 a2")
+      == CommandResult {
+        exit_code: 1,
+        stdout: """
+          Revisions
+            0: 5 differences
+            1: 3 differences
+            2: 1 difference
 
-        Amendments
-          1: carried out fully (2 done)
-          2: carried out fully (2 done)
+          Amendments
+            1: carried out fully (2 done)
+            2: carried out fully (2 done)
 
-        Differences from revision 2
-          bench/Thumbs.db: not listed in any revision
+          Differences from revision 2
+            bench/Thumbs.db: not listed in any revision
 
-        Files that no revision explains
-          bench/Thumbs.db: checksum 1125500457 and size 7
+          Files that no revision explains
+            bench/Thumbs.db: checksum 1125500457 and size 7
 
-        Ignored
-          -lock
-          Thumbs.db
+          Ignored
+            -lock
+            Thumbs.db
 
-        FAIL: the folder matches no revision, and is closest to 2 (1 difference). The latest is 2.
+          FAIL: the folder matches no revision, and is closest to 2 (1 difference). The latest is 2.
 
-        """,
-    }
+          """,
+      }
   })
 }
 
@@ -1518,14 +1547,14 @@ test "a withdrawn file that was renamed is drafted as it is without --ignore" wi
   with_documents(() => {
     write_plan_and_draft("v1")
     write_file("a1", "amendment 1\nwithdraw draft.txt\n")
-    io.rename("e/draft.txt", "e/Thumbs.db")
+    io.rename("run/draft.txt", "run/Thumbs.db")
     line = "add 1917095873 6 Thumbs.db\n"
-    expect run_command("draft --ignore Thumbs.db e m a1") == refusal_of_undos(line)
+    expect run_command("draft --ignore Thumbs.db run manifest a1") == refusal_of_undos(line)
 
-    drafted = run_command("draft --undo --ignore Thumbs.db e m a1")
+    drafted = run_command("draft --undo --ignore Thumbs.db run manifest a1")
     expect drafted == CommandResult { stdout: "amendment 2 with 1 change\n{line}" }
     write_file("a2", drafted.stdout)
-    expect run_command("check --ignore Thumbs.db e m a1 a2").exit_code == 0
+    expect run_command("check --ignore Thumbs.db run manifest a1 a2").exit_code == 0
   })
 }
 
@@ -1541,14 +1570,14 @@ test "a draft doesn't withdraw what ignored files hold, and names them in list's
     with scenarios {
   with_documents(() => {
     write_plan_and_draft("v1")
-    io.remove("e/draft.txt")
-    for folder in ["old", "old.2", "Z\n"] { write_file("e/{folder}/Thumbs.db", "draft\n") }
-    write_file("e/Thumbs.db", "v1\n")
-    command = "draft {each("", "--undo")} --ignore Thumbs.db e m"
+    io.remove("run/draft.txt")
+    for folder in ["old", "old.2", "Z\n"] { write_file("run/{folder}/Thumbs.db", "draft\n") }
+    write_file("run/Thumbs.db", "v1\n")
+    command = "draft {each("", "--undo")} --ignore Thumbs.db run manifest"
     expect run_command(command)
       == refusal_of_ignored(`"Z\x0a/Thumbs.db"` + "\nold.2/Thumbs.db\nold/Thumbs.db\n")
 
-    write_file("e/kept.txt", "draft\n")
+    write_file("run/kept.txt", "draft\n")
     expect run_command(command)
       == CommandResult { stdout: "amendment 1 with 1 change\nmove draft.txt -> kept.txt\n" }
   })
@@ -1557,8 +1586,8 @@ test "a draft doesn't withdraw what ignored files hold, and names them in list's
 test "the refusal for ignored files comes after every other" with scenarios {
   with_documents(() => {
     write_latest()
-    io.rename("e/photo.png", "e/Thumbs.db")
-    command = "draft --ignore Thumbs.db e m a1 a2"
+    io.rename("run/photo.png", "run/Thumbs.db")
+    command = "draft --ignore Thumbs.db run manifest a1 a2"
     expect run_command("{command} --undo") == refusal_of_ignored("Thumbs.db\n")
     expect run_command(command) == refusal_of_undos("withdraw photo.png\n")
     add_link_and_pipe()
@@ -1591,19 +1620,19 @@ fn expect_pass_after_each_document(
     options = shlex.join(ignore.flat_map(name => ["--ignore", name[..]]))
 
     fill_folder(first)
-    write_file("m", run_command("freeze {options} e").stdout)
-    expect_pass_that_hides_nothing(options, ignore, "m")
+    write_file("manifest", run_command("freeze {options} run").stdout)
+    expect_pass_that_hides_nothing(options, ignore, "manifest")
 
     fill_folder(second + first)
     exposed = exposed_paths(numbered_files(first), numbered_files(second + first), ignore)
     if not exposed.is_empty() {
-      expect run_command("draft {options} e m")
+      expect run_command("draft {options} run manifest")
         == refusal_of_ignored(exposed.map(path => "{names.spell(path)}\n").join(""))
-      for path in exposed { write_file("e/{path}", "") }
+      for path in exposed { write_file("run/{path}", "") }
     }
 
-    write_file("a1", run_command("draft {options} e m").stdout)
-    expect_pass_that_hides_nothing(options, ignore, "m a1")
+    write_file("a1", run_command("draft {options} run manifest").stdout)
+    expect_pass_that_hides_nothing(options, ignore, "manifest a1")
   })
 }
 
@@ -1630,7 +1659,7 @@ fn exposed_paths(
 // For a chain whose documents were all made with `options`, which give the names in `ignore`.
 fn expect_pass_that_hides_nothing(options: Str, ignore: [Text], chain: Str) {
   var listed = "", ignored = ""
-  everything = run_command("freeze e").stdout
+  everything = run_command("freeze run").stdout
   for line in everything.lines() {
     spelled = line.cut(' ').1?.cut(' ').1 else panic("a line has a checksum, a size and a path")
     path = names.parse(spelled)
@@ -1638,7 +1667,7 @@ fn expect_pass_that_hides_nothing(options: Str, ignore: [Text], chain: Str) {
   }
 
   expect run_command("list {chain}") == CommandResult { stdout: listed }
-  checked = run_command("check {options} e {chain}")
+  checked = run_command("check {options} run {chain}")
   expect checked.exit_code == 0
   if ignored == "" {
     expect not checked.stdout.contains("Ignored")
