@@ -5,46 +5,23 @@ import tasks
 import server/scenarios {
   CommandResult, main_host, remove_file, run_command, start_command, write_file,
 }
+import ./end_to_end/fixtures {
+  add_link_and_pipe, first_amendment, redirect_output, refusal, refusal_of_ignored,
+  refusal_of_link_and_pipe, refusal_of_undos, sample_manifest, write_amended_sample,
+  write_moved_plan, write_plan_and_draft, write_plan_and_log, write_rotated_log, write_sample_chain,
+  write_unamended_sample,
+}
 import ./fingerprints { Summer }
 import ./samples { Piece, path_of }
 
-// The files hold "a", "b", "c" and "d", whose fingerprints here come from GNU cksum.
-const original_manifest = """
-  1220704766 1 ./plan.txt
-  975775277 1 ./logs/run.log
-  3895519217 1 ./draft.txt
-  """
-
-const first_amendment = """
-  amendment 1
-  replace 3758070155 1 plan.txt
-  add 1220704766 1 photo.png
-  """
-
-const second_amendment = """
-  amendment 2
-  move logs/run.log -> logs/run-1.log
-  withdraw draft.txt
-  """
-
-// Runs a test's commands on a machine that has the documents manifest, a1 and a2. Its standard
-// output is a device.
-fn with_documents(scene: fn()) {
-  files: List<(Str, [u8])> = [
-    ("manifest", original_manifest),
-    ("a1", first_amendment),
-    ("a2", second_amendment),
-    ("/dev/stdout", ""),
-  ]
-  scenarios.run(main, autostart: false, files: files, scene)
-}
-
-fn refusal(message: Str) -> CommandResult {
-  CommandResult { exit_code: 2, stderr: "evidence: {message}\n" }
+// Runs a test's commands on a machine with no files. Its standard output is a device.
+fn on_empty_machine(scene: fn()) {
+  scenarios.run(main, autostart: false, files: [("/dev/stdout", "")], scene)
 }
 
 test "list prints any revision as a manifest" with scenarios {
-  with_documents(() => {
+  on_empty_machine(() => {
+    write_sample_chain()
     expect run_command("list manifest a2 a1") == CommandResult {
       stdout: "975775277 1 logs/run-1.log\n1220704766 1 photo.png\n3758070155 1 plan.txt\n",
     }
@@ -58,7 +35,8 @@ test "list prints any revision as a manifest" with scenarios {
 }
 
 test "list prints only the revisions before a break" with scenarios {
-  with_documents(() => {
+  on_empty_machine(() => {
+    write_sample_chain()
     broken = CommandResult {
       exit_code: 1,
       stderr: "evidence: the chain is broken: amendment 1 is missing\n",
@@ -71,7 +49,8 @@ test "list prints only the revisions before a break" with scenarios {
 }
 
 test "a document that can't be read is named" with scenarios {
-  with_documents(() => {
+  on_empty_machine(() => {
+    write_sample_chain()
     write_file("twice", "1 1 a\n2 2 a\n")
     expect run_command("list manifest x") == refusal("x: no such file or folder")
     expect run_command("list twice") == refusal("twice, line 2: a is listed twice")
@@ -81,29 +60,17 @@ test "a document that can't be read is named" with scenarios {
 }
 
 test "a reader that goes away ends the tool with 141" with scenarios {
-  with_documents(() => {
+  on_empty_machine(() => {
+    write_sample_chain()
     process = start_command("list manifest")
     process.close_output()
     expect process.wait_for_exit(1m) == 141
   })
 }
 
-// Each fills the folder run with a revision.
-fn write_original() {
-  write_file("run/plan.txt", "a")
-  write_file("run/logs/run.log", "b")
-  write_file("run/draft.txt", "c")
-}
-
-fn write_latest() {
-  write_file("run/plan.txt", "d")
-  write_file("run/photo.png", "a")
-  write_file("run/logs/run-1.log", "b")
-}
-
 test "a folder at the latest revision passes" with scenarios {
-  with_documents(() => {
-    write_latest()
+  on_empty_machine(() => {
+    write_amended_sample()
     expect run_command("check run manifest a1 a2") == CommandResult {
       stdout: """
         Revisions
@@ -123,8 +90,8 @@ test "a folder at the latest revision passes" with scenarios {
 }
 
 test "a folder that was never amended fails" with scenarios {
-  with_documents(() => {
-    write_original()
+  on_empty_machine(() => {
+    write_unamended_sample()
     expect run_command("check run manifest a1 a2") == CommandResult {
       exit_code: 1,
       stdout: """
@@ -152,8 +119,8 @@ test "a folder that was never amended fails" with scenarios {
 }
 
 test "files that no revision explains are listed, and a name can't forge a verdict" with scenarios {
-  with_documents(() => {
-    write_latest()
+  on_empty_machine(() => {
+    write_amended_sample()
     write_file("run/plan.txt", "x")
     write_file("run/x\nPASS", "x")
     expect run_command("check run manifest a1 a2") == CommandResult {
@@ -185,7 +152,7 @@ test "files that no revision explains are listed, and a name can't forge a verdi
 }
 
 test "a name can't forge a line in any other part of the report" with scenarios {
-  with_documents(() => {
+  on_empty_machine(() => {
     write_file("run/old", "a")
     write_file("run/manifest\nPASS", "1220704766 1 old\n1 1 gone")
     write_file("a1", "amendment 1\nwithdraw gone\n" + `move old -> "new\x0aPASS"`)
@@ -221,7 +188,7 @@ test "a name can't forge a line in any other part of the report" with scenarios 
 }
 
 test "a forgotten replacement is asked for where a later amendment moved the file" with scenarios {
-  with_documents(() => {
+  on_empty_machine(() => {
     write_file("manifest", "2371713802 4 a\n")
     write_file("a1", "amendment 1\nreplace 4264829891 4 a\nadd 2164743594 2 z\n")
     write_file("a2", "amendment 2\nmove a -> d\n")
@@ -235,7 +202,7 @@ test "a forgotten replacement is asked for where a later amendment moved the fil
 }
 
 test "the steps of an amendment that's presumably never carried out are listed" with scenarios {
-  with_documents(() => {
+  on_empty_machine(() => {
     write_file("manifest", "2371713802 4 a\n")
     write_file("a1", "amendment 1\nreplace 4264829891 4 a\nadd 2164743594 2 z\n")
     write_file("a2", "amendment 2\nmove a -> d\n")
@@ -272,16 +239,9 @@ test "the steps of an amendment that's presumably never carried out are listed" 
   })
 }
 
-// The folder has the draft, and `plan` is "v1", "v2" or "v3".
-fn write_plan_and_draft(plan: Str) {
-  write_file("manifest", "4081086391 3 plan.txt\n1917095873 6 draft.txt\n")
-  write_file("run/plan.txt", "{plan}\n")
-  write_file("run/draft.txt", "draft\n")
-}
-
 test "with a superseded step, an amendment is only presumably never carried out" with scenarios {
-  with_documents(() => {
-    write_plan_and_draft("v3")
+  on_empty_machine(() => {
+    write_plan_and_draft("v3\n")
     write_file("a1", "amendment 1\nreplace 4046035518 3 plan.txt\nwithdraw draft.txt\n")
     write_file("a2", "amendment 2\nreplace 4042340025 3 plan.txt\n")
     expect run_command("check run manifest a1 a2") == CommandResult {
@@ -321,7 +281,7 @@ test "a file is followed to its last move, until it's replaced or withdrawn" wit
     ("move a -> d", "move d -> e\nwithdraw absent", ", later moved to d"),
   )
 
-  with_documents(() => {
+  on_empty_machine(() => {
     write_file("manifest", "")
     write_file("a1", "amendment 1\nadd 2 2 a\nadd 2164743594 2 z\nadd 2164743594 2 kept")
     write_file("a2", "amendment 2\n{second}")
@@ -334,15 +294,8 @@ test "a file is followed to its last move, until it's replaced or withdrawn" wit
   })
 }
 
-// The log is rotated, and the new one then gains a line.
-fn write_rotated_log() {
-  write_file("a1", "amendment 1\nmove run.log -> run1.log\n")
-  write_file("run/run1.log", "one\n")
-  write_file("run/run.log", "two\nmore\n")
-}
-
 test "a path that a later amendment fills is to be checked, and not removed" with scenarios {
-  with_documents(() => {
+  on_empty_machine(() => {
     write_rotated_log()
     write_file("manifest", "815791956 4 run.log\n")
     write_file("a2", "amendment 2\nadd 4132719841 4 run.log\n")
@@ -373,7 +326,7 @@ test "a path that a later amendment fills is to be checked, and not removed" wit
 }
 
 test "a move fills a path too, even if its file is then withdrawn" with scenarios {
-  with_documents(() => {
+  on_empty_machine(() => {
     write_rotated_log()
     write_file("manifest", "4132719841 4 next.log\n815791956 4 run.log\n")
     write_file("a2", "amendment 2\nmove next.log -> run.log\n")
@@ -421,7 +374,7 @@ test "the first valid amendment to fill a path again is the one that's named" wi
     (["withdraw absent", "add 2 2 {path}", ""], "remove: {path}"),
   )
 
-  with_documents(() => {
+  on_empty_machine(() => {
     write_file("manifest", "1 1 {path}\n1 1 gone")
     write_file("a1", "amendment 1\nwithdraw {path}\nwithdraw gone")
     for at, changes in later { write_file("a{at + 2}", "amendment {at + 2}\n{changes}") }
@@ -432,8 +385,8 @@ test "the first valid amendment to fill a path again is the one that's named" wi
 }
 
 test "a broken chain fails, and the revisions before the break are still compared" with scenarios {
-  with_documents(() => {
-    write_original()
+  on_empty_machine(() => {
+    write_unamended_sample()
     write_file("bad", "amendment 1\nreplace 1 1 photo.png\n")
     expect run_command("check run manifest bad a2") == CommandResult {
       exit_code: 1,
@@ -455,8 +408,8 @@ test "a broken chain fails, and the revisions before the break are still compare
 }
 
 test "with --latest, a chain that ends too soon is broken at the next amendment" with scenarios {
-  with_documents(() => {
-    write_plan_and_draft("v2")
+  on_empty_machine(() => {
+    write_plan_and_draft("v2\n")
     write_file("a1", "amendment 1\nreplace 4046035518 3 plan.txt\n")
     expect run_command("check run manifest a1").exit_code == 0
     expect run_command("check --latest {each(2, 3, Int.max_value())} run manifest a1")
@@ -482,8 +435,8 @@ test "with --latest, a chain that ends too soon is broken at the next amendment"
 }
 
 test "an amendment above --latest gets no report, whatever else is wrong" with scenarios {
-  with_documents(() => {
-    write_plan_and_draft("v3")
+  on_empty_machine(() => {
+    write_plan_and_draft("v3\n")
     write_file("a2", "amendment 2\nreplace 4042340025 3 plan.txt\n")
     write_file("twice", "1 1 a\n2 2 a\n")
     expect run_command("check --latest 1 {each("run manifest", "run twice", "absent manifest")} a2")
@@ -492,8 +445,8 @@ test "an amendment above --latest gets no report, whatever else is wrong" with s
 }
 
 test "--latest takes a whole number, 0 or more" with scenarios {
-  with_documents(() => {
-    write_original()
+  on_empty_machine(() => {
+    write_unamended_sample()
     expect run_command("check --latest 0 run manifest").exit_code == 0
     checked = run_command("check run manifest --latest {each("-1", "1.5", "two", "''", "")}")
     expect checked.exit_code == 2 and checked.stdout == "" and checked.stderr.contains("--latest")
@@ -501,9 +454,9 @@ test "--latest takes a whole number, 0 or more" with scenarios {
 }
 
 test "--latest changes nothing else, whichever amendments are given" with scenarios {
-  with_documents(() => {
+  on_empty_machine(() => {
     // The folder is revision 2, and "bad" is an amendment 2 that breaks the chain.
-    write_latest()
+    write_amended_sample()
     write_file("bad", "amendment 2\nwithdraw absent")
     write_file("a3", "amendment 3")
     write_file("far", "amendment 9")
@@ -531,7 +484,7 @@ test "--latest changes nothing else, whichever amendments are given" with scenar
 }
 
 test "amendments with counts pass, up to the revision that's due" with scenarios {
-  with_documents(() => {
+  on_empty_machine(() => {
     write_file("manifest", "4081086391 3 plan.txt\n1917095873 6 draft.txt\n")
     write_file(
       "a1",
@@ -562,8 +515,8 @@ test "amendments with counts pass, up to the revision that's due" with scenarios
 }
 
 test "both commands refuse an amendment with a count that's cut short" with scenarios {
-  with_documents(() => {
-    write_plan_and_draft("v2")
+  on_empty_machine(() => {
+    write_plan_and_draft("v2\n")
     command = each("check run manifest a1", "list manifest a1", "list -r 0 manifest a1")
     write_file("a1", "amendment 1 with 2 changes\nreplace 4046035518 3 plan.txt\n")
     expect run_command(command)
@@ -581,8 +534,8 @@ test "both commands refuse an amendment with a count that's cut short" with scen
 }
 
 test "an amendment without a count needs no last line break" with scenarios {
-  with_documents(() => {
-    write_plan_and_draft("v1")
+  on_empty_machine(() => {
+    write_plan_and_draft("v1\n")
     write_file("a1", "amendment 1\nreplace 4046035518 3 plan.txt\nwithdraw draft.txt")
     write_file("a2", "amendment 2 with 1 changes\nreplace 4042340025 3 plan.txt\n")
     expect run_command("check --latest 2 run manifest a1 a2") == CommandResult {
@@ -609,7 +562,7 @@ test "an amendment without a count needs no last line break" with scenarios {
 }
 
 test "a comment can't hide a line behind a carriage return" with scenarios {
-  with_documents(() => {
+  on_empty_machine(() => {
     write_file("run/a", "a\n")
     write_file("manifest", "2418082923 2 a\n")
     write_file("a1", "amendment 1\n# why\rwithdraw a\r")
@@ -623,8 +576,8 @@ test "a comment can't hide a line behind a carriage return" with scenarios {
 }
 
 test "a folder that can't be read in full gets no verdict" with scenarios {
-  with_documents(() => {
-    write_latest()
+  on_empty_machine(() => {
+    write_amended_sample()
     write_file("run/locked/draft.txt", "c")
     main_host().edit_disk(disk => { disk.denied = ["run/locked"] })
     expect run_command("check run manifest a1 a2") == refusal("run/locked: access is denied")
@@ -634,8 +587,8 @@ test "a folder that can't be read in full gets no verdict" with scenarios {
 }
 
 test "a withdrawn file that's moved about during the check doesn't slip past it" with scenarios {
-  with_documents(() => {
-    write_latest()
+  on_empty_machine(() => {
+    write_amended_sample()
     write_file("run/z/draft.txt", "c")
     operation = each(1..=90)
     (checked, moved) = sim.pause_at_file_operation(
@@ -694,9 +647,9 @@ fn inflict(damage: Damage) {
 
 test "a folder that changes during the check is reported as it was, as it is, or not at all"
     with scenarios {
-  with_documents(() => {
+  on_empty_machine(() => {
     // The folder is wrong at every moment, but a walk could see each part while it's right.
-    write_latest()
+    write_amended_sample()
     write_file("run/plan.txt", "x")
     before = run_command("check run manifest a1 a2")
     damage = each(Damage.all)
@@ -734,9 +687,9 @@ test "a folder that changes during the check is reported as it was, as it is, or
 }
 
 test "the documents may be kept in the folder, but not copies of them" with scenarios {
-  with_documents(() => {
-    write_latest()
-    write_file("run/docs/manifest", original_manifest)
+  on_empty_machine(() => {
+    write_amended_sample()
+    write_file("run/docs/manifest", sample_manifest)
     write_file("run/docs/a1", first_amendment)
     checked = run_command("check run run/docs/manifest run/docs/a1 a2")
     expect checked.exit_code == 0
@@ -748,16 +701,16 @@ test "the documents may be kept in the folder, but not copies of them" with scen
 }
 
 test "a document at a withdrawn path still fails the check" with scenarios {
-  with_documents(() => {
-    write_latest()
-    write_file("run/draft.txt", original_manifest)
+  on_empty_machine(() => {
+    write_amended_sample()
+    write_file("run/draft.txt", sample_manifest)
     checked = run_command("check run run/draft.txt a1 a2")
     expect checked.exit_code == 1 and checked.stdout.contains("draft.txt: still present")
   })
 }
 
 test "a document at a path that only amendments have listed still fails the check" with scenarios {
-  with_documents(() => {
+  on_empty_machine(() => {
     write_file("run/manifest", "")
     write_file("a1", "amendment 1\nadd 4294967295 0 manifest")
     write_file("a2", "amendment 2\n{each("withdraw manifest", "move manifest -> n")}")
@@ -768,9 +721,9 @@ test "a document at a path that only amendments have listed still fails the chec
 }
 
 test "a document may be named through a link, which isn't itself left out" with scenarios {
-  with_documents(() => {
-    write_latest()
-    write_file("run/docs/manifest", original_manifest)
+  on_empty_machine(() => {
+    write_amended_sample()
+    write_file("run/docs/manifest", sample_manifest)
     file_details.make_symlink("run/docs/manifest", "current")
     expect run_command("check run current a1 a2").exit_code == 0
 
@@ -804,7 +757,7 @@ fn in_hex(path: Str) -> Text {
 test "what list prints is a manifest of the same files, whatever their names" (
   drawn: Few<(List<Piece>, List<u8>)>,
 ) with scenarios {
-  scenarios.run(main, autostart: false, () => {
+  on_empty_machine(() => {
     io.make_folders("run")
     var amendment = "amendment 1\n"
     for path, contents in files_of(drawn) {
@@ -828,7 +781,7 @@ test "what list prints is a manifest of the same files, whatever their names" (
 }
 
 test "freeze prints the folder's manifest, as list would" with scenarios {
-  with_documents(() => {
+  on_empty_machine(() => {
     write_file("run/plan.txt", "plan\n")
     write_file("run/logs/run 1.log", "ok\n")
     write_file("run/logs.txt", "")
@@ -852,32 +805,15 @@ test "freeze prints the folder's manifest, as list would" with scenarios {
 }
 
 test "a folder with no files gives an empty manifest" with scenarios {
-  with_documents(() => {
+  on_empty_machine(() => {
     io.make_folders(each("run", "run/logs/old"))
     expect run_command("freeze run") == CommandResult {}
   })
 }
 
-fn add_link_and_pipe() {
-  file_details.make_symlink("plan.txt", "run/to\nplan")
-  file_details.make_pipe("run/logs/pipe", 0o644)
-}
-
-fn refusal_of_link_and_pipe() -> CommandResult {
-  CommandResult {
-    exit_code: 1,
-    stderr: """
-      evidence: only regular files can be evidence, and the folder has these:
-      logs/pipe: a pipe, socket or device
-      "to\\x0aplan": a symbolic link
-
-      """,
-  }
-}
-
 test "freeze names each link and pipe, if it can read the whole folder" with scenarios {
-  with_documents(() => {
-    write_original()
+  on_empty_machine(() => {
+    write_unamended_sample()
     add_link_and_pipe()
     expect run_command("freeze run") == refusal_of_link_and_pipe()
 
@@ -892,7 +828,7 @@ test "freeze names each link and pipe, if it can read the whole folder" with sce
 test "a folder passes with what freeze prints, whatever its files are called" (
   drawn: Few<(List<Piece>, List<u8>)>,
 ) with scenarios {
-  with_documents(() => {
+  on_empty_machine(() => {
     io.make_folders("run")
     for path, contents in files_of(drawn) { write_file("run/{path}", contents) }
     frozen = run_command("freeze run")
@@ -902,16 +838,9 @@ test "a folder passes with what freeze prints, whatever its files are called" (
   })
 }
 
-// As after `> path`, apart from where the printed text goes.
-fn redirect_output(path: Str) {
-  write_file(path, "")
-  io.remove("/dev/stdout")
-  file_details.make_symlink(system.any_path("/here/{path}"), "/dev/stdout")
-}
-
 test "freeze leaves out its output, under each of its names" with scenarios {
-  with_documents(() => {
-    write_original()
+  on_empty_machine(() => {
+    write_unamended_sample()
     redirect_output("elsewhere")
     expect run_command("freeze run") == run_command("list manifest")
 
@@ -926,8 +855,8 @@ test "freeze leaves out its output, under each of its names" with scenarios {
 }
 
 test "only check and list work where there's no telling what the output is" with scenarios {
-  with_documents(() => {
-    write_original()
+  on_empty_machine(() => {
+    write_unamended_sample()
     io.remove("/dev/stdout")
     expect run_command("freeze run") == refusal("/dev/stdout: no such file or folder")
     expect run_command(each("check run manifest", "list manifest")).exit_code == 0
@@ -935,7 +864,7 @@ test "only check and list work where there's no telling what the output is" with
 }
 
 test "draft prints the next amendment, and leaves out the documents" with scenarios {
-  with_documents(() => {
+  on_empty_machine(() => {
     write_file(
       "run/manifest",
       "815791956 4 bench-a/1.log\n1917095873 6 draft.txt\n"
@@ -964,7 +893,7 @@ test "draft prints the next amendment, and leaves out the documents" with scenar
 }
 
 test "files with the same contents are paired in order, and a swap is no move" with scenarios {
-  with_documents(() => {
+  on_empty_machine(() => {
     write_file(
       "manifest",
       "2228247750 5 a\n2228247750 5 b\n2228247750 5 c\n"
@@ -992,17 +921,8 @@ test "files with the same contents are paired in order, and a swap is no move" w
   })
 }
 
-// The plan is replaced and then moved, and the folder has `plan` at its new path.
-fn write_moved_plan(plan: Str) {
-  write_file("manifest", "134999544 5 plan.txt\n1191613487 3 run.log\n")
-  write_file("a1", "amendment 1\nreplace 1126285821 12 plan.txt\n")
-  write_file("a2", "amendment 2\nmove plan.txt -> docs/plan.txt\n")
-  write_file("run/docs/plan.txt", plan)
-  write_file("run/run.log", "ok\n")
-}
-
 test "a draft has no changes if nothing differs" with scenarios {
-  with_documents(() => {
+  on_empty_machine(() => {
     write_moved_plan("better plan\n")
     expect run_command("draft run manifest a2 a1")
       == CommandResult { stdout: "amendment 3 with 0 changes\n" }
@@ -1010,7 +930,7 @@ test "a draft has no changes if nothing differs" with scenarios {
 }
 
 test "a document at a path that a revision lists is drafted like any file" with scenarios {
-  with_documents(() => {
+  on_empty_machine(() => {
     write_file("manifest", "1 1 old\n")
     write_file("run/old", "amendment 1\nwithdraw old\n")
     drafted = run_command("draft run manifest run/old")
@@ -1022,8 +942,8 @@ test "a document at a path that a revision lists is drafted like any file" with 
 }
 
 test "draft treats the documents and --latest as check does" with scenarios {
-  with_documents(() => {
-    write_latest()
+  on_empty_machine(() => {
+    write_amended_sample()
     add_link_and_pipe()
     write_file("twice", "1 1 a\n2 2 a\n")
     write_file("cut", "amendment 1 with 1 change\n")
@@ -1041,8 +961,8 @@ test "draft treats the documents and --latest as check does" with scenarios {
 }
 
 test "a broken chain gets no draft, whatever is wrong with the folder" with scenarios {
-  with_documents(() => {
-    write_latest()
+  on_empty_machine(() => {
+    write_amended_sample()
     add_link_and_pipe()
     write_file("bad", "amendment 2\nwithdraw absent")
     (given, like) = each(
@@ -1058,8 +978,8 @@ test "a broken chain gets no draft, whatever is wrong with the folder" with scen
 }
 
 test "draft names each link and pipe, if it can read the whole folder" with scenarios {
-  with_documents(() => {
-    write_original()
+  on_empty_machine(() => {
+    write_unamended_sample()
     add_link_and_pipe()
     expect run_command("draft run manifest a1 a2") == refusal_of_link_and_pipe()
 
@@ -1070,8 +990,8 @@ test "draft names each link and pipe, if it can read the whole folder" with scen
 }
 
 test "freeze and draft refuse bad arguments" with scenarios {
-  with_documents(() => {
-    write_original()
+  on_empty_machine(() => {
+    write_unamended_sample()
     refused = run_command(
       each(
         "freeze",
@@ -1086,8 +1006,8 @@ test "freeze and draft refuse bad arguments" with scenarios {
 }
 
 test "draft leaves out its output" with scenarios {
-  with_documents(() => {
-    write_latest()
+  on_empty_machine(() => {
+    write_amended_sample()
     write_file("run/notes.txt", "a")
     output = each("elsewhere", "run/a3", "run/logs/a3")
     redirect_output(output)
@@ -1102,8 +1022,8 @@ test "draft leaves out its output" with scenarios {
 
 test "output at a path that any revision lists is refused, after a broken chain and before a link"
     with scenarios {
-  with_documents(() => {
-    write_latest()
+  on_empty_machine(() => {
+    write_amended_sample()
     add_link_and_pipe()
     path = each("plan.txt", "photo.png", "draft.txt", "logs/run.log")
     redirect_output("run/{path}")
@@ -1115,24 +1035,17 @@ test "output at a path that any revision lists is refused, after a broken chain 
 }
 
 test "a draft isn't printed into one of its own documents" with scenarios {
-  with_documents(() => {
-    write_latest()
+  on_empty_machine(() => {
+    write_amended_sample()
     output = each("manifest", "run/manifest")
     redirect_output(output)  // This empties it, which leaves a valid manifest.
     expect run_command("draft run {output}") == refusal("standard output is one of the documents")
   })
 }
 
-fn refusal_of_undos(lines: Str) -> CommandResult {
-  CommandResult {
-    exit_code: 1,
-    stderr: "evidence: these lines would reverse earlier amendments, so they need --undo:\n{lines}",
-  }
-}
-
 test "a forgotten replacement is drafted only with --undo, though its file was moved"
     with scenarios {
-  with_documents(() => {
+  on_empty_machine(() => {
     write_moved_plan("plan\n")
     expect run_command("draft run manifest a1 a2")
       == refusal_of_undos("replace 134999544 5 docs/plan.txt\n")
@@ -1142,7 +1055,7 @@ test "a forgotten replacement is drafted only with --undo, though its file was m
 }
 
 test "a refusal gives each undo, and no other line" with scenarios {
-  with_documents(() => {
+  on_empty_machine(() => {
     write_file("manifest", "134999544 5 plan.txt\n1191613487 3 run.log\n")
     write_file("a1", "amendment 1\nadd 3788252777 9 rerun.log\n")
     write_file("run/plan.txt", "plan\n")
@@ -1157,15 +1070,14 @@ test "a refusal gives each undo, and no other line" with scenarios {
 }
 
 test "--undo doesn't get past any other refusal" with scenarios {
-  with_documents(() => {
+  on_empty_machine(() => {
     write_moved_plan("better plan\n")
     expect run_command("draft --undo --latest 2 run manifest a1") == CommandResult {
       exit_code: 1,
       stderr: "evidence: the chain is broken: amendment 2 is missing\n",
     }
 
-    io.remove_tree("run")
-    write_original()
+    write_file("run/plan.txt", "plan\n")  // A draft would need --undo to add this.
     add_link_and_pipe()
     expect run_command("draft --undo run manifest a1 a2") == refusal_of_link_and_pipe()
     redirect_output("run/plan.txt")
@@ -1191,7 +1103,7 @@ test "a folder passes with each draft, whatever its files are called" (
   first: Few<(List<Piece>, Contents)>,
   second: Few<(List<Piece>, Contents)>,
 ) with scenarios {
-  with_documents(() => {
+  on_empty_machine(() => {
     fill_folder(first)
     write_file("manifest", run_command("freeze run").stdout)
 
@@ -1211,8 +1123,8 @@ test "a folder passes with each draft, whatever its files are called" (
 
 test "a folder that changes meanwhile is frozen or drafted as it was, as it is, or not at all"
     with scenarios {
-  with_documents(() => {
-    write_latest()
+  on_empty_machine(() => {
+    write_amended_sample()
     command = each("freeze run", "draft --undo run manifest a1 a2")
     before = run_command(command)
     operation = each(1..=60)
@@ -1235,16 +1147,9 @@ test "a folder that changes meanwhile is frozen or drafted as it was, as it is, 
   })
 }
 
-// The folder run, with just the files of its manifest.
-fn write_run() {
-  write_file("manifest", "815791956 4 logs/1.log\n134999544 5 plan.txt\n")
-  write_file("run/logs/1.log", "one\n")
-  write_file("run/plan.txt", "plan\n")
-}
-
 test "check ignores files by name at any depth, and names each once" with scenarios {
-  with_documents(() => {
-    write_run()
+  on_empty_machine(() => {
+    write_plan_and_log()
     write_file("run/.DS_Store", "bud1\n")
     write_file("run/logs/.DS_Store", "bud2\n")
     write_file("run/photos/rig/Thumbs.db", "thumbs\n")
@@ -1273,8 +1178,8 @@ test "check ignores files by name at any depth, and names each once" with scenar
 }
 
 test "only a file's whole name is ignored, as it's spelled, and no folder's" with scenarios {
-  with_documents(() => {
-    write_run()
+  on_empty_machine(() => {
+    write_plan_and_log()
     write_file("run/Thumbs.db.bak", "a\n")
     write_file("run/Thumbs.db/2.log", "two\n")
     write_file("run/old Thumbs.db", "b\n")
@@ -1309,8 +1214,8 @@ test "only a file's whole name is ignored, as it's spelled, and no folder's" wit
 }
 
 test "a document with an ignored name is only left out" with scenarios {
-  with_documents(() => {
-    write_run()
+  on_empty_machine(() => {
+    write_plan_and_log()
     io.rename("manifest", "run/manifest")
     write_file("run/amendment-1", "amendment 1 with 1 change\nreplace 1126285821 12 plan.txt\n")
     write_file("run/logs/.DS_Store", "bud1\n")
@@ -1343,8 +1248,8 @@ test "a document with an ignored name is only left out" with scenarios {
 }
 
 test "a name that matches nothing changes nothing" with scenarios {
-  with_documents(() => {
-    write_run()
+  on_empty_machine(() => {
+    write_plan_and_log()
     name = each(".DS_Store", "logs", ".", "..", "-x", `'"plan.txt"'`)
     expect run_command("check --ignore {name} run manifest") == CommandResult {
       stdout: "Revisions\n  0: matches\n\nPASS: the folder matches revision 0. The latest is 0.\n",
@@ -1353,8 +1258,8 @@ test "a name that matches nothing changes nothing" with scenarios {
 }
 
 test "ignored files are in list's order, and not a walk's" with scenarios {
-  with_documents(() => {
-    write_run()
+  on_empty_machine(() => {
+    write_plan_and_log()
     for path in ["logs/-x", "logs.old/-x", "Z/-x"] { write_file("run/{path}", "") }
     expect run_command("check --ignore -x run manifest").stdout
       .contains("Ignored\n  Z/-x\n  logs.old/-x\n  logs/-x\n\nPASS")
@@ -1362,8 +1267,8 @@ test "ignored files are in list's order, and not a walk's" with scenarios {
 }
 
 test "a file at a path that a revision lists isn't ignored" with scenarios {
-  with_documents(() => {
-    write_latest()
+  on_empty_machine(() => {
+    write_amended_sample()
     options = "--ignore plan.txt --ignore draft.txt --ignore run.log --ignore photo.png"
     expect run_command("check {options} run manifest a1 a2")
       == run_command("check run manifest a1 a2")
@@ -1376,8 +1281,8 @@ test "a file at a path that a revision lists isn't ignored" with scenarios {
 }
 
 test "a link, a pipe or a file that can't be read isn't ignored" with scenarios {
-  with_documents(() => {
-    write_original()
+  on_empty_machine(() => {
+    write_unamended_sample()
     add_link_and_pipe()
     checked = run_command("check --ignore pipe --ignore 'to\nplan' run manifest")
     expect checked.exit_code == 1 and checked == run_command("check run manifest")
@@ -1390,8 +1295,8 @@ test "a link, a pipe or a file that can't be read isn't ignored" with scenarios 
 }
 
 test "a name to ignore can't be empty or have a slash, and list takes none" with scenarios {
-  with_documents(() => {
-    write_run()
+  on_empty_machine(() => {
+    write_plan_and_log()
     name = each("''", "logs/.DS_Store", "logs/", "/", "./a")
     for command in [
       "check --ignore a --ignore {name} run manifest",
@@ -1406,8 +1311,8 @@ test "a name to ignore can't be empty or have a slash, and list takes none" with
 }
 
 test "a name to ignore can't begin with two dashes" with scenarios {
-  with_documents(() => {
-    write_run()
+  on_empty_machine(() => {
+    write_plan_and_log()
     option = each("--ignore --latest=1", "--ignore=--x", "--ignore --", "--ignore a --ignore ---")
     refused = run_command(
       each("check {option} run manifest", "freeze {option} run", "draft {option} run manifest")
@@ -1426,8 +1331,8 @@ test "an option whose value is forgotten is named, and never swallows the next" 
     ("draft", "--latest", "run manifest"),
   )
 
-  with_documents(() => {
-    write_run()
+  on_empty_machine(() => {
+    write_plan_and_log()
     for next in ["--latest=1", "--latest 1", "--ignore=a", "--ignore a", "--undo", "--help", "--"] {
       refused = run_command("{command} {option} {next} {operands}")
       expect refused.exit_code == 2 and refused.stdout == ""
@@ -1437,8 +1342,8 @@ test "an option whose value is forgotten is named, and never swallows the next" 
 }
 
 test "freeze says nothing of an ignored file" with scenarios {
-  with_documents(() => {
-    write_run()
+  on_empty_machine(() => {
+    write_plan_and_log()
     write_file("run/.env", "rig=4\n")
     write_file("run/.DS_Store", "bud1\n")
     write_file("run/logs/Thumbs.db", "thumbs\n")
@@ -1449,7 +1354,7 @@ test "freeze says nothing of an ignored file" with scenarios {
 }
 
 test "an ignored file gets no line in a draft, and is never part of a move" with scenarios {
-  with_documents(() => {
+  on_empty_machine(() => {
     write_file(
       "manifest",
       "4294967295 0 errors.log\n815791956 4 logs/1.log\n134999544 5 plan.txt\n",
@@ -1465,8 +1370,8 @@ test "an ignored file gets no line in a draft, and is never part of a move" with
 }
 
 test "a file at a path that a revision lists is drafted, whatever its name" with scenarios {
-  with_documents(() => {
-    write_latest()
+  on_empty_machine(() => {
+    write_amended_sample()
     options = "--ignore plan.txt --ignore draft.txt --ignore photo.png"
     write_file("run/plan.txt", "x")
     write_file("run/draft.txt", "c")
@@ -1485,8 +1390,8 @@ test "a file at a path that a revision lists is drafted, whatever its name" with
 }
 
 test "--ignore doesn't get past a refusal for a link, a pipe or the output" with scenarios {
-  with_documents(() => {
-    write_original()
+  on_empty_machine(() => {
+    write_unamended_sample()
     add_link_and_pipe()
     options = "--ignore pipe --ignore 'to\nplan' --ignore plan.txt"
     expect run_command(each("freeze {options} run", "draft {options} run manifest"))
@@ -1498,7 +1403,7 @@ test "--ignore doesn't get past a refusal for a link, a pipe or the output" with
 }
 
 test "a withdrawn file isn't ignored at a new path, unless it's empty" with scenarios {
-  with_documents(() => {
+  on_empty_machine(() => {
     write_file(
       "manifest",
       "4294967295 0 errors.log\n815791956 4 logs/1.log\n1125500457 7 logs/Thumbs.db\n",
@@ -1544,8 +1449,8 @@ test "a withdrawn file isn't ignored at a new path, unless it's empty" with scen
 }
 
 test "a withdrawn file that was renamed is drafted as it is without --ignore" with scenarios {
-  with_documents(() => {
-    write_plan_and_draft("v1")
+  on_empty_machine(() => {
+    write_plan_and_draft("v1\n")
     write_file("a1", "amendment 1\nwithdraw draft.txt\n")
     io.rename("run/draft.txt", "run/Thumbs.db")
     line = "add 1917095873 6 Thumbs.db\n"
@@ -1558,18 +1463,10 @@ test "a withdrawn file that was renamed is drafted as it is without --ignore" wi
   })
 }
 
-fn refusal_of_ignored(paths: Str) -> CommandResult {
-  CommandResult {
-    exit_code: 1,
-    stderr: "evidence: the draft would withdraw the contents of these files, "
-      + "which --ignore then wouldn't cover:\n{paths}",
-  }
-}
-
 test "a draft doesn't withdraw what ignored files hold, and names them in list's order"
     with scenarios {
-  with_documents(() => {
-    write_plan_and_draft("v1")
+  on_empty_machine(() => {
+    write_plan_and_draft("v1\n")
     io.remove("run/draft.txt")
     for folder in ["old", "old.2", "Z\n"] { write_file("run/{folder}/Thumbs.db", "draft\n") }
     write_file("run/Thumbs.db", "v1\n")
@@ -1584,8 +1481,8 @@ test "a draft doesn't withdraw what ignored files hold, and names them in list's
 }
 
 test "the refusal for ignored files comes after every other" with scenarios {
-  with_documents(() => {
-    write_latest()
+  on_empty_machine(() => {
+    write_amended_sample()
     io.rename("run/photo.png", "run/Thumbs.db")
     command = "draft --ignore Thumbs.db run manifest a1 a2"
     expect run_command("{command} --undo") == refusal_of_ignored("Thumbs.db\n")
@@ -1611,7 +1508,7 @@ fn expect_pass_after_each_document(
   first: [(List<Piece>, Contents)],
   second: [(List<Piece>, Contents)],
 ) {
-  with_documents(() => {
+  on_empty_machine(() => {
     // One name comes from each folder, unless --ignore would refuse it.
     paths = (first.first_items(1) + second.first_items(1)).map(((pieces, _)) => path_of(pieces))
     ignore = paths
