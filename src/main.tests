@@ -5,6 +5,7 @@ import tasks
 import server/scenarios {
   CommandResult, main_host, remove_file, run_command, start_command, write_file,
 }
+import ./end_to_end/checksums { checksum, cksum }
 import ./end_to_end/fixtures {
   add_link_and_pipe, first_amendment, redirect_output, refusal, refusal_of_ignored,
   refusal_of_link_and_pipe, refusal_of_undos, sample_manifest, write_amended_sample,
@@ -23,11 +24,11 @@ test "list prints any revision as a manifest" with scenarios {
   on_empty_machine(() => {
     write_sample_chain()
     expect run_command("list manifest a2 a1") == CommandResult {
-      stdout: "975775277 1 logs/run-1.log\n1220704766 1 photo.png\n3758070155 1 plan.txt\n",
+      stdout: "{cksum("b")} logs/run-1.log\n{cksum("a")} photo.png\n{cksum("d")} plan.txt\n",
     }
 
     expect run_command("list --revision 0 manifest a1 a2") == CommandResult {
-      stdout: "3895519217 1 draft.txt\n975775277 1 logs/run.log\n1220704766 1 plan.txt\n",
+      stdout: "{cksum("c")} draft.txt\n{cksum("b")} logs/run.log\n{cksum("a")} plan.txt\n",
     }
 
     expect run_command("list -r 3 manifest a1 a2") == refusal("the latest revision is 2")
@@ -137,12 +138,12 @@ test "files that no revision explains are listed, and a name can't forge a verdi
           2: carried out fully (3 done)
 
         Differences from revision 2
-          plan.txt: altered, with checksum 12738659 and size 1 in place of checksum 3758070155 and size 1
+          plan.txt: altered, with checksum {checksum("x")} and size 1 in place of checksum {checksum("d")} and size 1
           "x\\x0aPASS": not listed in any revision
 
         Files that no revision explains
-          plan.txt: checksum 12738659 and size 1
-          "x\\x0aPASS": checksum 12738659 and size 1
+          plan.txt: checksum {checksum("x")} and size 1
+          "x\\x0aPASS": checksum {checksum("x")} and size 1
 
         FAIL: the folder matches no revision, and is closest to 2 (2 differences). The latest is 2.
 
@@ -154,7 +155,7 @@ test "files that no revision explains are listed, and a name can't forge a verdi
 test "a name can't forge a line in any other part of the report" with scenarios {
   on_empty_machine(() => {
     write_file("run/old", "a")
-    write_file("run/manifest\nPASS", "1220704766 1 old\n1 1 gone")
+    write_file("run/manifest\nPASS", "{cksum("a")} old\n1 1 gone")
     write_file("a1", "amendment 1\nwithdraw gone\n" + `move old -> "new\x0aPASS"`)
     write_file("a2", "amendment 2\n" + `withdraw "none\x0aPASS"`)
     expect run_command("check run 'run/manifest\nPASS' a1 a2") == CommandResult {
@@ -189,8 +190,8 @@ test "a name can't forge a line in any other part of the report" with scenarios 
 
 test "a forgotten replacement is asked for where a later amendment moved the file" with scenarios {
   on_empty_machine(() => {
-    write_file("manifest", "2371713802 4 a\n")
-    write_file("a1", "amendment 1\nreplace 4264829891 4 a\nadd 2164743594 2 z\n")
+    write_file("manifest", "{cksum("old\n")} a\n")
+    write_file("a1", "amendment 1\nreplace {cksum("new\n")} a\nadd {cksum("z\n")} z\n")
     write_file("a2", "amendment 2\nmove a -> d\n")
     write_file("run/d", "old\n")
     write_file("run/z", "z\n")
@@ -203,8 +204,8 @@ test "a forgotten replacement is asked for where a later amendment moved the fil
 
 test "the steps of an amendment that's presumably never carried out are listed" with scenarios {
   on_empty_machine(() => {
-    write_file("manifest", "2371713802 4 a\n")
-    write_file("a1", "amendment 1\nreplace 4264829891 4 a\nadd 2164743594 2 z\n")
+    write_file("manifest", "{cksum("old\n")} a\n")
+    write_file("a1", "amendment 1\nreplace {cksum("new\n")} a\nadd {cksum("z\n")} z\n")
     write_file("a2", "amendment 2\nmove a -> d\n")
     write_file("a3", "amendment 3\nmove d -> archive/e\n")
     write_file("run/archive/e", "old\n")
@@ -227,10 +228,10 @@ test "the steps of an amendment that's presumably never carried out are listed" 
             still to add: archive/e
 
         Differences from revision 3
-          archive/e: altered, with checksum 2371713802 and size 4 in place of checksum 4264829891 and size 4
+          archive/e: altered, with checksum {checksum("old\n")} and size 4 in place of checksum {checksum("new\n")} and size 4
 
         Files that no revision explains
-          archive/e: checksum 2371713802 and size 4
+          archive/e: checksum {checksum("old\n")} and size 4
 
         FAIL: the folder matches no revision, and is closest to 3 (1 difference). The latest is 3.
 
@@ -242,8 +243,8 @@ test "the steps of an amendment that's presumably never carried out are listed" 
 test "with a superseded step, an amendment is only presumably never carried out" with scenarios {
   on_empty_machine(() => {
     write_plan_and_draft("v3\n")
-    write_file("a1", "amendment 1\nreplace 4046035518 3 plan.txt\nwithdraw draft.txt\n")
-    write_file("a2", "amendment 2\nreplace 4042340025 3 plan.txt\n")
+    write_file("a1", "amendment 1\nreplace {cksum("v2\n")} plan.txt\nwithdraw draft.txt\n")
+    write_file("a2", "amendment 2\nreplace {cksum("v3\n")} plan.txt\n")
     expect run_command("check run manifest a1 a2") == CommandResult {
       exit_code: 1,
       stdout: """
@@ -283,7 +284,7 @@ test "a file is followed to its last move, until it's replaced or withdrawn" wit
 
   on_empty_machine(() => {
     write_file("manifest", "")
-    write_file("a1", "amendment 1\nadd 2 2 a\nadd 2164743594 2 z\nadd 2164743594 2 kept")
+    write_file("a1", "amendment 1\nadd 2 2 a\nadd {cksum("z\n")} z\nadd {cksum("z\n")} kept")
     write_file("a2", "amendment 2\n{second}")
     write_file("a3", "amendment 3\n{third}")
     write_file("run/kept", "z\n")
@@ -297,8 +298,8 @@ test "a file is followed to its last move, until it's replaced or withdrawn" wit
 test "a path that a later amendment fills is to be checked, and not removed" with scenarios {
   on_empty_machine(() => {
     write_rotated_log()
-    write_file("manifest", "815791956 4 run.log\n")
-    write_file("a2", "amendment 2\nadd 4132719841 4 run.log\n")
+    write_file("manifest", "{cksum("one\n")} run.log\n")
+    write_file("a2", "amendment 2\nadd {cksum("two\n")} run.log\n")
     expect run_command("check run manifest a1 a2") == CommandResult {
       exit_code: 1,
       stdout: """
@@ -313,10 +314,10 @@ test "a path that a later amendment fills is to be checked, and not removed" wit
           2: never carried out (1 outstanding)
 
         Differences from revision 2
-          run.log: altered, with checksum 1676657797 and size 9 in place of checksum 4132719841 and size 4
+          run.log: altered, with checksum {checksum("two\nmore\n")} and size 9 in place of checksum {checksum("two\n")} and size 4
 
         Files that no revision explains
-          run.log: checksum 1676657797 and size 9
+          run.log: checksum {checksum("two\nmore\n")} and size 9
 
         FAIL: the folder matches no revision, and is closest to 2 (1 difference). The latest is 2.
 
@@ -328,9 +329,9 @@ test "a path that a later amendment fills is to be checked, and not removed" wit
 test "a move fills a path too, even if its file is then withdrawn" with scenarios {
   on_empty_machine(() => {
     write_rotated_log()
-    write_file("manifest", "4132719841 4 next.log\n815791956 4 run.log\n")
+    write_file("manifest", "{cksum("two\n")} next.log\n{cksum("one\n")} run.log\n")
     write_file("a2", "amendment 2\nmove next.log -> run.log\n")
-    write_file("a3", "amendment 3\nwithdraw run.log\nadd 1191613487 3 summary.txt\n")
+    write_file("a3", "amendment 3\nwithdraw run.log\nadd {cksum("ok\n")} summary.txt\n")
     write_file("run/summary.txt", "ok\n")
     expect run_command("check run manifest a1 a2 a3") == CommandResult {
       exit_code: 1,
@@ -353,7 +354,7 @@ test "a move fills a path too, even if its file is then withdrawn" with scenario
           run.log: still present, though amendment 3 withdrew it
 
         Files that no revision explains
-          run.log: checksum 1676657797 and size 9
+          run.log: checksum {checksum("two\nmore\n")} and size 9
 
         FAIL: the folder matches no revision, and is closest to 3 (1 difference). The latest is 3.
 
@@ -410,7 +411,7 @@ test "a broken chain fails, and the revisions before the break are still compare
 test "with --latest, a chain that ends too soon is broken at the next amendment" with scenarios {
   on_empty_machine(() => {
     write_plan_and_draft("v2\n")
-    write_file("a1", "amendment 1\nreplace 4046035518 3 plan.txt\n")
+    write_file("a1", "amendment 1\nreplace {cksum("v2\n")} plan.txt\n")
     expect run_command("check run manifest a1").exit_code == 0
     expect run_command("check --latest {each(2, 3, Int.max_value())} run manifest a1")
       == CommandResult {
@@ -437,7 +438,7 @@ test "with --latest, a chain that ends too soon is broken at the next amendment"
 test "an amendment above --latest gets no report, whatever else is wrong" with scenarios {
   on_empty_machine(() => {
     write_plan_and_draft("v3\n")
-    write_file("a2", "amendment 2\nreplace 4042340025 3 plan.txt\n")
+    write_file("a2", "amendment 2\nreplace {cksum("v3\n")} plan.txt\n")
     write_file("twice", "1 1 a\n2 2 a\n")
     expect run_command("check --latest 1 {each("run manifest", "run twice", "absent manifest")} a2")
       == refusal("a2: amendment 2 is above --latest 1")
@@ -485,10 +486,10 @@ test "--latest changes nothing else, whichever amendments are given" with scenar
 
 test "amendments with counts pass, up to the revision that's due" with scenarios {
   on_empty_machine(() => {
-    write_file("manifest", "4081086391 3 plan.txt\n1917095873 6 draft.txt\n")
+    write_file("manifest", "{cksum("v1\n")} plan.txt\n{cksum("draft\n")} draft.txt\n")
     write_file(
       "a1",
-      "# Approved.\r\namendment 1 with 2 changes\r\n\r\nreplace 4046035518 3 plan.txt\r\n"
+      "# Approved.\r\namendment 1 with 2 changes\r\n\r\nreplace {cksum("v2\n")} plan.txt\r\n"
         + "# No longer needed.\r\nwithdraw draft.txt\r\n# The end.",
     )
     write_file("a2", "amendment 2 with 1 change\nmove plan.txt -> final plan.txt\n")
@@ -518,14 +519,14 @@ test "both commands refuse an amendment with a count that's cut short" with scen
   on_empty_machine(() => {
     write_plan_and_draft("v2\n")
     command = each("check run manifest a1", "list manifest a1", "list -r 0 manifest a1")
-    write_file("a1", "amendment 1 with 2 changes\nreplace 4046035518 3 plan.txt\n")
+    write_file("a1", "amendment 1 with 2 changes\nreplace {cksum("v2\n")} plan.txt\n")
     expect run_command(command)
       == refusal("a1, line 1: the header says 2 changes, but the amendment has 1")
 
     // What's left of "withdraw draft.txt.bak" names another file.
     write_file(
       "manifest",
-      "4081086391 3 plan.txt\n1917095873 6 draft.txt\n2371713802 4 draft.txt.bak\n",
+      "{cksum("v1\n")} plan.txt\n{cksum("draft\n")} draft.txt\n{cksum("old\n")} draft.txt.bak\n",
     )
     write_file("a1", "amendment 1 with 1 change\nwithdraw draft.txt")
     expect run_command(command)
@@ -536,8 +537,8 @@ test "both commands refuse an amendment with a count that's cut short" with scen
 test "an amendment without a count needs no last line break" with scenarios {
   on_empty_machine(() => {
     write_plan_and_draft("v1\n")
-    write_file("a1", "amendment 1\nreplace 4046035518 3 plan.txt\nwithdraw draft.txt")
-    write_file("a2", "amendment 2 with 1 changes\nreplace 4042340025 3 plan.txt\n")
+    write_file("a1", "amendment 1\nreplace {cksum("v2\n")} plan.txt\nwithdraw draft.txt")
+    write_file("a2", "amendment 2 with 1 changes\nreplace {cksum("v3\n")} plan.txt\n")
     expect run_command("check --latest 2 run manifest a1 a2") == CommandResult {
       exit_code: 1,
       stdout: """
@@ -564,13 +565,13 @@ test "an amendment without a count needs no last line break" with scenarios {
 test "a comment can't hide a line behind a carriage return" with scenarios {
   on_empty_machine(() => {
     write_file("run/a", "a\n")
-    write_file("manifest", "2418082923 2 a\n")
+    write_file("manifest", "{cksum("a\n")} a\n")
     write_file("a1", "amendment 1\n# why\rwithdraw a\r")
     message = "line 2: a comment can't have a carriage return before the end of its line"
     command = each("check run", "list", "draft run")
     expect run_command("{command} manifest a1") == refusal("a1, {message}")
 
-    write_file("manifest", "2418082923 2 a\n# rig 4\r2454254050 2 b\n")
+    write_file("manifest", "{cksum("a\n")} a\n# rig 4\r{cksum("b\n")} b\n")
     expect run_command("{command} manifest") == refusal("manifest, {message}")
   })
 }
@@ -712,7 +713,7 @@ test "a document at a withdrawn path still fails the check" with scenarios {
 test "a document at a path that only amendments have listed still fails the check" with scenarios {
   on_empty_machine(() => {
     write_file("run/manifest", "")
-    write_file("a1", "amendment 1\nadd 4294967295 0 manifest")
+    write_file("a1", "amendment 1\nadd {cksum("")} manifest")
     write_file("a2", "amendment 2\n{each("withdraw manifest", "move manifest -> n")}")
     expect run_command("check run run/manifest a1").exit_code == 0
     checked = run_command("check run run/manifest a1 a2")
@@ -791,13 +792,13 @@ test "freeze prints the folder's manifest, as list would" with scenarios {
     write_file("run/Icon\r", "")
     expect run_command("freeze run") == CommandResult {
       stdout: """
-        1191613487 3 "\\"final\\".txt"
-        170023272 6 .env
-        4294967295 0 "Icon\\x0d"
-        1159966512 4 "in->out.csv"
-        4294967295 0 logs.txt
-        1191613487 3 logs/run 1.log
-        134999544 5 plan.txt
+        {cksum("ok\n")} "\\"final\\".txt"
+        {cksum("rig=4\n")} .env
+        {cksum("")} "Icon\\x0d"
+        {cksum("1,2\n")} "in->out.csv"
+        {cksum("")} logs.txt
+        {cksum("ok\n")} logs/run 1.log
+        {cksum("plan\n")} plan.txt
 
         """,
     }
@@ -867,12 +868,12 @@ test "draft prints the next amendment, and leaves out the documents" with scenar
   on_empty_machine(() => {
     write_file(
       "run/manifest",
-      "815791956 4 bench-a/1.log\n1917095873 6 draft.txt\n"
-        + "135111315 6 notes.txt\n134999544 5 plan.txt\n",
+      "{cksum("one\n")} bench-a/1.log\n{cksum("draft\n")} draft.txt\n"
+        + "{cksum("notes\n")} notes.txt\n{cksum("plan\n")} plan.txt\n",
     )
     write_file(
       "run/amendment-1",
-      "amendment 1 with 2 changes\nadd 4132719841 4 bench-a/2.log\nwithdraw draft.txt\n",
+      "amendment 1 with 2 changes\nadd {cksum("two\n")} bench-a/2.log\nwithdraw draft.txt\n",
     )
     write_file("run/bench-1/1.log", "one\n")
     write_file("run/bench-1/2.log", "two\n")
@@ -883,9 +884,9 @@ test "draft prints the next amendment, and leaves out the documents" with scenar
         amendment 2 with 5 changes
         move bench-a/1.log -> bench-1/1.log
         move bench-a/2.log -> bench-1/2.log
-        add 3794133638 10 draft.txt
+        add {cksum("new draft\n")} draft.txt
         withdraw notes.txt
-        replace 1126285821 12 plan.txt
+        replace {cksum("better plan\n")} plan.txt
 
         """,
     }
@@ -896,8 +897,8 @@ test "files with the same contents are paired in order, and a swap is no move" w
   on_empty_machine(() => {
     write_file(
       "manifest",
-      "2228247750 5 a\n2228247750 5 b\n2228247750 5 c\n"
-        + "877958266 4 log\n3292260158 5 p\n2351592628 5 q\n",
+      "{cksum("same\n")} a\n{cksum("same\n")} b\n{cksum("same\n")} c\n"
+        + "{cksum("log\n")} log\n{cksum("PASS\n")} p\n{cksum("FAIL\n")} q\n",
     )
     write_file("run/x", "same\n")
     write_file("run/y -> z", "same\n")
@@ -912,9 +913,9 @@ test "files with the same contents are paired in order, and a swap is no move" w
         move b -> "y -> z"
         withdraw c
         move log -> log/1
-        add 877958266 4 log/2
-        replace 2351592628 5 p
-        replace 3292260158 5 q
+        add {cksum("log\n")} log/2
+        replace {cksum("FAIL\n")} p
+        replace {cksum("PASS\n")} q
 
         """,
     }
@@ -934,7 +935,9 @@ test "a document at a path that a revision lists is drafted like any file" with 
     write_file("manifest", "1 1 old\n")
     write_file("run/old", "amendment 1\nwithdraw old\n")
     drafted = run_command("draft run manifest run/old")
-    expect drafted == CommandResult { stdout: "amendment 2 with 1 change\nadd 3524986882 25 old\n" }
+    expect drafted == CommandResult {
+      stdout: "amendment 2 with 1 change\nadd {cksum("amendment 1\nwithdraw old\n")} old\n",
+    }
 
     write_file("a2", drafted.stdout)
     expect run_command("check run manifest run/old a2").exit_code == 0
@@ -1013,7 +1016,7 @@ test "draft leaves out its output" with scenarios {
     redirect_output(output)
     drafted = run_command("draft run manifest a1 a2")
     expect drafted
-      == CommandResult { stdout: "amendment 3 with 1 change\nadd 1220704766 1 notes.txt\n" }
+      == CommandResult { stdout: "amendment 3 with 1 change\nadd {cksum("a")} notes.txt\n" }
 
     write_file(output, drafted.stdout)
     expect run_command("check --latest 3 run manifest a1 a2 {output}").exit_code == 0
@@ -1048,16 +1051,17 @@ test "a forgotten replacement is drafted only with --undo, though its file was m
   on_empty_machine(() => {
     write_moved_plan("plan\n")
     expect run_command("draft run manifest a1 a2")
-      == refusal_of_undos("replace 134999544 5 docs/plan.txt\n")
-    expect run_command("draft --undo run manifest a1 a2")
-      == CommandResult { stdout: "amendment 3 with 1 change\nreplace 134999544 5 docs/plan.txt\n" }
+      == refusal_of_undos("replace {cksum("plan\n")} docs/plan.txt\n")
+    expect run_command("draft --undo run manifest a1 a2") == CommandResult {
+      stdout: "amendment 3 with 1 change\nreplace {cksum("plan\n")} docs/plan.txt\n",
+    }
   })
 }
 
 test "a refusal gives each undo, and no other line" with scenarios {
   on_empty_machine(() => {
-    write_file("manifest", "134999544 5 plan.txt\n1191613487 3 run.log\n")
-    write_file("a1", "amendment 1\nadd 3788252777 9 rerun.log\n")
+    write_file("manifest", "{cksum("plan\n")} plan.txt\n{cksum("ok\n")} run.log\n")
+    write_file("a1", "amendment 1\nadd {cksum("ok again\n")} rerun.log\n")
     write_file("run/plan.txt", "plan\n")
     write_file("run/run.log", "ok\n")
     write_file("run/summary.txt", "all good\n")
@@ -1198,10 +1202,10 @@ test "only a file's whole name is ignored, as it's spelled, and no folder's" wit
           thumbs.db: not listed in any revision
 
         Files that no revision explains
-          Thumbs.db.bak: checksum 2418082923 and size 2
-          Thumbs.db/2.log: checksum 4132719841 and size 4
-          old Thumbs.db: checksum 2454254050 and size 2
-          thumbs.db: checksum 2475711845 and size 2
+          Thumbs.db.bak: checksum {checksum("a\n")} and size 2
+          Thumbs.db/2.log: checksum {checksum("two\n")} and size 4
+          old Thumbs.db: checksum {checksum("b\n")} and size 2
+          thumbs.db: checksum {checksum("c\n")} and size 2
 
         Ignored
           Thumbs.db/Thumbs.db
@@ -1217,7 +1221,10 @@ test "a document with an ignored name is only left out" with scenarios {
   on_empty_machine(() => {
     write_plan_and_log()
     io.rename("manifest", "run/manifest")
-    write_file("run/amendment-1", "amendment 1 with 1 change\nreplace 1126285821 12 plan.txt\n")
+    write_file(
+      "run/amendment-1",
+      "amendment 1 with 1 change\nreplace {cksum("better plan\n")} plan.txt\n",
+    )
     write_file("run/logs/.DS_Store", "bud1\n")
     options = "--latest 1 --ignore .DS_Store --ignore manifest"
     expect run_command("check {options} run run/manifest run/amendment-1") == CommandResult {
@@ -1348,7 +1355,7 @@ test "freeze says nothing of an ignored file" with scenarios {
     write_file("run/.DS_Store", "bud1\n")
     write_file("run/logs/Thumbs.db", "thumbs\n")
     expect run_command("freeze --ignore .DS_Store --ignore Thumbs.db run") == CommandResult {
-      stdout: "170023272 6 .env\n815791956 4 logs/1.log\n134999544 5 plan.txt\n",
+      stdout: "{cksum("rig=4\n")} .env\n{cksum("one\n")} logs/1.log\n{cksum("plan\n")} plan.txt\n",
     }
   })
 }
@@ -1357,7 +1364,7 @@ test "an ignored file gets no line in a draft, and is never part of a move" with
   on_empty_machine(() => {
     write_file(
       "manifest",
-      "4294967295 0 errors.log\n815791956 4 logs/1.log\n134999544 5 plan.txt\n",
+      "{cksum("")} errors.log\n{cksum("one\n")} logs/1.log\n{cksum("plan\n")} plan.txt\n",
     )
     write_file("run/bench/1.log", "one\n")
     write_file("run/plan.txt", "plan\n")
@@ -1377,11 +1384,12 @@ test "a file at a path that a revision lists is drafted, whatever its name" with
     write_file("run/draft.txt", "c")
     write_file("run/logs/draft.txt", "y")
     expect run_command("draft {options} run manifest a1 a2")
-      == refusal_of_undos("add 3895519217 1 draft.txt\n")
+      == refusal_of_undos("add {cksum("c")} draft.txt\n")
 
     drafted = run_command("draft --undo {options} run manifest a1 a2")
     expect drafted == CommandResult {
-      stdout: "amendment 3 with 2 changes\nadd 3895519217 1 draft.txt\nreplace 12738659 1 plan.txt\n",
+      stdout: "amendment 3 with 2 changes\n"
+        + "add {cksum("c")} draft.txt\nreplace {cksum("x")} plan.txt\n",
     }
 
     write_file("a3", drafted.stdout)
@@ -1406,7 +1414,7 @@ test "a withdrawn file isn't ignored at a new path, unless it's empty" with scen
   on_empty_machine(() => {
     write_file(
       "manifest",
-      "4294967295 0 errors.log\n815791956 4 logs/1.log\n1125500457 7 logs/Thumbs.db\n",
+      "{cksum("")} errors.log\n{cksum("one\n")} logs/1.log\n{cksum("thumbs\n")} logs/Thumbs.db\n",
     )
     write_file(
       "a1",
@@ -1435,7 +1443,7 @@ test "a withdrawn file isn't ignored at a new path, unless it's empty" with scen
             bench/Thumbs.db: not listed in any revision
 
           Files that no revision explains
-            bench/Thumbs.db: checksum 1125500457 and size 7
+            bench/Thumbs.db: checksum {checksum("thumbs\n")} and size 7
 
           Ignored
             -lock
@@ -1453,7 +1461,7 @@ test "a withdrawn file that was renamed is drafted as it is without --ignore" wi
     write_plan_and_draft("v1\n")
     write_file("a1", "amendment 1\nwithdraw draft.txt\n")
     io.rename("run/draft.txt", "run/Thumbs.db")
-    line = "add 1917095873 6 Thumbs.db\n"
+    line = "add {cksum("draft\n")} Thumbs.db\n"
     expect run_command("draft --ignore Thumbs.db run manifest a1") == refusal_of_undos(line)
 
     drafted = run_command("draft --undo --ignore Thumbs.db run manifest a1")

@@ -4,18 +4,18 @@ import file_details
 import io
 import system
 import server/scenarios { CommandResult, write_file }
+import ./checksums { cksum }
 
-// The files hold "a", "b", "c" and "d", whose fingerprints here come from GNU cksum.
 pub const sample_manifest = """
-  1220704766 1 ./plan.txt
-  975775277 1 ./logs/run.log
-  3895519217 1 ./draft.txt
+  {cksum("a")} ./plan.txt
+  {cksum("b")} ./logs/run.log
+  {cksum("c")} ./draft.txt
   """
 
 pub const first_amendment = """
   amendment 1
-  replace 3758070155 1 plan.txt
-  add 1220704766 1 photo.png
+  replace {cksum("d")} plan.txt
+  add {cksum("a")} photo.png
   """
 
 const second_amendment = """
@@ -49,22 +49,22 @@ pub fn write_amended_sample() {
 
 // A manifest with no amendments, and a folder with just its files.
 pub fn write_plan_and_log() {
-  write_file("manifest", "815791956 4 logs/1.log\n134999544 5 plan.txt\n")
+  write_file("manifest", "{cksum("one\n")} logs/1.log\n{cksum("plan\n")} plan.txt\n")
   write_file("run/logs/1.log", "one\n")
   write_file("run/plan.txt", "plan\n")
 }
 
 // A manifest of a draft and the plan's first version, and a folder with that draft and `plan`.
 pub fn write_plan_and_draft(plan: Str) {
-  write_file("manifest", "4081086391 3 plan.txt\n1917095873 6 draft.txt\n")
+  write_file("manifest", "{cksum("v1\n")} plan.txt\n{cksum("draft\n")} draft.txt\n")
   write_file("run/plan.txt", plan)
   write_file("run/draft.txt", "draft\n")
 }
 
 // A chain that replaces the plan and then moves it, and a folder that has `plan` at the new path.
 pub fn write_moved_plan(plan: Str) {
-  write_file("manifest", "134999544 5 plan.txt\n1191613487 3 run.log\n")
-  write_file("a1", "amendment 1\nreplace 1126285821 12 plan.txt\n")
+  write_file("manifest", "{cksum("plan\n")} plan.txt\n{cksum("ok\n")} run.log\n")
+  write_file("a1", "amendment 1\nreplace {cksum("better plan\n")} plan.txt\n")
   write_file("a2", "amendment 2\nmove plan.txt -> docs/plan.txt\n")
   write_file("run/docs/plan.txt", plan)
   write_file("run/run.log", "ok\n")
