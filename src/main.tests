@@ -515,7 +515,7 @@ test "amendments with counts pass, up to the revision that's due" with scenarios
   })
 }
 
-test "both commands refuse an amendment with a count that's cut short" with scenarios {
+test "check and list refuse an amendment with a count that's cut short" with scenarios {
   on_empty_machine(() => {
     write_plan_and_draft("v2\n")
     command = each("check run manifest a1", "list manifest a1", "list -r 0 manifest a1")
@@ -587,23 +587,37 @@ test "a folder that can't be read in full gets no verdict" with scenarios {
   })
 }
 
+// Runs `command`, and makes `change` just before one of its file operations. The test is repeated
+// for each of them, and fails if `operation_limit` is too low to reach them all.
+fn run_while_changing(
+  command: Str,
+  operation_limit: Int,
+  change: concurrent fn(),
+) -> CommandResult {
+  operation = each(1..=operation_limit)
+  (answer, changed) = sim.pause_at_file_operation(
+    operation,
+    1m,
+    () => run_command(command),
+    _ => {
+      _ = tasks.sleep(1s)  // The change then has a later time than any that the survey saw.
+      change()
+    },
+  )
+
+  if operation == operation_limit { expect changed is none }
+  answer
+}
+
 test "a withdrawn file that's moved about during the check doesn't slip past it" with scenarios {
   on_empty_machine(() => {
     write_amended_sample()
     write_file("run/z/draft.txt", "c")
-    operation = each(1..=90)
-    (checked, moved) = sim.pause_at_file_operation(
-      operation,
-      1m,
-      () => run_command("check run manifest a1 a2"),
-      _ => {
-        _ = tasks.sleep(1s)
-        write_file(each("run/draft.txt", "run/logs/draft.txt"), "c")
-        remove_file("run/z/draft.txt")
-      },
-    )
+    checked = run_while_changing("check run manifest a1 a2", 90, () => {
+      write_file(each("run/draft.txt", "run/logs/draft.txt"), "c")
+      remove_file("run/z/draft.txt")
+    })
 
-    if operation == 90 { expect moved is none }  // No operation was left out.
     expect checked.exit_code is 1 | 2
   })
 }
@@ -654,19 +668,11 @@ test "a folder that changes during the check is reported as it was, as it is, or
     write_file("run/plan.txt", "x")
     before = run_command("check run manifest a1 a2")
     damage = each(Damage.all)
-    operation = each(1..=50)
-    (checked, changed) = sim.pause_at_file_operation(
-      operation,
-      1m,
-      () => run_command("check run manifest a1 a2"),
-      _ => {
-        _ = tasks.sleep(1s)
-        inflict(damage)
-        rewrite("run/plan.txt", "d")
-      },
-    )
+    checked = run_while_changing("check run manifest a1 a2", 50, () => {
+      inflict(damage)
+      rewrite("run/plan.txt", "d")
+    })
 
-    if operation == 50 { expect changed is none }  // No operation was left out.
     after = run_command("check run manifest a1 a2")
     expect before.exit_code == 1 and after.exit_code == 1
     changeable = ["", "/draft.txt", "/logs", "/logs/draft.txt", "/logs/run-1.log", "/plan.txt"]
@@ -1131,19 +1137,11 @@ test "a folder that changes meanwhile is frozen or drafted as it was, as it is, 
     write_amended_sample()
     command = each("freeze run", "draft --undo run manifest a1 a2")
     before = run_command(command)
-    operation = each(1..=60)
-    (printed, changed) = sim.pause_at_file_operation(
-      operation,
-      1m,
-      () => run_command(command),
-      _ => {
-        _ = tasks.sleep(1s)
-        inflict(:rewritten)
-        rewrite("run/plan.txt", "x")
-      },
-    )
+    printed = run_while_changing(command, 60, () => {
+      inflict(:rewritten)
+      rewrite("run/plan.txt", "x")
+    })
 
-    if operation == 60 { expect changed is none }  // No operation was left out.
     refusals = ["logs/run-1.log", "plan.txt"].map(
       path => refusal("run/{path}: it has changed since it was read")
     )
@@ -1507,7 +1505,7 @@ test "a folder passes with the same names ignored, and each file is listed or na
   expect_pass_after_each_document(first, second)
 }
 
-test "the same holds where a new folder displaces a file that an ignored one matches"
+test "a draft is refused while an ignored file matches one that a new folder displaced"
     with scenarios {
   expect_pass_after_each_document([([:dash], 0), ([:letter], 0)], [([:letter, :slash, :hash], 1)])
 }
