@@ -1,52 +1,26 @@
-// These tests run the real main on a simulated machine.
+// These tests run the real main on a simulated machine. So do those in end_to_end/:
+// - listing.tests: the list command
+// - reporting.tests: check's verdict, and the parts of its report
+// - work_left.tests: the report's "still to" lines
 import shlex
 import sim
 import tasks
 import server/scenarios {
   CommandResult, main_host, remove_file, run_command, start_command, write_file,
 }
+import ./fingerprints { Summer }
+import ./samples { Piece, path_of }
 import ./end_to_end/checksums { checksum, cksum }
 import ./end_to_end/fixtures {
   add_link_and_pipe, first_amendment, redirect_output, refusal, refusal_of_ignored,
   refusal_of_link_and_pipe, refusal_of_undos, sample_manifest, write_amended_sample,
-  write_moved_plan, write_plan_and_draft, write_plan_and_log, write_rotated_log, write_sample_chain,
+  write_moved_plan, write_plan_and_draft, write_plan_and_log, write_sample_chain,
   write_unamended_sample,
 }
-import ./fingerprints { Summer }
-import ./samples { Piece, path_of }
 
 // Runs a test's commands on a machine with no files. Its standard output is a device.
-fn on_empty_machine(scene: fn()) {
+pub fn on_empty_machine(scene: fn()) {
   scenarios.run(main, autostart: false, files: [("/dev/stdout", "")], scene)
-}
-
-test "list prints any revision as a manifest" with scenarios {
-  on_empty_machine(() => {
-    write_sample_chain()
-    expect run_command("list manifest a2 a1") == CommandResult {
-      stdout: "{cksum("b")} logs/run-1.log\n{cksum("a")} photo.png\n{cksum("d")} plan.txt\n",
-    }
-
-    expect run_command("list --revision 0 manifest a1 a2") == CommandResult {
-      stdout: "{cksum("c")} draft.txt\n{cksum("b")} logs/run.log\n{cksum("a")} plan.txt\n",
-    }
-
-    expect run_command("list -r 3 manifest a1 a2") == refusal("the latest revision is 2")
-  })
-}
-
-test "list prints only the revisions before a break" with scenarios {
-  on_empty_machine(() => {
-    write_sample_chain()
-    broken = CommandResult {
-      exit_code: 1,
-      stderr: "evidence: the chain is broken: amendment 1 is missing\n",
-    }
-
-    expect run_command("list manifest a2") == broken
-    expect run_command("list -r 1 manifest a2") == broken
-    expect run_command("list -r 0 manifest a2") == run_command("list manifest")
-  })
 }
 
 test "a document that can't be read is named" with scenarios {
@@ -66,345 +40,6 @@ test "a reader that goes away ends the tool with 141" with scenarios {
     process = start_command("list manifest")
     process.close_output()
     expect process.wait_for_exit(1m) == 141
-  })
-}
-
-test "a folder at the latest revision passes" with scenarios {
-  on_empty_machine(() => {
-    write_amended_sample()
-    expect run_command("check run manifest a1 a2") == CommandResult {
-      stdout: """
-        Revisions
-          0: 5 differences
-          1: 3 differences
-          2: matches
-
-        Amendments
-          1: carried out fully (2 done)
-          2: carried out fully (3 done)
-
-        PASS: the folder matches revision 2. The latest is 2.
-
-        """,
-    }
-  })
-}
-
-test "a folder that was never amended fails" with scenarios {
-  on_empty_machine(() => {
-    write_unamended_sample()
-    expect run_command("check run manifest a1 a2") == CommandResult {
-      exit_code: 1,
-      stdout: """
-        Revisions
-          0: matches
-          1: 2 differences
-          2: 5 differences
-
-        Amendments
-          1: never carried out (2 outstanding)
-          2: never carried out (3 outstanding)
-
-        Differences from revision 2
-          draft.txt: still present, though amendment 2 withdrew it
-          logs/run-1.log: missing
-          logs/run.log: still present, though amendment 2 moved it to logs/run-1.log
-          photo.png: missing
-          plan.txt: outdated, still as in revision 0
-
-        FAIL: the folder matches revision 0. The latest is 2.
-
-        """,
-    }
-  })
-}
-
-test "files that no revision explains are listed, and a name can't forge a verdict" with scenarios {
-  on_empty_machine(() => {
-    write_amended_sample()
-    write_file("run/plan.txt", "x")
-    write_file("run/x\nPASS", "x")
-    expect run_command("check run manifest a1 a2") == CommandResult {
-      exit_code: 1,
-      stdout: """
-        Revisions
-          0: 6 differences
-          1: 5 differences
-          2: 2 differences
-
-        Amendments
-          1: carried out partly (1 done, 1 outstanding)
-            still to replace: plan.txt
-          2: carried out fully (3 done)
-
-        Differences from revision 2
-          plan.txt: altered, with checksum {checksum("x")} and size 1 in place of checksum {checksum("d")} and size 1
-          "x\\x0aPASS": not listed in any revision
-
-        Files that no revision explains
-          plan.txt: checksum {checksum("x")} and size 1
-          "x\\x0aPASS": checksum {checksum("x")} and size 1
-
-        FAIL: the folder matches no revision, and is closest to 2 (2 differences). The latest is 2.
-
-        """,
-    }
-  })
-}
-
-test "a name can't forge a line in any other part of the report" with scenarios {
-  on_empty_machine(() => {
-    write_file("run/old", "a")
-    write_file("run/manifest\nPASS", "{cksum("a")} old\n1 1 gone")
-    write_file("a1", "amendment 1\nwithdraw gone\n" + `move old -> "new\x0aPASS"`)
-    write_file("a2", "amendment 2\n" + `withdraw "none\x0aPASS"`)
-    expect run_command("check run 'run/manifest\nPASS' a1 a2") == CommandResult {
-      exit_code: 1,
-      stdout: """
-        Broken chain
-          amendment 2, line 2: "none\\x0aPASS" is absent from the previous revision
-
-        Revisions
-          0: 1 difference
-          1: 2 differences
-
-        Amendments
-          1: carried out partly (1 done, 2 outstanding)
-            still to add: "new\\x0aPASS"
-            still to remove: old
-          2 and later: invalid, so not judged
-
-        Differences from revision 1
-          "new\\x0aPASS": missing
-          old: still present, though amendment 1 moved it to "new\\x0aPASS"
-
-        Left out, as documents of this check
-          "manifest\\x0aPASS"
-
-        FAIL: the folder matches no revision, and is closest to 0 (1 difference). The chain is broken at amendment 2.
-
-        """,
-    }
-  })
-}
-
-test "a forgotten replacement is asked for where a later amendment moved the file" with scenarios {
-  on_empty_machine(() => {
-    write_file("manifest", "{cksum("old\n")} a\n")
-    write_file("a1", "amendment 1\nreplace {cksum("new\n")} a\nadd {cksum("z\n")} z\n")
-    write_file("a2", "amendment 2\nmove a -> d\n")
-    write_file("run/d", "old\n")
-    write_file("run/z", "z\n")
-    expect run_command("check run manifest a1 a2").stdout
-        .lines()
-        .filter(line => line.contains("still to"))
-      == ["    still to replace: a, later moved to d", "    still to add: d"]
-  })
-}
-
-test "the steps of an amendment that's presumably never carried out are listed" with scenarios {
-  on_empty_machine(() => {
-    write_file("manifest", "{cksum("old\n")} a\n")
-    write_file("a1", "amendment 1\nreplace {cksum("new\n")} a\nadd {cksum("z\n")} z\n")
-    write_file("a2", "amendment 2\nmove a -> d\n")
-    write_file("a3", "amendment 3\nmove d -> archive/e\n")
-    write_file("run/archive/e", "old\n")
-    write_file("run/z", "z\n")
-    expect run_command("check run manifest a1 a2 a3") == CommandResult {
-      exit_code: 1,
-      stdout: """
-        Revisions
-          0: 3 differences
-          1: 2 differences
-          2: 2 differences
-          3: 1 difference
-
-        Amendments
-          1: carried out partly (1 done, 1 outstanding)
-            still to replace: a, later moved to archive/e
-          2: carried out partly (1 done, 1 outstanding)
-            still to add: d, later moved to archive/e
-          3: presumably never carried out (1 outstanding, 1 unclear)
-            still to add: archive/e
-
-        Differences from revision 3
-          archive/e: altered, with checksum {checksum("old\n")} and size 4 in place of checksum {checksum("new\n")} and size 4
-
-        Files that no revision explains
-          archive/e: checksum {checksum("old\n")} and size 4
-
-        FAIL: the folder matches no revision, and is closest to 3 (1 difference). The latest is 3.
-
-        """,
-    }
-  })
-}
-
-test "with a superseded step, an amendment is only presumably never carried out" with scenarios {
-  on_empty_machine(() => {
-    write_plan_and_draft("v3\n")
-    write_file("a1", "amendment 1\nreplace {cksum("v2\n")} plan.txt\nwithdraw draft.txt\n")
-    write_file("a2", "amendment 2\nreplace {cksum("v3\n")} plan.txt\n")
-    expect run_command("check run manifest a1 a2") == CommandResult {
-      exit_code: 1,
-      stdout: """
-        Revisions
-          0: 1 difference
-          1: 2 differences
-          2: 1 difference
-
-        Amendments
-          1: presumably never carried out (1 outstanding, 1 superseded)
-            still to remove: draft.txt
-          2: carried out fully (1 done)
-
-        Differences from revision 2
-          draft.txt: still present, though amendment 1 withdrew it
-
-        FAIL: the folder matches no revision, and is closest to 2 (1 difference). The latest is 2.
-
-        """,
-    }
-  })
-}
-
-test "a file is followed to its last move, until it's replaced or withdrawn" with scenarios {
-  (second, third, onward) = each(
-    ("move a -> d", "move d -> e", ", later moved to e"),
-    ("add 1 1 other", "move a -> e", ", later moved to e"),
-    ("move a -> d\nadd 1 1 a", "move a -> e", ", later moved to d"),
-    ("move a -> z\nmove z -> a", "move a -> e", ", later moved to z"),
-    ("move a -> d", "replace 1 1 d", ", later moved to d"),
-    ("move a -> d", "withdraw d", ", later moved to d"),
-    ("move a -> d", `move d -> "e\x0aPASS"`, `, later moved to "e\x0aPASS"`),
-    ("move a -> d", "move d -> a", ""),
-    ("replace 1 1 a", "move a -> e", ""),
-    ("move a -> d", "move d -> e\nwithdraw absent", ", later moved to d"),
-  )
-
-  on_empty_machine(() => {
-    write_file("manifest", "")
-    write_file("a1", "amendment 1\nadd 2 2 a\nadd {cksum("z\n")} z\nadd {cksum("z\n")} kept")
-    write_file("a2", "amendment 2\n{second}")
-    write_file("a3", "amendment 3\n{third}")
-    write_file("run/kept", "z\n")
-    write_file("run/a", "stale")
-    report = run_command("check run manifest a1 a2 a3").stdout
-    expect report.lines().first_where(line => line.contains("still to"))
-      == "    still to add: a{onward}"
-  })
-}
-
-test "a path that a later amendment fills is to be checked, and not removed" with scenarios {
-  on_empty_machine(() => {
-    write_rotated_log()
-    write_file("manifest", "{cksum("one\n")} run.log\n")
-    write_file("a2", "amendment 2\nadd {cksum("two\n")} run.log\n")
-    expect run_command("check run manifest a1 a2") == CommandResult {
-      exit_code: 1,
-      stdout: """
-        Revisions
-          0: 2 differences
-          1: 1 difference
-          2: 1 difference
-
-        Amendments
-          1: carried out partly (1 done, 1 outstanding)
-            still to check: run.log, filled again by amendment 2
-          2: never carried out (1 outstanding)
-
-        Differences from revision 2
-          run.log: altered, with checksum {checksum("two\nmore\n")} and size 9 in place of checksum {checksum("two\n")} and size 4
-
-        Files that no revision explains
-          run.log: checksum {checksum("two\nmore\n")} and size 9
-
-        FAIL: the folder matches no revision, and is closest to 2 (1 difference). The latest is 2.
-
-        """,
-    }
-  })
-}
-
-test "a move fills a path too, even if its file is then withdrawn" with scenarios {
-  on_empty_machine(() => {
-    write_rotated_log()
-    write_file("manifest", "{cksum("two\n")} next.log\n{cksum("one\n")} run.log\n")
-    write_file("a2", "amendment 2\nmove next.log -> run.log\n")
-    write_file("a3", "amendment 3\nwithdraw run.log\nadd {cksum("ok\n")} summary.txt\n")
-    write_file("run/summary.txt", "ok\n")
-    expect run_command("check run manifest a1 a2 a3") == CommandResult {
-      exit_code: 1,
-      stdout: """
-        Revisions
-          0: 4 differences
-          1: 3 differences
-          2: 2 differences
-          3: 1 difference
-
-        Amendments
-          1: carried out partly (1 done, 1 outstanding)
-            still to check: run.log, filled again by amendment 2
-          2: carried out partly (1 done, 1 outstanding)
-            still to add: run.log
-          3: carried out partly (1 done, 1 outstanding)
-            still to remove: run.log
-
-        Differences from revision 3
-          run.log: still present, though amendment 3 withdrew it
-
-        Files that no revision explains
-          run.log: checksum {checksum("two\nmore\n")} and size 9
-
-        FAIL: the folder matches no revision, and is closest to 3 (1 difference). The latest is 3.
-
-        """,
-    }
-  })
-}
-
-test "the first valid amendment to fill a path again is the one that's named" with scenarios {
-  path = `"a\x0aPASS"`
-  (later, line): ([Text; 3], Text) = each(
-    (
-      ["add 2 2 {path}", "withdraw {path}", "add 3 3 {path}"],
-      "check: {path}, filled again by amendment 2",
-    ),
-    (["", "add 2 2 {path}", "move {path} -> d"], "check: {path}, filled again by amendment 3"),
-    (["", "add 2 2 {path}\nwithdraw absent", ""], "remove: {path}"),
-    (["withdraw absent", "add 2 2 {path}", ""], "remove: {path}"),
-  )
-
-  on_empty_machine(() => {
-    write_file("manifest", "1 1 {path}\n1 1 gone")
-    write_file("a1", "amendment 1\nwithdraw {path}\nwithdraw gone")
-    for at, changes in later { write_file("a{at + 2}", "amendment {at + 2}\n{changes}") }
-    write_file("run/a\nPASS", "stale")
-    report = run_command("check run manifest a1 a2 a3 a4").stdout
-    expect report.lines().first_where(text => text.contains("still to")) == "    still to {line}"
-  })
-}
-
-test "a broken chain fails, and the revisions before the break are still compared" with scenarios {
-  on_empty_machine(() => {
-    write_unamended_sample()
-    write_file("bad", "amendment 1\nreplace 1 1 photo.png\n")
-    expect run_command("check run manifest bad a2") == CommandResult {
-      exit_code: 1,
-      stdout: """
-        Broken chain
-          amendment 1, line 2: photo.png is absent from the previous revision
-
-        Revisions
-          0: matches
-
-        Amendments
-          1 and later: invalid, so not judged
-
-        FAIL: the folder matches revision 0. The chain is broken at amendment 1.
-
-        """,
-    }
   })
 }
 
