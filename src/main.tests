@@ -2,12 +2,10 @@
 // - listing.tests: the list command
 // - reporting.tests: check's verdict, and the parts of its report
 // - work_left.tests: the report's "still to" lines
+// - reading.tests: bad documents, counts and --latest
+// - surveying.tests: a folder that can't be read, or that changes
 import shlex
-import sim
-import tasks
-import server/scenarios {
-  CommandResult, main_host, remove_file, run_command, start_command, write_file,
-}
+import server/scenarios { CommandResult, main_host, run_command, start_command, write_file }
 import ./fingerprints { Summer }
 import ./samples { Piece, path_of }
 import ./end_to_end/checksums { checksum, cksum }
@@ -23,17 +21,6 @@ pub fn on_empty_machine(scene: fn()) {
   scenarios.run(main, autostart: false, files: [("/dev/stdout", "")], scene)
 }
 
-test "a document that can't be read is named" with scenarios {
-  on_empty_machine(() => {
-    write_sample_chain()
-    write_file("twice", "1 1 a\n2 2 a\n")
-    expect run_command("list manifest x") == refusal("x: no such file or folder")
-    expect run_command("list twice") == refusal("twice, line 2: a is listed twice")
-    expect run_command("list manifest manifest")
-      == refusal(`manifest, line 1: expected "amendment N" first, where N is 1 or more`)
-  })
-}
-
 test "a reader that goes away ends the tool with 141" with scenarios {
   on_empty_machine(() => {
     write_sample_chain()
@@ -43,288 +30,12 @@ test "a reader that goes away ends the tool with 141" with scenarios {
   })
 }
 
-test "with --latest, a chain that ends too soon is broken at the next amendment" with scenarios {
-  on_empty_machine(() => {
-    write_plan_and_draft("v2\n")
-    write_file("a1", "amendment 1\nreplace {cksum("v2\n")} plan.txt\n")
-    expect run_command("check run manifest a1").exit_code == 0
-    expect run_command("check --latest {each(2, 3, Int.max_value())} run manifest a1")
-      == CommandResult {
-        exit_code: 1,
-        stdout: """
-          Broken chain
-            amendment 2 is missing
-
-          Revisions
-            0: 1 difference
-            1: matches
-
-          Amendments
-            1: carried out fully (1 done)
-            2 and later: invalid, so not judged
-
-          FAIL: the folder matches revision 1. The chain is broken at amendment 2.
-
-          """,
-      }
-  })
-}
-
-test "an amendment above --latest gets no report, whatever else is wrong" with scenarios {
-  on_empty_machine(() => {
-    write_plan_and_draft("v3\n")
-    write_file("a2", "amendment 2\nreplace {cksum("v3\n")} plan.txt\n")
-    write_file("twice", "1 1 a\n2 2 a\n")
-    expect run_command("check --latest 1 {each("run manifest", "run twice", "absent manifest")} a2")
-      == refusal("a2: amendment 2 is above --latest 1")
-  })
-}
-
 test "--latest takes a whole number, 0 or more" with scenarios {
   on_empty_machine(() => {
     write_unamended_sample()
     expect run_command("check --latest 0 run manifest").exit_code == 0
     checked = run_command("check run manifest --latest {each("-1", "1.5", "two", "''", "")}")
     expect checked.exit_code == 2 and checked.stdout == "" and checked.stderr.contains("--latest")
-  })
-}
-
-test "--latest changes nothing else, whichever amendments are given" with scenarios {
-  on_empty_machine(() => {
-    // The folder is revision 2, and "bad" is an amendment 2 that breaks the chain.
-    write_amended_sample()
-    write_file("bad", "amendment 2\nwithdraw absent")
-    write_file("a3", "amendment 3")
-    write_file("far", "amendment 9")
-    (given, highest, is_broken) = each(
-      ("", 0, false),
-      ("a1", 1, false),
-      ("a2 a1", 2, false),
-      ("a1 a2 a3", 3, false),
-      ("a2", 2, true),
-      ("a1 a1", 1, true),
-      ("a1 bad", 2, true),
-      ("a3 a1 bad", 3, true),
-    )
-
-    latest = each(0..=4)
-    checked = run_command("check --latest {latest} run manifest {given}")
-    if highest > latest {
-      expect checked.exit_code == 2 and checked.stdout == "" and checked.stderr.contains("--latest")
-    } else if highest < latest and not is_broken {
-      expect checked.exit_code == 1 and checked == run_command("check run manifest {given} far")
-    } else {
-      expect checked == run_command("check run manifest {given}")
-    }
-  })
-}
-
-test "amendments with counts pass, up to the revision that's due" with scenarios {
-  on_empty_machine(() => {
-    write_file("manifest", "{cksum("v1\n")} plan.txt\n{cksum("draft\n")} draft.txt\n")
-    write_file(
-      "a1",
-      "# Approved.\r\namendment 1 with 2 changes\r\n\r\nreplace {cksum("v2\n")} plan.txt\r\n"
-        + "# No longer needed.\r\nwithdraw draft.txt\r\n# The end.",
-    )
-    write_file("a2", "amendment 2 with 1 change\nmove plan.txt -> final plan.txt\n")
-    write_file("a3", "amendment 3 with 0 changes\n")
-    write_file("run/final plan.txt", "v2\n")
-    expect run_command("check --latest 3 run manifest a3 a1 a2") == CommandResult {
-      stdout: """
-        Revisions
-          0: 3 differences
-          1: 2 differences
-          2: matches
-          3: matches
-
-        Amendments
-          1: carried out fully (2 done)
-          2: carried out fully (2 done)
-          3: presumably carried out fully (no changes)
-
-        PASS: the folder matches revision 3. The latest is 3.
-
-        """,
-    }
-  })
-}
-
-test "check and list refuse an amendment with a count that's cut short" with scenarios {
-  on_empty_machine(() => {
-    write_plan_and_draft("v2\n")
-    command = each("check run manifest a1", "list manifest a1", "list -r 0 manifest a1")
-    write_file("a1", "amendment 1 with 2 changes\nreplace {cksum("v2\n")} plan.txt\n")
-    expect run_command(command)
-      == refusal("a1, line 1: the header says 2 changes, but the amendment has 1")
-
-    // What's left of "withdraw draft.txt.bak" names another file.
-    write_file(
-      "manifest",
-      "{cksum("v1\n")} plan.txt\n{cksum("draft\n")} draft.txt\n{cksum("old\n")} draft.txt.bak\n",
-    )
-    write_file("a1", "amendment 1 with 1 change\nwithdraw draft.txt")
-    expect run_command(command)
-      == refusal("a1, line 2: the last change has no line break, so it may have been cut short")
-  })
-}
-
-test "an amendment without a count needs no last line break" with scenarios {
-  on_empty_machine(() => {
-    write_plan_and_draft("v1\n")
-    write_file("a1", "amendment 1\nreplace {cksum("v2\n")} plan.txt\nwithdraw draft.txt")
-    write_file("a2", "amendment 2 with 1 changes\nreplace {cksum("v3\n")} plan.txt\n")
-    expect run_command("check --latest 2 run manifest a1 a2") == CommandResult {
-      exit_code: 1,
-      stdout: """
-        Revisions
-          0: matches
-          1: 2 differences
-          2: 2 differences
-
-        Amendments
-          1: never carried out (2 outstanding)
-          2: never carried out (1 outstanding)
-
-        Differences from revision 2
-          draft.txt: still present, though amendment 1 withdrew it
-          plan.txt: outdated, still as in revision 0
-
-        FAIL: the folder matches revision 0. The latest is 2.
-
-        """,
-    }
-  })
-}
-
-test "a comment can't hide a line behind a carriage return" with scenarios {
-  on_empty_machine(() => {
-    write_file("run/a", "a\n")
-    write_file("manifest", "{cksum("a\n")} a\n")
-    write_file("a1", "amendment 1\n# why\rwithdraw a\r")
-    message = "line 2: a comment can't have a carriage return before the end of its line"
-    command = each("check run", "list", "draft run")
-    expect run_command("{command} manifest a1") == refusal("a1, {message}")
-
-    write_file("manifest", "{cksum("a\n")} a\n# rig 4\r{cksum("b\n")} b\n")
-    expect run_command("{command} manifest") == refusal("manifest, {message}")
-  })
-}
-
-test "a folder that can't be read in full gets no verdict" with scenarios {
-  on_empty_machine(() => {
-    write_amended_sample()
-    write_file("run/locked/draft.txt", "c")
-    main_host().edit_disk(disk => { disk.denied = ["run/locked"] })
-    expect run_command("check run manifest a1 a2") == refusal("run/locked: access is denied")
-    expect run_command("check x manifest") == refusal("x: no such file or folder")
-    expect run_command("check manifest manifest") == refusal("manifest: it isn't a folder")
-  })
-}
-
-// Runs `command`, and makes `change` just before one of its file operations. The test is repeated
-// for each of them, and fails if `operation_limit` is too low to reach them all.
-fn run_while_changing(
-  command: Str,
-  operation_limit: Int,
-  change: concurrent fn(),
-) -> CommandResult {
-  operation = each(1..=operation_limit)
-  (answer, changed) = sim.pause_at_file_operation(
-    operation,
-    1m,
-    () => run_command(command),
-    _ => {
-      _ = tasks.sleep(1s)  // The change then has a later time than any that the survey saw.
-      change()
-    },
-  )
-
-  if operation == operation_limit { expect changed is none }
-  answer
-}
-
-test "a withdrawn file that's moved about during the check doesn't slip past it" with scenarios {
-  on_empty_machine(() => {
-    write_amended_sample()
-    write_file("run/z/draft.txt", "c")
-    checked = run_while_changing("check run manifest a1 a2", 90, () => {
-      write_file(each("run/draft.txt", "run/logs/draft.txt"), "c")
-      remove_file("run/z/draft.txt")
-    })
-
-    expect checked.exit_code is 1 | 2
-  })
-}
-
-// Changes a file in place and sets its time of modification back, as `rsync --inplace -t` does.
-// Its folder isn't touched, so only the file's own time of change shows it.
-fn rewrite(path: Path, contents: Str) {
-  before = file_details.metadata(path, false) else panic("the test wrote this file")
-  io.open_to_write(path).write_at(0, contents)
-  file_details.set_times(path, before.modified, before.accessed)
-}
-
-type Damage =
-  | rewritten
-  | grown_within_a_tick
-  | removed
-  | swapped_for_link
-  | swapped_for_pipe
-  | stray_below
-  | stray_on_top
-
-// Each of these is at a place that the walk reaches before plan.txt.
-fn inflict(damage: Damage) {
-  match damage {
-    :rewritten => rewrite("run/logs/run-1.log", "x")
-    // No time changes.
-    :grown_within_a_tick =>
-      main_host().edit_disk(disk => disk.files["run/logs/run-1.log"].push('x'))
-    :removed => io.remove("run/logs/run-1.log")
-    :swapped_for_link => {
-      io.rename("run/logs/run-1.log", "outside")
-      file_details.make_symlink("../../outside", "run/logs/run-1.log")
-    }
-    :swapped_for_pipe => {
-      io.remove("run/logs/run-1.log")
-      file_details.make_pipe("run/logs/run-1.log", 0o644)
-    }
-    :stray_below => write_file("run/logs/draft.txt", "c")
-    :stray_on_top => write_file("run/draft.txt", "c")
-  }
-}
-
-test "a folder that changes during the check is reported as it was, as it is, or not at all"
-    with scenarios {
-  on_empty_machine(() => {
-    // The folder is wrong at every moment, but a walk could see each part while it's right.
-    write_amended_sample()
-    write_file("run/plan.txt", "x")
-    before = run_command("check run manifest a1 a2")
-    damage = each(Damage.all)
-    checked = run_while_changing("check run manifest a1 a2", 50, () => {
-      inflict(damage)
-      rewrite("run/plan.txt", "d")
-    })
-
-    after = run_command("check run manifest a1 a2")
-    expect before.exit_code == 1 and after.exit_code == 1
-    changeable = ["", "/draft.txt", "/logs", "/logs/draft.txt", "/logs/run-1.log", "/plan.txt"]
-    var refusals = changeable.map(path => refusal("run{path}: it has changed since it was read"))
-
-    // These are for a swap that comes just before the file is opened.
-    if damage is :swapped_for_link {
-      refusals.push(refusal("run/logs/run-1.log: access is denied"))
-    }
-
-    if damage is :swapped_for_pipe {
-      refusals.push(
-        refusal("run/logs/run-1.log: it's a pipe, a socket or a device that can't be used here")
-      )
-    }
-
-    expect checked == before or checked == after or refusals.has(checked)
   })
 }
 
@@ -763,24 +474,6 @@ test "a folder passes with each draft, whatever its files are called" (
     write_file("a2", run_command("draft --undo run manifest a1").stdout)
     expect run_command("check --latest 2 run manifest a1 a2").exit_code == 0
     expect run_command("list manifest a1 a2") == run_command("list manifest")
-  })
-}
-
-test "a folder that changes meanwhile is frozen or drafted as it was, as it is, or not at all"
-    with scenarios {
-  on_empty_machine(() => {
-    write_amended_sample()
-    command = each("freeze run", "draft --undo run manifest a1 a2")
-    before = run_command(command)
-    printed = run_while_changing(command, 60, () => {
-      inflict(:rewritten)
-      rewrite("run/plan.txt", "x")
-    })
-
-    refusals = ["logs/run-1.log", "plan.txt"].map(
-      path => refusal("run/{path}: it has changed since it was read")
-    )
-    expect printed == before or printed == run_command(command) or refusals.has(printed)
   })
 }
 
