@@ -4,16 +4,18 @@
 // - work_left.tests: the report's "still to" lines
 // - reading.tests: bad documents, counts and --latest
 // - surveying.tests: a folder that can't be read, or that changes
+// - leaving_out.tests: documents and output that are in the folder
+// - freezing.tests: the freeze command
+// - drafting.tests: the draft command, and --undo
 import shlex
 import server/scenarios { CommandResult, main_host, run_command, start_command, write_file }
 import ./fingerprints { Summer }
 import ./samples { Piece, path_of }
 import ./end_to_end/checksums { checksum, cksum }
 import ./end_to_end/fixtures {
-  add_link_and_pipe, first_amendment, redirect_output, refusal, refusal_of_ignored,
-  refusal_of_link_and_pipe, refusal_of_undos, sample_manifest, write_amended_sample,
-  write_moved_plan, write_plan_and_draft, write_plan_and_log, write_sample_chain,
-  write_unamended_sample,
+  add_link_and_pipe, redirect_output, refusal, refusal_of_ignored, refusal_of_link_and_pipe,
+  refusal_of_undos, write_amended_sample, write_plan_and_draft, write_plan_and_log,
+  write_sample_chain, write_unamended_sample,
 }
 
 // Runs a test's commands on a machine with no files. Its standard output is a device.
@@ -36,53 +38,6 @@ test "--latest takes a whole number, 0 or more" with scenarios {
     expect run_command("check --latest 0 run manifest").exit_code == 0
     checked = run_command("check run manifest --latest {each("-1", "1.5", "two", "''", "")}")
     expect checked.exit_code == 2 and checked.stdout == "" and checked.stderr.contains("--latest")
-  })
-}
-
-test "the documents may be kept in the folder, but not copies of them" with scenarios {
-  on_empty_machine(() => {
-    write_amended_sample()
-    write_file("run/docs/manifest", sample_manifest)
-    write_file("run/docs/a1", first_amendment)
-    checked = run_command("check run run/docs/manifest run/docs/a1 a2")
-    expect checked.exit_code == 0
-    expect checked.stdout.contains(
-      "Left out, as documents of this check\n  docs/a1\n  docs/manifest\n"
-    )
-    expect run_command("check run run/docs/manifest a1 a2").stdout.contains("docs/a1: not listed")
-  })
-}
-
-test "a document at a withdrawn path still fails the check" with scenarios {
-  on_empty_machine(() => {
-    write_amended_sample()
-    write_file("run/draft.txt", sample_manifest)
-    checked = run_command("check run run/draft.txt a1 a2")
-    expect checked.exit_code == 1 and checked.stdout.contains("draft.txt: still present")
-  })
-}
-
-test "a document at a path that only amendments have listed still fails the check" with scenarios {
-  on_empty_machine(() => {
-    write_file("run/manifest", "")
-    write_file("a1", "amendment 1\nadd {cksum("")} manifest")
-    write_file("a2", "amendment 2\n{each("withdraw manifest", "move manifest -> n")}")
-    expect run_command("check run run/manifest a1").exit_code == 0
-    checked = run_command("check run run/manifest a1 a2")
-    expect checked.exit_code == 1 and checked.stdout.contains("manifest: still present")
-  })
-}
-
-test "a document may be named through a link, which isn't itself left out" with scenarios {
-  on_empty_machine(() => {
-    write_amended_sample()
-    write_file("run/docs/manifest", sample_manifest)
-    file_details.make_symlink("run/docs/manifest", "current")
-    expect run_command("check run current a1 a2").exit_code == 0
-
-    file_details.make_symlink("docs/manifest", "run/current")
-    checked = run_command("check run run/current a1 a2")
-    expect checked.exit_code == 1 and checked.stdout.contains("current: a symbolic link")
   })
 }
 
@@ -133,51 +88,6 @@ test "what list prints is a manifest of the same files, whatever their names" (
   })
 }
 
-test "freeze prints the folder's manifest, as list would" with scenarios {
-  on_empty_machine(() => {
-    write_file("run/plan.txt", "plan\n")
-    write_file("run/logs/run 1.log", "ok\n")
-    write_file("run/logs.txt", "")
-    write_file("run/.env", "rig=4\n")
-    write_file("run/in->out.csv", "1,2\n")
-    write_file(`run/"final".txt`, "ok\n")
-    write_file("run/Icon\r", "")
-    expect run_command("freeze run") == CommandResult {
-      stdout: """
-        {cksum("ok\n")} "\\"final\\".txt"
-        {cksum("rig=4\n")} .env
-        {cksum("")} "Icon\\x0d"
-        {cksum("1,2\n")} "in->out.csv"
-        {cksum("")} logs.txt
-        {cksum("ok\n")} logs/run 1.log
-        {cksum("plan\n")} plan.txt
-
-        """,
-    }
-  })
-}
-
-test "a folder with no files gives an empty manifest" with scenarios {
-  on_empty_machine(() => {
-    io.make_folders(each("run", "run/logs/old"))
-    expect run_command("freeze run") == CommandResult {}
-  })
-}
-
-test "freeze names each link and pipe, if it can read the whole folder" with scenarios {
-  on_empty_machine(() => {
-    write_unamended_sample()
-    add_link_and_pipe()
-    expect run_command("freeze run") == refusal_of_link_and_pipe()
-
-    write_file("run/z/draft.txt", "c")
-    main_host().edit_disk(disk => { disk.denied = ["run/z"] })
-    expect run_command("freeze run") == refusal("run/z: access is denied")
-    expect run_command("freeze x") == refusal("x: no such file or folder")
-    expect run_command("freeze manifest") == refusal("manifest: it isn't a folder")
-  })
-}
-
 test "a folder passes with what freeze prints, whatever its files are called" (
   drawn: Few<(List<Piece>, List<u8>)>,
 ) with scenarios {
@@ -188,159 +98,6 @@ test "a folder passes with what freeze prints, whatever its files are called" (
     write_file("manifest", frozen.stdout)
     expect run_command("list manifest") == frozen
     expect run_command("check run manifest").exit_code == 0
-  })
-}
-
-test "freeze leaves out its output, under each of its names" with scenarios {
-  on_empty_machine(() => {
-    write_unamended_sample()
-    redirect_output("elsewhere")
-    expect run_command("freeze run") == run_command("list manifest")
-
-    redirect_output("run/logs/manifest")
-    file_details.make_hard_link("run/logs/manifest", "run/hard")
-    frozen = run_command("freeze run")
-    expect frozen == run_command("list manifest")
-
-    io.open_to_write("run/logs/manifest").add(frozen.stdout)
-    expect run_command("check run run/logs/manifest").exit_code == 0
-  })
-}
-
-test "only check and list work where there's no telling what the output is" with scenarios {
-  on_empty_machine(() => {
-    write_unamended_sample()
-    io.remove("/dev/stdout")
-    expect run_command("freeze run") == refusal("/dev/stdout: no such file or folder")
-    expect run_command(each("check run manifest", "list manifest")).exit_code == 0
-  })
-}
-
-test "draft prints the next amendment, and leaves out the documents" with scenarios {
-  on_empty_machine(() => {
-    write_file(
-      "run/manifest",
-      "{cksum("one\n")} bench-a/1.log\n{cksum("draft\n")} draft.txt\n"
-        + "{cksum("notes\n")} notes.txt\n{cksum("plan\n")} plan.txt\n",
-    )
-    write_file(
-      "run/amendment-1",
-      "amendment 1 with 2 changes\nadd {cksum("two\n")} bench-a/2.log\nwithdraw draft.txt\n",
-    )
-    write_file("run/bench-1/1.log", "one\n")
-    write_file("run/bench-1/2.log", "two\n")
-    write_file("run/draft.txt", "new draft\n")
-    write_file("run/plan.txt", "better plan\n")
-    expect run_command("draft --latest 1 run run/manifest run/amendment-1") == CommandResult {
-      stdout: """
-        amendment 2 with 5 changes
-        move bench-a/1.log -> bench-1/1.log
-        move bench-a/2.log -> bench-1/2.log
-        add {cksum("new draft\n")} draft.txt
-        withdraw notes.txt
-        replace {cksum("better plan\n")} plan.txt
-
-        """,
-    }
-  })
-}
-
-test "files with the same contents are paired in order, and a swap is no move" with scenarios {
-  on_empty_machine(() => {
-    write_file(
-      "manifest",
-      "{cksum("same\n")} a\n{cksum("same\n")} b\n{cksum("same\n")} c\n"
-        + "{cksum("log\n")} log\n{cksum("PASS\n")} p\n{cksum("FAIL\n")} q\n",
-    )
-    write_file("run/x", "same\n")
-    write_file("run/y -> z", "same\n")
-    write_file("run/log/1", "log\n")
-    write_file("run/log/2", "log\n")
-    write_file("run/p", "FAIL\n")
-    write_file("run/q", "PASS\n")
-    expect run_command("draft run manifest") == CommandResult {
-      stdout: """
-        amendment 1 with 7 changes
-        move a -> x
-        move b -> "y -> z"
-        withdraw c
-        move log -> log/1
-        add {cksum("log\n")} log/2
-        replace {cksum("FAIL\n")} p
-        replace {cksum("PASS\n")} q
-
-        """,
-    }
-  })
-}
-
-test "a draft has no changes if nothing differs" with scenarios {
-  on_empty_machine(() => {
-    write_moved_plan("better plan\n")
-    expect run_command("draft run manifest a2 a1")
-      == CommandResult { stdout: "amendment 3 with 0 changes\n" }
-  })
-}
-
-test "a document at a path that a revision lists is drafted like any file" with scenarios {
-  on_empty_machine(() => {
-    write_file("manifest", "1 1 old\n")
-    write_file("run/old", "amendment 1\nwithdraw old\n")
-    drafted = run_command("draft run manifest run/old")
-    expect drafted == CommandResult {
-      stdout: "amendment 2 with 1 change\nadd {cksum("amendment 1\nwithdraw old\n")} old\n",
-    }
-
-    write_file("a2", drafted.stdout)
-    expect run_command("check run manifest run/old a2").exit_code == 0
-  })
-}
-
-test "draft treats the documents and --latest as check does" with scenarios {
-  on_empty_machine(() => {
-    write_amended_sample()
-    add_link_and_pipe()
-    write_file("twice", "1 1 a\n2 2 a\n")
-    write_file("cut", "amendment 1 with 1 change\n")
-    given = each(
-      "manifest x",
-      "twice a2",
-      "manifest manifest",
-      "manifest cut",
-      "manifest a2 --latest 1",
-      "twice a2 --latest 1",
-    )
-    drafted = run_command("draft run {given}")
-    expect drafted.exit_code == 2 and drafted == run_command("check run {given}")
-  })
-}
-
-test "a broken chain gets no draft, whatever is wrong with the folder" with scenarios {
-  on_empty_machine(() => {
-    write_amended_sample()
-    add_link_and_pipe()
-    write_file("bad", "amendment 2\nwithdraw absent")
-    (given, like) = each(
-      ("manifest a2", "manifest a2"),
-      ("manifest a1 a1", "manifest a1 a1"),
-      ("manifest a1 bad", "manifest a1 bad"),
-      ("--latest 1 manifest", "manifest a2"),
-    )
-
-    drafted = run_command("draft {each("run", "absent")} {given}")
-    expect drafted.exit_code == 1 and drafted == run_command("list {like}")
-  })
-}
-
-test "draft names each link and pipe, if it can read the whole folder" with scenarios {
-  on_empty_machine(() => {
-    write_unamended_sample()
-    add_link_and_pipe()
-    expect run_command("draft run manifest a1 a2") == refusal_of_link_and_pipe()
-
-    write_file("run/z/draft.txt", "c")
-    main_host().edit_disk(disk => { disk.denied = ["run/z"] })
-    expect run_command("draft run manifest a1 a2") == refusal("run/z: access is denied")
   })
 }
 
@@ -357,88 +114,6 @@ test "freeze and draft refuse bad arguments" with scenarios {
       )
     )
     expect refused.exit_code == 2 and refused.stdout == "" and refused.stderr != ""
-  })
-}
-
-test "draft leaves out its output" with scenarios {
-  on_empty_machine(() => {
-    write_amended_sample()
-    write_file("run/notes.txt", "a")
-    output = each("elsewhere", "run/a3", "run/logs/a3")
-    redirect_output(output)
-    drafted = run_command("draft run manifest a1 a2")
-    expect drafted
-      == CommandResult { stdout: "amendment 3 with 1 change\nadd {cksum("a")} notes.txt\n" }
-
-    write_file(output, drafted.stdout)
-    expect run_command("check --latest 3 run manifest a1 a2 {output}").exit_code == 0
-  })
-}
-
-test "output at a path that any revision lists is refused, after a broken chain and before a link"
-    with scenarios {
-  on_empty_machine(() => {
-    write_amended_sample()
-    add_link_and_pipe()
-    path = each("plan.txt", "photo.png", "draft.txt", "logs/run.log")
-    redirect_output("run/{path}")
-    file_details.make_hard_link(system.any_path("run/{path}"), "run/a3")
-    expect run_command("draft run manifest a1 a2")
-      == refusal("standard output is {path}, which a revision lists")
-    expect run_command("draft run manifest a2") == run_command("list manifest a2")
-  })
-}
-
-test "a draft isn't printed into one of its own documents" with scenarios {
-  on_empty_machine(() => {
-    write_amended_sample()
-    output = each("manifest", "run/manifest")
-    redirect_output(output)  // This empties it, which leaves a valid manifest.
-    expect run_command("draft run {output}") == refusal("standard output is one of the documents")
-  })
-}
-
-test "a forgotten replacement is drafted only with --undo, though its file was moved"
-    with scenarios {
-  on_empty_machine(() => {
-    write_moved_plan("plan\n")
-    expect run_command("draft run manifest a1 a2")
-      == refusal_of_undos("replace {cksum("plan\n")} docs/plan.txt\n")
-    expect run_command("draft --undo run manifest a1 a2") == CommandResult {
-      stdout: "amendment 3 with 1 change\nreplace {cksum("plan\n")} docs/plan.txt\n",
-    }
-  })
-}
-
-test "a refusal gives each undo, and no other line" with scenarios {
-  on_empty_machine(() => {
-    write_file("manifest", "{cksum("plan\n")} plan.txt\n{cksum("ok\n")} run.log\n")
-    write_file("a1", "amendment 1\nadd {cksum("ok again\n")} rerun.log\n")
-    write_file("run/plan.txt", "plan\n")
-    write_file("run/run.log", "ok\n")
-    write_file("run/summary.txt", "all good\n")
-    expect run_command("draft run manifest a1") == refusal_of_undos("withdraw rerun.log\n")
-
-    write_file("a2", "amendment 2\n" + `move run.log -> "x\x0a\\"`)
-    expect run_command("draft run manifest a1 a2")
-      == refusal_of_undos("withdraw rerun.log\n" + `move "x\x0a\\" -> run.log` + "\n")
-  })
-}
-
-test "--undo doesn't get past any other refusal" with scenarios {
-  on_empty_machine(() => {
-    write_moved_plan("better plan\n")
-    expect run_command("draft --undo --latest 2 run manifest a1") == CommandResult {
-      exit_code: 1,
-      stderr: "evidence: the chain is broken: amendment 2 is missing\n",
-    }
-
-    write_file("run/plan.txt", "plan\n")  // A draft would need --undo to add this.
-    add_link_and_pipe()
-    expect run_command("draft --undo run manifest a1 a2") == refusal_of_link_and_pipe()
-    redirect_output("run/plan.txt")
-    expect run_command("draft --undo run manifest a1 a2")
-      == refusal("standard output is plan.txt, which a revision lists")
   })
 }
 
