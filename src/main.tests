@@ -10,7 +10,7 @@
 // - drafting.tests: the draft command, and --undo
 // - ignoring.tests: --ignore
 // - drawn_folders.tests: all the commands together, on files with odd names
-import server/scenarios { run_command, start_command }
+import server/scenarios { run_command, start_command, write_file }
 import ./end_to_end/fixtures { write_plan_and_log, write_sample_chain, write_unamended_sample }
 
 // Runs a test's commands on a machine with no files. Its standard output is a device.
@@ -96,5 +96,13 @@ test "an option whose value is forgotten is named, and never swallows the next" 
       expect refused.exit_code == 2 and refused.stdout == ""
       expect refused.stderr.lines()[0].contains(option)
     }
+  })
+}
+
+test "--ignore is named even if the name that it lacks leaves an extra operand" with scenarios {
+  on_empty_machine(() => {
+    write_file("run/a", "a\n")
+    refused = run_command("freeze --ignore --ignore Thumbs.db run")
+    expect refused.exit_code == 2 and refused.stdout == "" and refused.stderr.contains("--ignore")
   })
 }

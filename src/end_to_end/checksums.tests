@@ -16,11 +16,16 @@ pub table checksum(contents: Str) -> u32 {
   "draft\n"                     => 1917095873
   "FAIL\n"                      => 2351592628
   "log\n"                       => 877958266
+  "new a\n"                     => 1404742829
+  "new b\n"                     => 1372805412
   "new draft\n"                 => 3794133638
   "new\n"                       => 4264829891
   "notes\n"                     => 135111315
   "ok again\n"                  => 3788252777
   "ok\n"                        => 1191613487
+  "old a\n"                     => 2252342431
+  "old b\n"                     => 2217341206
+  "old c\n"                     => 2247187857
   "old\n"                       => 2371713802
   "one\n"                       => 815791956
   "PASS\n"                      => 3292260158

@@ -205,6 +205,48 @@ test "a withdrawn file isn't ignored at a new path, unless it's empty" with scen
   })
 }
 
+test "a copy of a replaced or moved file is ignored, but not one of a withdrawn file"
+    with scenarios {
+  on_empty_machine(() => {
+    write_file("manifest", "{cksum("old a\n")} a\n{cksum("old b\n")} b\n{cksum("old c\n")} c\n")
+    write_file(
+      "a1",
+      "amendment 1\nwithdraw a\nadd {cksum("new a\n")} a\n"
+        + "replace {cksum("new b\n")} b\nmove c -> d\n",
+    )
+    write_file("run/a", "new a\n")
+    write_file("run/b", "new b\n")
+    write_file("run/d", "old c\n")
+    write_file("run/1/backup", "old a\n")
+    write_file("run/2/backup", "old b\n")
+    write_file("run/3/backup", "old c\n")
+    expect run_command("check --ignore backup run manifest a1") == CommandResult {
+      exit_code: 1,
+      stdout: """
+        Revisions
+          0: 5 differences
+          1: 1 difference
+
+        Amendments
+          1: carried out fully (4 done)
+
+        Differences from revision 1
+          1/backup: not listed in any revision
+
+        Files that no revision explains
+          1/backup: checksum {checksum("old a\n")} and size 6
+
+        Ignored
+          2/backup
+          3/backup
+
+        FAIL: the folder matches no revision, and is closest to 1 (1 difference). The latest is 1.
+
+        """,
+    }
+  })
+}
+
 test "freeze says nothing of an ignored file" with scenarios {
   on_empty_machine(() => {
     write_plan_and_log()

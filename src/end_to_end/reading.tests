@@ -29,6 +29,15 @@ test "a comment can't hide a line behind a carriage return" with scenarios {
   })
 }
 
+test "the first bad line is blamed, though a later comment has a carriage return" with scenarios {
+  on_empty_machine(() => {
+    write_file("manifest", "{cksum("a\n")} a\n")
+    write_file("a1", "amendment 1\nwithdraw ../a\n# why\rwithdraw a\n")
+    expect run_command("list manifest a1")
+      == refusal("a1, line 2: a path must be relative, with no empty, . or .. part")
+  })
+}
+
 test "amendments with counts pass, up to the revision that's due" with scenarios {
   on_empty_machine(() => {
     write_file("manifest", "{cksum("v1\n")} plan.txt\n{cksum("draft\n")} draft.txt\n")

@@ -145,3 +145,62 @@ test "a name can't forge a line in any other part of the report" with scenarios 
     }
   })
 }
+
+test "an amendment after a break explains no file" with scenarios {
+  on_empty_machine(() => {
+    write_file("manifest", "{cksum("draft\n")} draft.txt\n{cksum("plan\n")} plan.txt\n")
+    write_file("a1", "amendment 1\nwithdraw draft.txt\n")
+    write_file("a2", "amendment 2\n# Corrected.\nreplace {cksum("new draft\n")} draft.txt\n")
+    write_file("a3", "amendment 3\nadd {cksum("one\n")} run.log\n")
+    write_file("run/plan.txt", "plan\n")
+    write_file("run/run.log", "one\n")
+    expect run_command("check run manifest a1 a2 a3") == CommandResult {
+      exit_code: 1,
+      stdout: """
+        Broken chain
+          amendment 2, line 3: draft.txt is absent from the previous revision
+
+        Revisions
+          0: 2 differences
+          1: 1 difference
+
+        Amendments
+          1: carried out fully (1 done)
+          2 and later: invalid, so not judged
+
+        Differences from revision 1
+          run.log: not listed in any revision
+
+        Files that no revision explains
+          run.log: checksum {checksum("one\n")} and size 4
+
+        FAIL: the folder matches no revision, and is closest to 1 (1 difference). The chain is broken at amendment 2.
+
+        """,
+    }
+  })
+}
+
+test "a name that would be both a file and a folder breaks the chain" with scenarios {
+  on_empty_machine(() => {
+    write_file("manifest", "{cksum("one\n")} logs/1.log\n")
+    write_file("a1", "amendment 1\nadd {cksum("two\n")} logs\n")
+    write_file("run/logs/1.log", "one\n")
+    expect run_command("check run manifest a1") == CommandResult {
+      exit_code: 1,
+      stdout: """
+        Broken chain
+          amendment 1, line 2: logs would need one name to be both a file and a folder
+
+        Revisions
+          0: matches
+
+        Amendments
+          1 and later: invalid, so not judged
+
+        FAIL: the folder matches revision 0. The chain is broken at amendment 1.
+
+        """,
+    }
+  })
+}

@@ -200,3 +200,30 @@ test "the first valid amendment to fill a path again is the one that's named" wi
     expect report.lines().first_where(text => text.contains("still to")) == "    still to {line}"
   })
 }
+
+test "a file that was copied and not moved is still to be removed" with scenarios {
+  on_empty_machine(() => {
+    write_file("manifest", "{cksum("one\n")} run.log\n")
+    write_file("a1", "amendment 1\nmove run.log -> logs/1.log\n")
+    write_file("run/run.log", "one\n")
+    write_file("run/logs/1.log", "one\n")
+    expect run_command("check run manifest a1") == CommandResult {
+      exit_code: 1,
+      stdout: """
+        Revisions
+          0: 1 difference
+          1: 1 difference
+
+        Amendments
+          1: carried out partly (1 done, 1 outstanding)
+            still to remove: run.log
+
+        Differences from revision 1
+          run.log: still present, though amendment 1 moved it to logs/1.log
+
+        FAIL: the folder matches no revision, and is closest to 1 (1 difference). The latest is 1.
+
+        """,
+    }
+  })
+}
