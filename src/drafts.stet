@@ -5,7 +5,7 @@ import ./fingerprints { Fingerprint }
 import ./matching { holds }
 import ./names
 import ./steps { Contents, Steps, expected, fills, takes }
-import ./surveys { Entry, Survey, Surveyed }
+import ./surveys { Entries, Entry, Survey }
 import ./undos
 import ./verdicts { is_excused, is_ignored }
 
@@ -15,17 +15,18 @@ pub type Refusal =
   | undos(List<Action>)
   | withdraws_ignored(paths: List<Text>)
 
-spec fn has_only_files(entries: Survey) -> Bool {
+spec fn has_only_files(entries: Entries) -> Bool {
   every _, entry in entries { entry is :file(_) }
 }
 
-// Whether `found` is all that the folder holds, apart from what a check would leave out or ignore.
-spec fn is_evidence(found: Contents, chain: Chain, folder: Surveyed, ignore: [Text]) -> Bool {
+// Whether `evidence` is all that the folder holds, apart from what a check would leave out or
+// ignore.
+spec fn is_evidence(evidence: Contents, chain: Chain, survey: Survey, ignore: [Text]) -> Bool {
   every path: Text {
-    if is_excused(chain, folder, path) or is_ignored(chain, folder, ignore, path) {
-      not found.has(path)
+    if is_excused(chain, survey, path) or is_ignored(chain, survey, ignore, path) {
+      not evidence.has(path)
     } else {
-      holds(folder.entries, path, found.get(path))
+      holds(survey.entries, path, evidence.get(path))
     }
   }
 }
@@ -38,28 +39,28 @@ spec fn withdraws_contents(actions: [Action], latest: Contents, entry: Entry?) -
 }
 
 // The files of the folder's manifest.
-pub fn freeze(folder: Surveyed, ignore: [Text]) -> Contents fails Refusal {
-  claim succeeds == has_only_files(folder.entries)
+pub fn freeze(survey: Survey, ignore: [Text]) -> Contents fails Refusal {
+  claim succeeds == has_only_files(survey.entries)
   claim if succeeds {
     every path: Text {
-      if folder.documents.has(path) or ignore.has(names.file_name(path)) {
+      if survey.documents.has(path) or ignore.has(names.file_name(path)) {
         not result.has(path)
       } else {
-        holds(folder.entries, path, result.get(path))
+        holds(survey.entries, path, result.get(path))
       }
     }
   }
 
-  ignored = verdicts.files_named(folder.entries, ignore)
-  regular_files(folder.entries, Set.of(folder.documents + ignored))
+  ignored = verdicts.files_named(survey.entries, ignore)
+  regular_files(survey.entries, Set.of(survey.documents + ignored))
 }
 
 // The changes that take the chain's last valid revision to what the folder holds.
-pub fn draft(chain: Chain, folder: Surveyed, ignore: [Text], may_undo: Bool) -> List<Action>
+pub fn draft(chain: Chain, survey: Survey, ignore: [Text], may_undo: Bool) -> List<Action>
     fails Refusal {
   claim if succeeds {
-    any found: Contents {
-      is_evidence(found, chain, folder, ignore) and is_difference(result, chain.latest, found)
+    any evidence: Contents {
+      is_evidence(evidence, chain, survey, ignore) and is_difference(result, chain.latest, evidence)
     }
   }
 
@@ -71,9 +72,9 @@ pub fn draft(chain: Chain, folder: Surveyed, ignore: [Text], may_undo: Bool) -> 
   claim if succeeds and not may_undo {
     every number in 0..chain.last() {
       result.is_empty() or not every path: Text {
-        is_excused(chain, folder, path)
-          or is_ignored(chain, folder, ignore, path)
-          or holds(folder.entries, path, expected(chain.revisions[..number + 1], path))
+        is_excused(chain, survey, path)
+          or is_ignored(chain, survey, ignore, path)
+          or holds(survey.entries, path, expected(chain.revisions[..number + 1], path))
       }
     }
   }
@@ -81,16 +82,16 @@ pub fn draft(chain: Chain, folder: Surveyed, ignore: [Text], may_undo: Bool) -> 
   // What's ignored now is still ignored afterward.
   claim if succeeds {
     every path: Text {
-      if is_ignored(chain, folder, ignore, path) {
-        not withdraws_contents(result, chain.latest, folder.entries.get(path))
+      if is_ignored(chain, survey, ignore, path) {
+        not withdraws_contents(result, chain.latest, survey.entries.get(path))
       }
     }
   }
 
   // Each refusal is for its reason, and the first that applies is given.
-  claim if (any path in folder.output { is_ever_listed(chain.revisions, path) }) {
+  claim if (any path in survey.output { is_ever_listed(chain.revisions, path) }) {
     fails :output_listed(_)
-  } else if not has_only_files(folder.entries) {
+  } else if not has_only_files(survey.entries) {
     fails :not_files(_)
   } else {
     succeeds
@@ -106,21 +107,21 @@ pub fn draft(chain: Chain, folder: Surveyed, ignore: [Text], may_undo: Bool) -> 
           (may_undo or every action in actions { not undos.is_undo(action, chain.revisions) })
             and every path: Text {
               paths.has(path)
-                == (is_ignored(chain, folder, ignore, path)
-                  and withdraws_contents(actions, chain.latest, folder.entries.get(path)))
+                == (is_ignored(chain, survey, ignore, path)
+                  and withdraws_contents(actions, chain.latest, survey.entries.get(path)))
             }
         })
   }
 
-  if folder.output.first_where(path => chain.ever_lists(path)) is some(listed) {
+  if survey.output.first_where(path => chain.ever_lists(path)) is some(listed) {
     fail Refusal.output_listed(listed)
   }
 
-  ignored = verdicts.ignored_paths(chain, folder, ignore)
-  set_aside = verdicts.excused_paths(chain, folder) + ignored
-  found = regular_files(folder.entries, Set.of(set_aside))
-  prove is_evidence(found, chain, folder, ignore)
-  actions = changes_between(chain.latest, found)
+  ignored = verdicts.ignored_paths(chain, survey, ignore)
+  set_aside = verdicts.excused_paths(chain, survey) + ignored
+  evidence = regular_files(survey.entries, Set.of(set_aside))
+  prove is_evidence(evidence, chain, survey, ignore)
+  actions = changes_between(chain.latest, evidence)
   if not may_undo {
     undoing = undos.among(actions, chain)
     if not undoing.is_empty() { fail Refusal.undos(undoing) }
@@ -128,7 +129,7 @@ pub fn draft(chain: Chain, folder: Surveyed, ignore: [Text], may_undo: Bool) -> 
 
   // A check wouldn't ignore these any longer, so the folder would fail.
   withdrawn = withdrawn_by(actions, chain.latest)
-  exposed = ignored.filter(path => verdicts.is_one_of(folder.entries[path], withdrawn))
+  exposed = ignored.filter(path => verdicts.is_one_of(survey.entries[path], withdrawn))
   if not exposed.is_empty() { fail Refusal.withdraws_ignored(exposed.sorted()) }
 
   actions
@@ -152,23 +153,23 @@ fn withdrawn_by(actions: [Action], latest: Contents) -> Set<Fingerprint> {
 // made the chain's next revision, the folder passes with the same names ignored.
 pub proof fn folder_passes(
   chain: Chain,
-  folder: Surveyed,
+  survey: Survey,
   ignore: [Text],
   may_undo: Bool,
   amendment: Amendment,
   next: Chain,
 ) {
-  require amendment.changes.map(change => change.action) == draft(chain, folder, ignore, may_undo)
+  require amendment.changes.map(change => change.action) == draft(chain, survey, ignore, may_undo)
   claim steps.is_possible(chain.latest, amendment.changes)
   claim if next.broken is none
       and chains.ends_with(next.revisions, amendment)
       and identical(next.revisions[..next.last()], chain.revisions) {
-    verdicts.should_pass(next, folder, ignore)
+    verdicts.should_pass(next, survey, ignore)
   }
 
   actions = amendment.changes.map(change => change.action)
-  prove every found: Contents {
-    if is_difference(actions, chain.latest, found) {
+  prove every evidence: Contents {
+    if is_difference(actions, chain.latest, evidence) {
       steps.is_possible(chain.latest, amendment.changes)
     }
   }
@@ -176,32 +177,33 @@ pub proof fn folder_passes(
   if next.broken is none
       and chains.ends_with(next.revisions, amendment)
       and identical(next.revisions[..next.last()], chain.revisions) {
-    prove every found: Contents {
-      if is_evidence(found, chain, folder, ignore) and is_difference(actions, chain.latest, found) {
-        verdicts.should_pass(next, folder, ignore)
+    prove every evidence: Contents {
+      if is_evidence(evidence, chain, survey, ignore)
+          and is_difference(actions, chain.latest, evidence) {
+        verdicts.should_pass(next, survey, ignore)
       }
     } by {
-      prove every path: Text { next.latest.get(path) == found.get(path) } by {
-        difference_leads_there(amendment, next.revisions, chain.latest, found, path)
+      prove every path: Text { next.latest.get(path) == evidence.get(path) } by {
+        difference_leads_there(amendment, next.revisions, chain.latest, evidence, path)
       }
 
       prove every path: Text {
-        if is_excused(chain, folder, path) { is_excused(next, folder, path) }
+        if is_excused(chain, survey, path) { is_excused(next, survey, path) }
       }
     }
   }
 }
 
 // A true line takes a path that it names if a file was there, and fills it if one is there now.
-proof fn counts_agree(changes: [Change], latest: Contents, found: Contents, path: Str) {
-  require every change in changes { is_true(change.action, latest, found) }
+proof fn counts_agree(changes: [Change], latest: Contents, evidence: Contents, path: Str) {
+  require every change in changes { is_true(change.action, latest, evidence) }
   claim changes.count(change => takes(change.action, path))
     == if latest.has(path) { times_named(changes.map(change => change.action), path) } else { 0 }
   claim changes.count(change => fills(change.action, path))
-    == if found.has(path) { times_named(changes.map(change => change.action), path) } else { 0 }
+    == if evidence.has(path) { times_named(changes.map(change => change.action), path) } else { 0 }
 
   if not changes.is_empty() {
-    counts_agree(changes[..changes.size - 1], latest, found, path)
+    counts_agree(changes[..changes.size - 1], latest, evidence, path)
   }
 }
 
@@ -209,21 +211,21 @@ proof fn difference_leads_there(
   amendment: Amendment,
   revisions: [Steps],
   latest: Contents,
-  found: Contents,
+  evidence: Contents,
   path: Text,
 ) {
-  require is_difference(amendment.changes.map(change => change.action), latest, found)
+  require is_difference(amendment.changes.map(change => change.action), latest, evidence)
   require chains.ends_with(revisions, amendment)
   require every other: Text {
     latest.get(other) == expected(revisions[..revisions.size - 1], other)
   }
 
-  claim expected(revisions, path) == found.get(path)
+  claim expected(revisions, path) == evidence.get(path)
 
-  counts_agree(amendment.changes, latest, found, path)
+  counts_agree(amendment.changes, latest, evidence, path)
 }
 
-fn regular_files(entries: Survey, left_out: Set<Text>) -> Contents fails Refusal {
+fn regular_files(entries: Entries, left_out: Set<Text>) -> Contents fails Refusal {
   claim succeeds == has_only_files(entries)
   claim succeeds or fails :not_files(_)
   claim if succeeds {
@@ -253,15 +255,15 @@ fn regular_files(entries: Survey, left_out: Set<Text>) -> Contents fails Refusal
 }
 
 // Whether the line says what really became of its paths.
-spec fn is_true(action: Action, latest: Contents, found: Contents) -> Bool {
+spec fn is_true(action: Action, latest: Contents, evidence: Contents) -> Bool {
   match action {
-    :add(path, file) => not latest.has(path) and found.get(path) == file
-    :replace(path, file) => latest.has(path) and found.get(path) == file
+    :add(path, file) => not latest.has(path) and evidence.get(path) == file
+    :replace(path, file) => latest.has(path) and evidence.get(path) == file
     :move(from, to) => latest.has(from)
-      and not found.has(from)
+      and not evidence.has(from)
       and not latest.has(to)
-      and found.get(to) == latest.get(from)
-    :withdraw(path) => latest.has(path) and not found.has(path)
+      and evidence.get(to) == latest.get(from)
+    :withdraw(path) => latest.has(path) and not evidence.has(path)
   }
 }
 
@@ -270,21 +272,21 @@ spec fn times_named(actions: [Action], path: Str) -> Int {
 }
 
 // Whether each path that differs is in just one line, no other is in any, and each line is true.
-spec fn is_difference(actions: [Action], latest: Contents, found: Contents) -> Bool {
-  (every action in actions { is_true(action, latest, found) }) and every path: Text {
-    times_named(actions, path) == if latest.get(path) == found.get(path) { 0 } else { 1 }
+spec fn is_difference(actions: [Action], latest: Contents, evidence: Contents) -> Bool {
+  (every action in actions { is_true(action, latest, evidence) }) and every path: Text {
+    times_named(actions, path) == if latest.get(path) == evidence.get(path) { 0 } else { 1 }
   }
 }
 
 // In the order of their first paths.
-fn changes_between(latest: Contents, found: Contents) -> List<Action> {
-  claim is_difference(result, latest, found)
+fn changes_between(latest: Contents, evidence: Contents) -> List<Action> {
+  claim is_difference(result, latest, evidence)
 
-  gone = only_in(latest, found)
-  arrived = only_in(found, latest)
+  gone = only_in(latest, evidence)
+  arrived = only_in(evidence, latest)
   var actions = List<Action>()
   for rank, from in gone {
-    invariant every action in actions { is_true(action, latest, found) }
+    invariant every action in actions { is_true(action, latest, evidence) }
     invariant every at, path in gone {
       times_named(actions, path) == if _rest.has(at) { 0 } else { 1 }
     }
@@ -294,31 +296,32 @@ fn changes_between(latest: Contents, found: Contents) -> List<Action> {
     }
 
     invariant every path: Text {
-      latest.has(path) != found.has(path) or times_named(actions, path) == 0
+      latest.has(path) != evidence.has(path) or times_named(actions, path) == 0
     }
 
     actions.push(if arrived.get(rank) is some(to) { :move(from, to) } else { :withdraw(from) })
   }
 
   for rank, path in arrived {
-    invariant every action in actions { is_true(action, latest, found) }
+    invariant every action in actions { is_true(action, latest, evidence) }
     invariant every at, other in arrived {
       times_named(actions, other) == if gone.has(at) or not _rest.has(at) { 1 } else { 0 }
     }
 
     invariant every other: Text {
-      (found.has(other) and not latest.has(other))
-        or times_named(actions, other) == if latest.has(other) == found.has(other) { 0 } else { 1 }
+      (evidence.has(other) and not latest.has(other))
+        or times_named(actions, other)
+          == if latest.has(other) == evidence.has(other) { 0 } else { 1 }
     }
 
     if not gone.has(rank) { actions.push(:add(path, rank.file)) }
   }
 
-  for path, file in found {
-    invariant every action in actions { is_true(action, latest, found) }
+  for path, file in evidence {
+    invariant every action in actions { is_true(action, latest, evidence) }
     invariant every other: Text {
       times_named(actions, other)
-        == if latest.get(other) == found.get(other) or (latest.has(other) and _rest.has(other)) {
+        == if latest.get(other) == evidence.get(other) or (latest.has(other) and _rest.has(other)) {
           0
         } else {
           1

@@ -68,14 +68,14 @@ fn text_of(lines: [Line]) -> Text { lines.map(line => line.text).join("") }
 
 fn manifest_of(files: Files) -> Text { files.map((name, n) => "{n} {n} {name.path}\n").join("") }
 
-fn surveyed(files: Files) -> Surveyed {
-  Surveyed { entries: samples.folder_of(manifest_of(files)), documents: [] }
+fn survey_of(files: Files) -> Survey {
+  Survey { entries: samples.entries_listed(manifest_of(files)), documents: [] }
 }
 
 // What's printed, on standard output or else on standard error after the first line.
 fn printed(chain: Chain, folder: Files, ignore: [Text], may_undo: Bool) -> Text {
-  found = surveyed(folder)
-  actions = draft(chain, found, ignore, may_undo) catch e {
+  survey = survey_of(folder)
+  actions = draft(chain, survey, ignore, may_undo) catch e {
     return "{reports.refusal(e).cut('\n').1 else ""}\n"
   }
 
@@ -116,7 +116,7 @@ fn expect_agreement(first: [(Name, Content?)], later: [List<(Name, Content?)>], 
     // A folder that was left at an earlier revision never gets a draft that puts that one back,
     // unless it's the same as the latest.
     for stale in copies.filter(files => files != copies[copies.size - 1]) {
-      expect draft(chain, surveyed(stale), ignore, false) fails Refusal.undos(_)
+      expect draft(chain, survey_of(stale), ignore, false) fails Refusal.undos(_)
     }
 
     amendments.push(amendment)

@@ -3,7 +3,7 @@ import ./chains { Chain, is_ever_listed }
 import ./fingerprints { Fingerprint }
 import ./matching { agrees, holds, is_explained }
 import ./steps { Steps, expected }
-import ./surveys { Entry, Survey }
+import ./surveys { Entries, Entry }
 
 pub type Problem =
   | missing
@@ -25,20 +25,20 @@ spec fn is_gone_since(revisions: [Steps], number: Int, path: Str, moved_to: Text
     and step.moved_to == moved_to
 }
 
-spec fn is_true(finding: Finding, revisions: [Steps], survey: Survey) -> Bool {
+spec fn is_true(finding: Finding, revisions: [Steps], entries: Entries) -> Bool {
   path = finding.path
   required = expected(revisions, path)
-  not holds(survey, path, required) and match finding.problem {
-    :missing => not survey.has(path)
+  not holds(entries, path, required) and match finding.problem {
+    :missing => not entries.has(path)
     :not_a_file(found) =>
-      required is not none and survey.get(path) == found and found is not :file(_)
+      required is not none and entries.get(path) == found and found is not :file(_)
     :outdated(number) => required is not none
-      and survey.has(path)
+      and entries.has(path)
       and 0 <= number < revisions.size
-      and holds(survey, path, expected(revisions[..number + 1], path))
+      and holds(entries, path, expected(revisions[..number + 1], path))
     :altered(found, wanted) => required == wanted
-      and holds(survey, path, found)
-      and not is_explained(revisions, survey, path)
+      and holds(entries, path, found)
+      and not is_explained(revisions, entries, path)
     :withdrawn(number) => is_gone_since(revisions, number, path, none)
     :left_behind(number, to) => is_gone_since(revisions, number, path, to)
     :unlisted => not is_ever_listed(revisions, path)
@@ -46,30 +46,30 @@ spec fn is_true(finding: Finding, revisions: [Steps], survey: Survey) -> Bool {
 }
 
 // Sorted by path.
-pub fn differences(chain: Chain, survey: Survey) -> List<Finding> {
-  claim every finding in result { is_true(finding, chain.revisions, survey) }
+pub fn differences(chain: Chain, entries: Entries) -> List<Finding> {
+  claim every finding in result { is_true(finding, chain.revisions, entries) }
   claim every path: Text {
-    holds(survey, path, expected(chain.revisions, path))
+    holds(entries, path, expected(chain.revisions, path))
       or any finding in result { finding.path == path }
   }
 
   changed_in = last_changes(chain.revisions)
-  listed_in = matching.last_arrivals(chain.revisions, survey)
+  listed_in = matching.last_arrivals(chain.revisions, entries)
   var findings = List<Finding>()
   for path, _ in chain.latest {
-    invariant every finding in findings { is_true(finding, chain.revisions, survey) }
+    invariant every finding in findings { is_true(finding, chain.revisions, entries) }
     invariant every other, _ in chain.latest {
-      _rest.has(other) or survey.has(other) or any finding in findings { finding.path == other }
+      _rest.has(other) or entries.has(other) or any finding in findings { finding.path == other }
     }
 
-    if not survey.has(path) { findings.push(Finding { path, problem: :missing }) }
+    if not entries.has(path) { findings.push(Finding { path, problem: :missing }) }
   }
 
-  for path, found in survey {
-    invariant every finding in findings { is_true(finding, chain.revisions, survey) }
+  for path, found in entries {
+    invariant every finding in findings { is_true(finding, chain.revisions, entries) }
     invariant every other: Text {
       _rest.has(other)
-        or holds(survey, other, expected(chain.revisions, other))
+        or holds(entries, other, expected(chain.revisions, other))
         or any finding in findings { finding.path == other }
     }
 
@@ -80,7 +80,7 @@ pub fn differences(chain: Chain, survey: Survey) -> List<Finding> {
       unwanted_entry(chain, path, changed_in.get(path))
     }
 
-    prove is_true(Finding { path, problem }, chain.revisions, survey)
+    prove is_true(Finding { path, problem }, chain.revisions, entries)
     findings.push(Finding { path, problem })
   }
 
@@ -138,11 +138,11 @@ fn last_changes(revisions: [Steps]) -> Map<Text, Int> {
 }
 
 // The paths, in order, of what the folder holds that no valid revision lists with those contents.
-pub fn unexplained(chain: Chain, survey: Survey) -> List<Text> {
+pub fn unexplained(chain: Chain, entries: Entries) -> List<Text> {
   claim every path: Text {
-    result.has(path) == (survey.has(path) and not is_explained(chain.revisions, survey, path))
+    result.has(path) == (entries.has(path) and not is_explained(chain.revisions, entries, path))
   }
 
-  listed_in = matching.last_arrivals(chain.revisions, survey)
-  survey.keys().filter(path => not listed_in.has(path)).sorted()
+  listed_in = matching.last_arrivals(chain.revisions, entries)
+  entries.keys().filter(path => not listed_in.has(path)).sorted()
 }

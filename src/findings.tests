@@ -1,4 +1,4 @@
-import ./samples { chain_of, file, folder_of }
+import ./samples { chain_of, entries_listed, file }
 
 fn sample() -> Chain {
   chain_of("1 1 a\n2 2 b\n3 3 c", ["1\nreplace 4 4 a\nmove b -> d", "2\nreplace 5 5 a\nwithdraw c"])
@@ -6,9 +6,9 @@ fn sample() -> Chain {
 
 // What's said of a folder at the latest revision, once one path holds something else.
 fn after_putting(path: Str, entry: Entry?) -> (List<Problem>, List<Text>) {
-  var survey = folder_of("5 5 a\n2 2 d")
-  if entry is some(found) { survey[path] = found } else { _ = survey.swap_remove(path) }
-  (differences(sample(), survey).map(finding => finding.problem), unexplained(sample(), survey))
+  var entries = entries_listed("5 5 a\n2 2 d")
+  if entry is some(found) { entries[path] = found } else { _ = entries.swap_remove(path) }
+  (differences(sample(), entries).map(finding => finding.problem), unexplained(sample(), entries))
 }
 
 test after_putting {
@@ -26,12 +26,12 @@ test after_putting {
 }
 
 test "paths come in order" {
-  survey = folder_of("9 9 z\n9 9 b")
-  expect differences(sample(), survey).map(finding => finding.path) == ["a", "b", "d", "z"]
-  expect unexplained(sample(), survey) == ["b", "z"]
+  entries = entries_listed("9 9 z\n9 9 b")
+  expect differences(sample(), entries).map(finding => finding.path) == ["a", "b", "d", "z"]
+  expect unexplained(sample(), entries) == ["b", "z"]
 }
 
 test "an invalid amendment explains nothing" {
   chain = chain_of("", ["1\nadd 1 1 a\nreplace 1 1 b"])
-  expect unexplained(chain, folder_of("1 1 a")) == ["a"]
+  expect unexplained(chain, entries_listed("1 1 a")) == ["a"]
 }

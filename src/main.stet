@@ -135,12 +135,12 @@ fn check(
   // The exit code is the right one for the chain that was read, and for all that the survey found.
   claim if succeeds {
     any read_chain(original, later, due) returned chain {
-      any surveys.survey(surveyed, _, _) returned found {
+      any surveys.survey(top, _, _) returned survey {
         identical(original, manifest)
           and identical(later, amendments)
           and due == latest
-          and surveyed == folder
-          and result == if verdicts.should_pass(chain, found, ignore) { 0 } else { 1 }
+          and top == folder
+          and result == if verdicts.should_pass(chain, survey, ignore) { 0 } else { 1 }
       }
     }
   }
@@ -153,9 +153,9 @@ fn check(
   // The report that's printed names every file that was ignored.
   claim before print(text) {
     any read_chain(_, _, _) returned chain {
-      any surveys.survey(_, _, _) returned found {
+      any surveys.survey(_, _, _) returned survey {
         every path: Text {
-          if verdicts.is_ignored(chain, found, ignore, path) {
+          if verdicts.is_ignored(chain, survey, ignore, path) {
             text.contains("  {names.spell(path)}\n")
           }
         }
@@ -168,8 +168,8 @@ fn check(
   claim read_chain.calls.size <= 1
 
   chain = read_chain(manifest, amendments, latest)
-  found = surveys.survey(folder, identify_documents(manifest, amendments))
-  verdict = verdicts.decide(chain, found, ignore)
+  survey = surveys.survey(folder, identify_documents(manifest, amendments))
+  verdict = verdicts.decide(chain, survey, ignore)
   print(reports.check_report(chain, verdict))
   if verdict.passes { passed } else { failed }
 }
@@ -191,8 +191,8 @@ fn list(chain: Chain, revision: RevisionNumber?) -> u8 {
 fn freeze(folder: Path, ignore: [Text]) -> u8 {
   // All that's printed is the manifest of what the survey found, and a refusal prints nothing.
   claim before print(text) {
-    any surveys.survey(surveyed, _, _) returned found {
-      surveyed == folder and text == reports.listing(drafts.freeze(found, ignore))
+    any surveys.survey(top, _, _) returned survey {
+      top == folder and text == reports.listing(drafts.freeze(survey, ignore))
     }
   }
 
@@ -209,15 +209,15 @@ fn draft(folder: Path, manifest: cli.File, amendments: [cli.File], options: Draf
   // All that's printed is the draft for an unbroken chain, and for what the survey found.
   claim before print(text) {
     any read_chain(original, later, due) returned chain {
-      any surveys.survey(surveyed, _, _) returned found {
+      any surveys.survey(top, _, _) returned survey {
         identical(original, manifest)
           and identical(later, amendments)
           and due == options.latest
-          and surveyed == folder
+          and top == folder
           and chain.broken is none
           and text == reports.amendment_text(
             chain.revisions.size,
-            drafts.draft(chain, found, texts(options.ignore), options.undo),
+            drafts.draft(chain, survey, texts(options.ignore), options.undo),
           )
       }
     }
@@ -239,8 +239,8 @@ fn draft(folder: Path, manifest: cli.File, amendments: [cli.File], options: Draf
     fail Trouble { message: "standard output is one of the documents" }
   }
 
-  found = surveys.survey(folder, given, output)
-  actions = drafts.draft(chain, found, texts(options.ignore), options.undo)
+  survey = surveys.survey(folder, given, output)
+  actions = drafts.draft(chain, survey, texts(options.ignore), options.undo)
   print(reports.amendment_text(chain.last() + 1, actions))
   passed
 }

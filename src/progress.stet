@@ -1,7 +1,7 @@
 // Judges how far each amendment was carried out, from what the folder holds now.
 import ./matching { agrees }
 import ./steps { Steps }
-import ./surveys { Survey }
+import ./surveys { Entries }
 import ./trails { Standing, is_settled, last_move, next_fill }
 
 // What the folder shows of one step. It's superseded if the path has moved on to what a later
@@ -50,13 +50,13 @@ pub fn Progress.is_presumed(self) -> Bool {
 
 pub fn Progress.is_flatly_never(self) -> Bool { @status is :not_at_all and not @is_presumed() }
 
-spec fn has_nothing_left(revisions: [Steps], survey: Survey, number: Int) -> Bool {
-  every path, _ in revisions[number] { is_settled(revisions, survey, number, path) }
+spec fn has_nothing_left(revisions: [Steps], entries: Entries, number: Int) -> Bool {
+  every path, _ in revisions[number] { is_settled(revisions, entries, number, path) }
 }
 
-spec fn has_everything_left(revisions: [Steps], survey: Survey, number: Int) -> Bool {
+spec fn has_everything_left(revisions: [Steps], entries: Entries, number: Int) -> Bool {
   revisions[number].size > 0
-    and every path, _ in revisions[number] { not is_settled(revisions, survey, number, path) }
+    and every path, _ in revisions[number] { not is_settled(revisions, entries, number, path) }
 }
 
 spec fn gets_credit(amendment: Progress, is_past_closest: Bool) -> Bool {
@@ -68,23 +68,23 @@ spec fn gets_credit(amendment: Progress, is_past_closest: Bool) -> Bool {
 
 // Returns the progress of amendments 1, 2 and so on. `closest` is the revision that the folder is
 // most like.
-pub fn judge(revisions: [Steps], survey: Survey, closest: Int) -> List<Progress> {
+pub fn judge(revisions: [Steps], entries: Entries, closest: Int) -> List<Progress> {
   claim result.size == max(revisions.size - 1, 0)
   claim every index, amendment in result {
-    if amendment.status is :fully { has_nothing_left(revisions, survey, index + 1) }
+    if amendment.status is :fully { has_nothing_left(revisions, entries, index + 1) }
   }
 
   // One with nothing left is never called partly done. If it's called never done, that's only
   // presumed, since it comes after the closest revision.
   claim every index, amendment in result {
-    if has_nothing_left(revisions, survey, index + 1) {
+    if has_nothing_left(revisions, entries, index + 1) {
       gets_credit(amendment, index + 1 > closest)
     }
   }
 
   // It's flatly called never carried out exactly when it has steps, and all are left to do.
   claim every index, amendment in result {
-    amendment.is_flatly_never() == has_everything_left(revisions, survey, index + 1)
+    amendment.is_flatly_never() == has_everything_left(revisions, entries, index + 1)
   }
 
   claim every index, amendment in result {
@@ -94,7 +94,7 @@ pub fn judge(revisions: [Steps], survey: Survey, closest: Int) -> List<Progress>
     }
   }
 
-  followed = trails.follow(revisions, survey)
+  followed = trails.follow(revisions, entries)
   var seen_before = Set<Text>(), progress = List<Progress>()
   for number in 1..revisions.size {
     invariant progress.size == number - 1
@@ -105,20 +105,20 @@ pub fn judge(revisions: [Steps], survey: Survey, closest: Int) -> List<Progress>
       invariant every other: Text {
         not revision.has(other)
           or _rest.has(other)
-          or is_settled(revisions, survey, number, other)
+          or is_settled(revisions, entries, number, other)
           or judged.any(earlier => earlier.outcome is :outstanding)
       }
 
-      invariant if has_nothing_left(revisions, survey, number) {
+      invariant if has_nothing_left(revisions, entries, number) {
         every earlier in judged { earlier.outcome is not :outstanding }
       }
 
       invariant judged.all(earlier => earlier.outcome is :outstanding)
         == every other, _ in revision {
-          _rest.has(other) or not is_settled(revisions, survey, number, other)
+          _rest.has(other) or not is_settled(revisions, entries, number, other)
         }
 
-      found = survey.get(path)
+      found = entries.get(path)
       if agrees(found, step.before) { seen_before.add(path) }
       trail = followed[(number, path)]
       judged.push(Judged {
@@ -135,7 +135,7 @@ pub fn judge(revisions: [Steps], survey: Survey, closest: Int) -> List<Progress>
     }
 
     amendment = Progress { status: status(judged, number > closest), steps: judged }
-    prove amendment.is_flatly_never() == has_everything_left(revisions, survey, number)
+    prove amendment.is_flatly_never() == has_everything_left(revisions, entries, number)
     if amendment.status is :fully {
       // Its paths have moved on, so if one looks as it used to, a later amendment put it back.
       for path, _ in revision { _ = seen_before.swap_remove(path) }

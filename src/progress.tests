@@ -1,15 +1,15 @@
 import ./chains { Chain }
 import ./reports
-import ./samples { chain_of, folder_of }
-import ./surveys { Surveyed }
+import ./samples { chain_of, entries_listed }
+import ./surveys { Survey }
 import ./verdicts
 
 // The manifest lists "1 1 a" and "2 2 b". A presumed status ends with a question mark.
 fn statuses(amendments: [Str], listing: Str) -> Text {
   chain = chain_of("1 1 a\n2 2 b", amendments)
-  survey = folder_of(listing)
-  closest = matching.closest(matching.count_differences(chain.revisions, survey))
-  judge(chain.revisions, survey, closest)
+  entries = entries_listed(listing)
+  closest = matching.closest(matching.count_differences(chain.revisions, entries))
+  judge(chain.revisions, entries, closest)
     .map(progress => "{progress.status.name}{if progress.is_presumed() { "?" } else { "" }}")
     .join(" ")
 }
@@ -149,7 +149,7 @@ fn History.chain(self) -> Chain {
   chain_of(listing_of(@copies[0]), @texts.map(text => text[..]))
 }
 
-fn History.survey(self) -> Survey { folder_of(listing_of(@folder)) }
+fn History.entries(self) -> Entries { entries_listed(listing_of(@folder)) }
 
 // Checks the folder after each amendment.
 fn act_out(tasks: [Task], check: fn(History, [Progress])) {
@@ -161,9 +161,9 @@ fn act_out(tasks: [Task], check: fn(History, [Progress])) {
     start = end
     chain = history.chain()
     expect chain.broken is none
-    survey = history.survey()
-    closest = matching.closest(matching.count_differences(chain.revisions, survey))
-    check(history, judge(chain.revisions, survey, closest))
+    entries = history.entries()
+    closest = matching.closest(matching.count_differences(chain.revisions, entries))
+    check(history, judge(chain.revisions, entries, closest))
   }
 }
 
@@ -194,7 +194,7 @@ test "an amendment whose file is where some revision has it was at least begun" 
 // The report's lines that say "still to" and one of `verbs`, each with its amendment's number.
 fn History.requests(self, verbs: [Str]) -> List<(Int, Text)> {
   chain = @chain()
-  verdict = verdicts.decide(chain, Surveyed { entries: @survey(), documents: [] }, [])
+  verdict = verdicts.decide(chain, Survey { entries: @entries(), documents: [] }, [])
   var requests = List<(Int, Text)>(), number = 0
   for line in reports.check_report(chain, verdict).lines() {
     if line.contains("carried out") { number += 1 }

@@ -7,7 +7,7 @@ import ./matching
 import ./names
 import ./progress { Judged, Outcome, Progress }
 import ./steps { Contents, Steps }
-import ./surveys { Entry, Survey }
+import ./surveys { Entries, Entry }
 import ./trails
 import ./verdicts { Verdict }
 
@@ -51,20 +51,20 @@ pub fn refusal(reason: Refusal) -> Text {
 pub fn check_report(chain: Chain, verdict: Verdict) -> Text {
   claim every path in verdict.ignored { result.contains("  {names.spell(path)}\n") }
 
-  survey = verdict.evidence
-  counts = matching.count_differences(chain.revisions, survey)
+  entries = verdict.evidence
+  counts = matching.count_differences(chain.revisions, entries)
   sections = [
     section("Broken chain", if chain.describe_break() is some(reason) { [reason] } else { [] }),
     section("Revisions", revision_lines(counts)),
-    section("Amendments", amendment_lines(chain, survey, matching.closest(counts))),
+    section("Amendments", amendment_lines(chain, entries, matching.closest(counts))),
     section(
       "Differences from revision {chain.last()}",
-      findings.differences(chain, survey).map(finding_line),
+      findings.differences(chain, entries).map(finding_line),
     ),
     section(
       "Files that no revision explains",
-      findings.unexplained(chain, survey)
-        .map(path => "{names.spell(path)}: {describe(survey[path])}"),
+      findings.unexplained(chain, entries)
+        .map(path => "{names.spell(path)}: {describe(entries[path])}"),
     ),
     section(
       "Left out, as documents of this check",
@@ -94,9 +94,9 @@ fn revision_lines(counts: [Size]) -> List<Text> {
 
 fn differences(count: Size) -> Text { count.with_noun("difference", "differences") }
 
-fn amendment_lines(chain: Chain, survey: Survey, closest: Int) -> List<Text> {
+fn amendment_lines(chain: Chain, entries: Entries, closest: Int) -> List<Text> {
   var lines = List<Text>()
-  for index, amendment in progress.judge(chain.revisions, survey, closest) {
+  for index, amendment in progress.judge(chain.revisions, entries, closest) {
     number = index + 1
     lines.push("{number}: {describe_progress(amendment)}")
     if amendment.is_flatly_never() { continue }  // That says that every step is outstanding.

@@ -1,7 +1,7 @@
 // Compares the whole check with a slow model, which keeps a full copy of every revision.
 import system
 import ./fingerprints { Fingerprint }
-import ./samples { Piece, chain_of, file, folder_of, path_of }
+import ./samples { Piece, chain_of, entries_listed, file, path_of }
 import ./documents
 
 // With so few names and contents, amendments often undo or collide with each other.
@@ -165,18 +165,18 @@ fn model_status(outcomes: [Outcome], number: Int, closest: Int) -> progress.Stat
   }
 }
 
-fn survey_of(folder: Files) -> Survey {
-  var survey = Survey()
+fn entries_of(folder: Files) -> Entries {
+  var entries = Entries()
   for name, item in folder {
     match item {
-      :file(content) => survey[name.path] = :file(file(content))
-      :link => survey[name.path] = :link
-      :pipe => survey[name.path] = :special
+      :file(content) => entries[name.path] = :file(file(content))
+      :link => entries[name.path] = :link
+      :pipe => entries[name.path] = :special
       :nothing => {}
     }
   }
 
-  survey
+  entries
 }
 
 fn paths_where(test_name: fn(Name) -> Bool) -> List<Text> {
@@ -195,7 +195,7 @@ test "the check agrees with a slow model" (
   expect chain.revisions.size == model.copies.size
 
   for number, files in model.copies {
-    expect folder_of(listing(chain.contents_at(number))) == survey_of(files)
+    expect entries_listed(listing(chain.contents_at(number))) == entries_of(files)
   }
 
   // The folder starts as some revision, and drifts from it one slip at a time.
@@ -218,13 +218,13 @@ fn expect_agreement(chain: Chain, model: Model, whole: Files, ignore: [Name]) {
 
   var folder = copy whole
   folder.retain((name, _) => not ignored.has(name))
-  survey = survey_of(folder)
+  entries = entries_of(folder)
   wrong = model.copies.map(files => paths_where(name => at(files, name) != at(folder, name)))
-  counts = matching.count_differences(chain.revisions, survey)
+  counts = matching.count_differences(chain.revisions, entries)
   expect counts == wrong.map(paths => paths.size)
-  expect findings.differences(chain, survey).map(finding => finding.path) == wrong.last()
-  expect matching.passes(chain, survey) == (not model.is_broken and counts.last() == 0)
-  expect findings.unexplained(chain, survey) == paths_where(name => {
+  expect findings.differences(chain, entries).map(finding => finding.path) == wrong.last()
+  expect matching.passes(chain, entries) == (not model.is_broken and counts.last() == 0)
+  expect findings.unexplained(chain, entries) == paths_where(name => {
     at(folder, name) is not :nothing
       and model.copies.all(files => at(files, name) != at(folder, name))
   })
@@ -232,7 +232,7 @@ fn expect_agreement(chain: Chain, model: Model, whole: Files, ignore: [Name]) {
   closest = counts.find_last_where(count => count == counts.min()) else panic("there's a revision")
   expect matching.closest(counts) == closest
   var statuses: List<progress.Status> = [:fully], amendments = List<Text>()
-  for index, amendment in progress.judge(chain.revisions, survey, closest) {
+  for index, amendment in progress.judge(chain.revisions, entries, closest) {
     number = index + 1
     outcomes = Map.of(
       named_by(model.edits[number]).keys(),
@@ -251,7 +251,7 @@ fn expect_agreement(chain: Chain, model: Model, whole: Files, ignore: [Name]) {
   // The model doesn't say why a chain is broken, which is the first section.
   verdict = verdicts.decide(
     chain,
-    surveys.Surveyed { entries: survey_of(whole), documents: [] },
+    surveys.Survey { entries: entries_of(whole), documents: [] },
     ignore.map(name => "{name.last_part}"),
   )
   reason = chain.describe_break().map(text => "Broken chain\n  {text}\n\n") else ""

@@ -2,7 +2,7 @@
 import ./chains { Chain }
 import ./documents
 import ./fingerprints { Fingerprint }
-import ./surveys { Entry, Survey }
+import ./surveys { Entries, Entry }
 
 // The file that a document lists as "N N".
 pub fn file(n: u32) -> Fingerprint { Fingerprint { checksum: n, size: n } }
@@ -16,7 +16,7 @@ pub fn chain_of(manifest: Str, amendments: [Str]) -> Chain {
 }
 
 // A folder of regular files, written as a manifest.
-pub fn folder_of(listing: Str) -> Survey {
+pub fn entries_listed(listing: Str) -> Entries {
   Map.of_pairs(chain_of(listing, []).latest.map((path, found) => (copy path, Entry.file(found))))
 }
 

@@ -10,11 +10,12 @@ import ./fingerprints { Fingerprint, Summer }
 pub type Entry = file(Fingerprint) | link | special
 
 // All that's in the folder, by path, apart from the folders themselves.
-pub type Survey = Map<Text, Entry>
+pub type Entries = Map<Text, Entry>
 
-// `documents` has the paths of the entries that are the command's documents. That counts the one
-// that it's about to print, whose paths are in `output` too.
-pub data Surveyed { entries: Survey, documents: List<Text>, output: List<Text> = [] }
+// What one walk of the folder showed. `documents` has the paths of the entries that are the
+// command's documents. That counts the one that it's about to print, whose paths are in `output`
+// too.
+pub data Survey { entries: Entries, documents: List<Text>, output: List<Text> = [] }
 
 // Each disk numbers its own inodes.
 fn identity(metadata: Metadata) -> (Int, Int) { (metadata.device, metadata.inode) }
@@ -33,28 +34,28 @@ fn stamp(metadata: Metadata) -> Stamp {
 }
 
 // Fails unless it could read everything, since what it missed might be a withdrawn file.
-pub fn survey(path: Path, documents: [Metadata] = [], output: Metadata? = none) -> Surveyed
+pub fn survey(folder: Path, documents: [Metadata] = [], output: Metadata? = none) -> Survey
     fails io.Error {
-  top = io.Folder.open_to_read(path)
+  top = io.Folder.open_to_read(folder)
   identities = Set.of(documents.map(identity))
-  var found = Survey(), found_documents = List<Text>(), found_output = List<Text>()
+  var entries = Entries(), document_paths = List<Text>(), output_paths = List<Text>()
   var stamps = Map<Text, Stamp>()
   stamps[""] = stamp(file_details.metadata_of(top))
   each_entry(top, (name, metadata, entry) => {
     stamps[name] = stamp(metadata)
     is_output = output.map(identity) == identity(metadata)
-    if is_output { found_output.push(name) }
-    if is_output or identities.has(identity(metadata)) { found_documents.push(name) }
+    if is_output { output_paths.push(name) }
+    if is_output or identities.has(identity(metadata)) { document_paths.push(name) }
     match metadata.kind {
       :folder => {}
-      :file => found[name] = :file(read_fingerprint(entry))
-      :link => found[name] = :link
-      :pipe | :socket | :char_device | :block_device | :unknown => found[name] = :special
+      :file => entries[name] = :file(read_fingerprint(entry))
+      :link => entries[name] = :link
+      :pipe | :socket | :char_device | :block_device | :unknown => entries[name] = :special
     }
   })
 
   fail_if_changed(top, stamps)
-  Surveyed { entries: found, documents: found_documents, output: found_output }
+  Survey { entries, documents: document_paths, output: output_paths }
 }
 
 // A walk isn't a snapshot. It would miss a file that's moved to a folder that it has already left.

@@ -14,18 +14,18 @@ fn sample_disk() -> FakeDisk {
 
 with Fs, Disk, FileInfo, FileControl = sample_disk()
 
-fn sample_survey() -> Survey { Map.of_pairs([(".hidden", a), ("logs/old/run", b)]) }
+fn sample_entries() -> Entries { Map.of_pairs([(".hidden", a), ("logs/old/run", b)]) }
 
 test "every file is found, and no folder" {
   io.make_folders("e/empty")
-  expect survey("e").entries == sample_survey()
+  expect survey("e").entries == sample_entries()
   expect Fs.open_count() == 0
 }
 
 test "no link is followed, and no pipe is opened" {
   file_details.make_symlink(each(".hidden", "../outside", "../outside/run", ".", "gone"), "e/link")
   file_details.make_pipe("e/pipe", 0o644)
-  var expected = sample_survey()
+  var expected = sample_entries()
   expected["link"] = :link
   expected["pipe"] = :special
   expect survey("e").entries == expected
@@ -33,7 +33,7 @@ test "no link is followed, and no pipe is opened" {
 
 test "the folder itself may be named by a link" {
   file_details.make_symlink("e", "current")
-  expect survey("current").entries == sample_survey()
+  expect survey("current").entries == sample_entries()
 }
 
 fn metadata(path: Path) -> Metadata { file_details.metadata(path, true) else panic("it's there") }
@@ -47,9 +47,9 @@ test "a document is found under each of its names, and a copy or a link isn't ta
 
 test "the output is found under each of its names, as one more document" {
   file_details.make_hard_link("e/logs/old/run", "e/hard")
-  found = survey("e", [metadata("e/.hidden")], metadata("e/logs/old/run"))
-  expect found.documents == [".hidden", "hard", "logs/old/run"]
-  expect found.output == ["hard", "logs/old/run"]
+  with_output = survey("e", [metadata("e/.hidden")], metadata("e/logs/old/run"))
+  expect with_output.documents == [".hidden", "hard", "logs/old/run"]
+  expect with_output.output == ["hard", "logs/old/run"]
 }
 
 test "a file isn't taken for a document that has its inode number on another disk" {
@@ -65,10 +65,10 @@ test "there's no survey of a folder that can't be read in full" {
 test "whichever call fails, the survey is right or there's none" {
   call = each(0..120)
   Fs.failing_calls = [call]
-  found: Survey? = (survey("e").entries) catch _ { none }
-  expect found is none or found == sample_survey()
-  if call == 0 { expect found is none }
-  if call == 119 { expect Fs.failing_calls != [] and found is not none }  // No call was left out.
+  entries: Entries? = (survey("e").entries) catch _ { none }
+  expect entries is none or entries == sample_entries()
+  if call == 0 { expect entries is none }
+  if call == 119 { expect Fs.failing_calls != [] and entries is not none }  // No call was left out.
 }
 
 test "a name that's swapped for a link or a pipe during the survey is never read through" {

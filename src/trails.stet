@@ -1,7 +1,7 @@
 // Follows each step through the later amendments that move its file, or fill its path again.
 import ./matching { agrees, holds, is_first_arrival }
 import ./steps { Steps, expected }
-import ./surveys { Survey }
+import ./surveys { Entries }
 
 // A step has moved on if its file is plainly where later amendments moved it.
 pub type Standing = moved_on | settled | unsettled
@@ -43,65 +43,71 @@ pub spec fn next_fill(revisions: [Steps], number: Int, path: Str) -> Int? {
 }
 
 // Whether the folder has the file where later moves take it, and no earlier revision had it there.
-spec fn has_moved_on(revisions: [Steps], survey: Survey, number: Int, path: Str) -> Bool {
+spec fn has_moved_on(revisions: [Steps], entries: Entries, number: Int, path: Str) -> Bool {
   decreases max(revisions.size - number, 0)
 
   next_move(revisions, number, path) is some((later, to))
-    and (is_first_arrival(revisions, survey, later, to)
-      or has_moved_on(revisions, survey, later, to))
+    and (is_first_arrival(revisions, entries, later, to)
+      or has_moved_on(revisions, entries, later, to))
 }
 
 // Whether `path` is as revision `number`, or a later one, has it.
-spec fn has_reached(revisions: [Steps], survey: Survey, number: Int, path: Str) -> Bool {
+spec fn has_reached(revisions: [Steps], entries: Entries, number: Int, path: Str) -> Bool {
   any later in max(number, 0)..revisions.size {
-    holds(survey, path, expected(revisions[..later + 1], path))
+    holds(entries, path, expected(revisions[..later + 1], path))
   }
 }
 
 // Whether nothing is left to do for a step. A path that a later move empties isn't enough, since
 // the file has to be accounted for wherever it went.
-pub spec fn is_settled(revisions: [Steps], survey: Survey, number: Int, path: Str) -> Bool {
+pub spec fn is_settled(revisions: [Steps], entries: Entries, number: Int, path: Str) -> Bool {
   decreases max(revisions.size - number, 0)
 
   if not 0 <= number < revisions.size { return false }
-  if holds(survey, path, expected(revisions[..number + 1], path)) { return true }
-  if has_moved_on(revisions, survey, number, path) { return true }
-  has_reached(revisions, survey, number, path)
+  if holds(entries, path, expected(revisions[..number + 1], path)) { return true }
+  if has_moved_on(revisions, entries, number, path) { return true }
+  has_reached(revisions, entries, number, path)
     and (next_move(revisions, number, path) is not some((later, to))
-      or is_settled(revisions, survey, later, to))
+      or is_settled(revisions, entries, later, to))
 }
 
-spec fn is_true(trail: Trail, revisions: [Steps], survey: Survey, number: Int, path: Str) -> Bool {
-  (trail.standing is :moved_on) == has_moved_on(revisions, survey, number, path)
-    and (trail.standing is not :unsettled) == is_settled(revisions, survey, number, path)
+spec fn is_true(
+  trail: Trail,
+  revisions: [Steps],
+  entries: Entries,
+  number: Int,
+  path: Str,
+) -> Bool {
+  (trail.standing is :moved_on) == has_moved_on(revisions, entries, number, path)
+    and (trail.standing is not :unsettled) == is_settled(revisions, entries, number, path)
     and trail.destination == last_move(revisions, number, path)
     and trail.refilled_by == next_fill(revisions, number, path)
 }
 
 // A path that's as revision `number` or a later one has it got that way by one of their steps.
-proof fn reached_by_a_step(revisions: [Steps], survey: Survey, number: Int, path: Str) {
+proof fn reached_by_a_step(revisions: [Steps], entries: Entries, number: Int, path: Str) {
   require 0 <= number < revisions.size, revisions[number].has(path)
   claim every later in number..revisions.size {
-    if holds(survey, path, expected(revisions[..later + 1], path)) {
+    if holds(entries, path, expected(revisions[..later + 1], path)) {
       any by_step in number..=later {
-        revisions[by_step].get(path) is some(step) and holds(survey, path, step.after)
+        revisions[by_step].get(path) is some(step) and holds(entries, path, step.after)
       }
     }
   }
 }
 
 // The trail of each amendment's steps, by its number and their paths.
-pub fn follow(revisions: [Steps], survey: Survey) -> Map<(Int, Text), Trail> {
-  claim every key, trail in result { is_true(trail, revisions, survey, key.0, key.1) }
+pub fn follow(revisions: [Steps], entries: Entries) -> Map<(Int, Text), Trail> {
+  claim every key, trail in result { is_true(trail, revisions, entries, key.0, key.1) }
 
-  first_arrivals = matching.first_arrivals(revisions, survey)
-  last_arrivals = matching.last_arrivals(revisions, survey)
+  first_arrivals = matching.first_arrivals(revisions, entries)
+  last_arrivals = matching.last_arrivals(revisions, entries)
   var trails = Map<(Int, Text), Trail>(), next_moves = Map<Text, (Int, Text)>()
   var next_fills = Map<Text, Int>()
 
   // A step's trail depends on that of the move which takes its file, so later ones come first.
   for number in reverse 1..revisions.size {
-    invariant every key, trail in trails { is_true(trail, revisions, survey, key.0, key.1) }
+    invariant every key, trail in trails { is_true(trail, revisions, entries, key.0, key.1) }
     invariant every path: Text {
       next_moves.get(path) == next_move(revisions, number - 1, path)
         and next_fills.get(path) == next_fill(revisions, number - 1, path)
@@ -109,7 +115,7 @@ pub fn follow(revisions: [Steps], survey: Survey) -> Map<(Int, Text), Trail> {
 
     revision = revisions[number]
     for path, step in revision {
-      invariant every key, trail in trails { is_true(trail, revisions, survey, key.0, key.1) }
+      invariant every key, trail in trails { is_true(trail, revisions, entries, key.0, key.1) }
       invariant every other: Text {
         since = if _rest.has(other) { number } else { number - 1 }
         next_moves.get(other) == next_move(revisions, since, other)
@@ -125,14 +131,14 @@ pub fn follow(revisions: [Steps], survey: Survey) -> Map<(Int, Text), Trail> {
 
       as_later = last_arrivals.get(path) is some(arrival) and arrival > number
       prove expected(revisions[..number + 1], path) == step.after
-      prove has_reached(revisions, survey, number, path)
-          == (as_later or agrees(survey.get(path), step.after)) by {
-        reached_by_a_step(revisions, survey, number, path)
+      prove has_reached(revisions, entries, number, path)
+          == (as_later or agrees(entries.get(path), step.after)) by {
+        reached_by_a_step(revisions, entries, number, path)
       }
 
-      standing = standing_of(agrees(survey.get(path), step.after), as_later, onward)
+      standing = standing_of(agrees(entries.get(path), step.after), as_later, onward)
       trail = Trail { standing, destination, refilled_by: next_fills.get(path) }
-      prove is_true(trail, revisions, survey, number, path)
+      prove is_true(trail, revisions, entries, number, path)
       trails[(number, path)] = trail
       if step.moved_to is some(to) { next_moves[path] = (number, to) }
       if step.after is not none { next_fills[path] = number }

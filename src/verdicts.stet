@@ -5,61 +5,61 @@ import ./fingerprints { Fingerprint }
 import ./matching { holds }
 import ./names
 import ./steps { expected }
-import ./surveys { Entry, Survey, Surveyed }
+import ./surveys { Entries, Entry, Survey }
 
 // `evidence` is all that the folder holds, apart from what's left out or ignored.
 pub type Verdict {
-  pub readonly evidence: Survey,
+  pub readonly evidence: Entries,
   pub readonly left_out: List<Text>,
   pub readonly ignored: List<Text>,
   pub readonly passes: Bool,
 }
 
 // The documents may be kept in the folder, where the last of them could never be listed.
-pub spec fn is_excused(chain: Chain, folder: Surveyed, path: Str) -> Bool {
-  folder.documents.has(path)
-    and folder.entries.get(path) is some(:file(_))
+pub spec fn is_excused(chain: Chain, survey: Survey, path: Str) -> Bool {
+  survey.documents.has(path)
+    and survey.entries.get(path) is some(:file(_))
     and not is_ever_listed(chain.revisions, path)
 }
 
 // `ignore` has the names that were given to --ignore. A path that a revision lists is never
 // ignored, or a withdrawn or altered file could pass. Nor are a withdrawn file's contents, unless
 // it's empty, since all empty files look the same.
-pub spec fn is_ignored(chain: Chain, folder: Surveyed, ignore: [Text], path: Str) -> Bool {
+pub spec fn is_ignored(chain: Chain, survey: Survey, ignore: [Text], path: Str) -> Bool {
   ignore.has(names.file_name(path))
-    and folder.entries.get(path) is some(:file(file))
-    and not folder.documents.has(path)
+    and survey.entries.get(path) is some(:file(file))
+    and not survey.documents.has(path)
     and not is_ever_listed(chain.revisions, path)
     and (file.size == 0 or not is_withdrawn(chain.revisions, file))
 }
 
-pub spec fn should_pass(chain: Chain, folder: Surveyed, ignore: [Text]) -> Bool {
+pub spec fn should_pass(chain: Chain, survey: Survey, ignore: [Text]) -> Bool {
   chain.broken is none and chain.revisions.size > 0 and every path: Text {
-    is_excused(chain, folder, path)
-      or is_ignored(chain, folder, ignore, path)
-      or holds(folder.entries, path, expected(chain.revisions, path))
+    is_excused(chain, survey, path)
+      or is_ignored(chain, survey, ignore, path)
+      or holds(survey.entries, path, expected(chain.revisions, path))
   }
 }
 
-pub fn excused_paths(chain: Chain, folder: Surveyed) -> List<Text> {
-  claim every path: Text { result.has(path) == is_excused(chain, folder, path) }
+pub fn excused_paths(chain: Chain, survey: Survey) -> List<Text> {
+  claim every path: Text { result.has(path) == is_excused(chain, survey, path) }
 
-  folder.documents.filter(
-    path => folder.entries.get(path) is some(:file(_)) and not chain.ever_lists(path)
+  survey.documents.filter(
+    path => survey.entries.get(path) is some(:file(_)) and not chain.ever_lists(path)
   )
 }
 
-pub fn ignored_paths(chain: Chain, folder: Surveyed, ignore: [Text]) -> List<Text> {
-  claim every path: Text { result.has(path) == is_ignored(chain, folder, ignore, path) }
+pub fn ignored_paths(chain: Chain, survey: Survey, ignore: [Text]) -> List<Text> {
+  claim every path: Text { result.has(path) == is_ignored(chain, survey, ignore, path) }
 
   if ignore.is_empty() { return [] }
   listed = chain.listed_paths()
-  documents = Set.of(folder.documents)
+  documents = Set.of(survey.documents)
   withdrawn = chain.withdrawn_files()
-  files_named(folder.entries, ignore).filter(path => {
+  files_named(survey.entries, ignore).filter(path => {
     not documents.has(path)
       and not listed.has(path)
-      and not is_one_of(folder.entries[path], withdrawn)
+      and not is_one_of(survey.entries[path], withdrawn)
   })
 }
 
@@ -69,7 +69,7 @@ pub fn is_one_of(entry: Entry, files: Set<Fingerprint>) -> Bool {
 }
 
 // The paths of the regular files that have one of these names.
-pub fn files_named(entries: Survey, wanted: [Text]) -> List<Text> {
+pub fn files_named(entries: Entries, wanted: [Text]) -> List<Text> {
   claim every path: Text {
     result.has(path) == (entries.get(path) is some(:file(_)) and wanted.has(names.file_name(path)))
   }
@@ -82,14 +82,14 @@ pub fn files_named(entries: Survey, wanted: [Text]) -> List<Text> {
   paths
 }
 
-pub fn decide(chain: Chain, take folder: Surveyed, ignore: [Text]) -> Verdict {
-  claim result.passes == should_pass(chain, old folder, ignore)
+pub fn decide(chain: Chain, take survey: Survey, ignore: [Text]) -> Verdict {
+  claim result.passes == should_pass(chain, old survey, ignore)
   claim every path: Text {
-    result.left_out.has(path) == is_excused(chain, old folder, path)
+    result.left_out.has(path) == is_excused(chain, old survey, path)
   }
 
   claim every path: Text {
-    result.ignored.has(path) == is_ignored(chain, old folder, ignore, path)
+    result.ignored.has(path) == is_ignored(chain, old survey, ignore, path)
   }
 
   claim every path: Text {
@@ -97,47 +97,47 @@ pub fn decide(chain: Chain, take folder: Surveyed, ignore: [Text]) -> Verdict {
       == if result.left_out.has(path) or result.ignored.has(path) {
         none
       } else {
-        (old folder).entries.get(path)
+        (old survey).entries.get(path)
       }
   }
 
   // Whichever files are documents, and whichever names are ignored, no link or pipe passes, and no
   // required file is lacking or altered.
   claim if result.passes {
-    (every _, found in (old folder).entries { found is :file(_) })
-      and every path, file in chain.latest { (old folder).entries.get(path) == :file(file) }
+    (every _, found in (old survey).entries { found is :file(_) })
+      and every path, file in chain.latest { (old survey).entries.get(path) == :file(file) }
   }
 
   // Nor does anything remain of a file that was withdrawn or moved away, and not put back.
   claim if result.passes {
     every revision in chain.revisions {
-      every path, _ in revision { chain.latest.has(path) or not (old folder).entries.has(path) }
+      every path, _ in revision { chain.latest.has(path) or not (old survey).entries.has(path) }
     }
   }
 
   // Under any other name, a withdrawn file passes only if it's empty, a document or required there.
   claim if result.passes {
-    every path, found in (old folder).entries {
+    every path, found in (old survey).entries {
       if found is :file(file) and is_withdrawn(chain.revisions, file) {
-        file.size == 0 or (old folder).documents.has(path) or chain.latest.get(path) == file
+        file.size == 0 or (old survey).documents.has(path) or chain.latest.get(path) == file
       }
     }
   }
 
-  left_out = excused_paths(chain, folder)
-  ignored = ignored_paths(chain, folder, ignore)
+  left_out = excused_paths(chain, survey)
+  ignored = ignored_paths(chain, survey, ignore)
   set_aside = left_out + ignored
-  var evidence = take folder.entries
+  var evidence = take survey.entries
   for done, path in set_aside {
     invariant every other: Text {
       evidence.get(other)
-        == if set_aside[..done].has(other) { none } else { (old folder).entries.get(other) }
+        == if set_aside[..done].has(other) { none } else { (old survey).entries.get(other) }
     }
 
     _ = evidence.swap_remove(path)
   }
 
-  prove every path: Text { left_out.has(path) == is_excused(chain, old folder, path) }
+  prove every path: Text { left_out.has(path) == is_excused(chain, old survey, path) }
   passes = matching.passes(chain, evidence)
   Verdict { evidence, left_out, ignored, passes }
 }

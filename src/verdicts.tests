@@ -1,4 +1,4 @@
-import ./samples { chain_of, folder_of }
+import ./samples { chain_of, entries_listed }
 
 // Whether a file new/x that's listed as `contents` is ignored, after amendments that are parted by
 // " / ".
@@ -6,8 +6,8 @@ fn ignores(amendments: Str, contents: Str) -> Bool {
   var texts = List<Text>()
   for changes in amendments.split_text(" / ") { texts.push("{texts.size + 1}\n{changes}") }
   chain = chain_of("1 1 a\n2 2 b\n4294967295 0 empty", texts.map(text => text[..]))
-  folder = Surveyed { entries: folder_of("{contents} new/x"), documents: [] }
-  decide(chain, folder, ["x"]).ignored == ["new/x"]
+  survey = Survey { entries: entries_listed("{contents} new/x"), documents: [] }
+  decide(chain, survey, ["x"]).ignored == ["new/x"]
 }
 
 test "withdrawn contents aren't ignored, whatever becomes of them or of their path" {
@@ -30,7 +30,7 @@ test "only a valid amendment's withdraw line counts, and not for an empty file" 
 }
 
 test "a document is left out, even with withdrawn contents" {
-  folder = Surveyed { entries: folder_of("1 1 x"), documents: ["x"] }
-  verdict = decide(chain_of("1 1 a", ["1\nwithdraw a"]), folder, ["x"])
+  survey = Survey { entries: entries_listed("1 1 x"), documents: ["x"] }
+  verdict = decide(chain_of("1 1 a", ["1\nwithdraw a"]), survey, ["x"])
   expect verdict.passes and verdict.left_out == ["x"] and verdict.ignored == []
 }
