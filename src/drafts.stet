@@ -4,10 +4,11 @@ import ./documents { Action, Amendment, Change }
 import ./fingerprints { Fingerprint }
 import ./matching { holds }
 import ./names
+import ./set_aside { SetAside, is_ignored, is_left_out, is_nonempty_copy, is_set_aside }
 import ./steps { Contents, Steps, expected, fills, takes }
 import ./surveys { Entries, Entry, Survey }
 import ./undos
-import ./verdicts { is_excused, is_ignored }
+import ./verdicts
 
 pub type Refusal =
   | output_listed(path: Text)
@@ -19,11 +20,10 @@ spec fn has_only_files(entries: Entries) -> Bool {
   every _, entry in entries { entry is :file(_) }
 }
 
-// Whether `evidence` is all that the folder holds, apart from what a check would leave out or
-// ignore.
+// Whether `evidence` is all that the folder holds, apart from what a check would set aside.
 spec fn is_evidence(evidence: Contents, chain: Chain, survey: Survey, ignore: [Text]) -> Bool {
   every path: Text {
-    if is_excused(chain, survey, path) or is_ignored(chain, survey, ignore, path) {
+    if is_set_aside(chain, survey, ignore, path) {
       not evidence.has(path)
     } else {
       holds(survey.entries, path, evidence.get(path))
@@ -51,8 +51,7 @@ pub fn freeze(survey: Survey, ignore: [Text]) -> Contents fails Refusal {
     }
   }
 
-  ignored = verdicts.files_named(survey.entries, ignore)
-  regular_files(survey.entries, Set.of(survey.documents + ignored))
+  regular_files(survey.entries, set_aside.for_new_manifest(survey, ignore))
 }
 
 // The changes that take the chain's last valid revision to what the folder holds.
@@ -72,8 +71,7 @@ pub fn draft(chain: Chain, survey: Survey, ignore: [Text], may_undo: Bool) -> Li
   claim if succeeds and not may_undo {
     every number in 0..chain.last() {
       result.is_empty() or not every path: Text {
-        is_excused(chain, survey, path)
-          or is_ignored(chain, survey, ignore, path)
+        is_set_aside(chain, survey, ignore, path)
           or holds(survey.entries, path, expected(chain.revisions[..number + 1], path))
       }
     }
@@ -117,9 +115,8 @@ pub fn draft(chain: Chain, survey: Survey, ignore: [Text], may_undo: Bool) -> Li
     fail Refusal.output_listed(listed)
   }
 
-  ignored = verdicts.ignored_paths(chain, survey, ignore)
-  set_aside = verdicts.excused_paths(chain, survey) + ignored
-  evidence = regular_files(survey.entries, Set.of(set_aside))
+  aside = set_aside.for_chain(chain, survey, ignore)
+  evidence = regular_files(survey.entries, aside)
   prove is_evidence(evidence, chain, survey, ignore)
   actions = changes_between(chain.latest, evidence)
   if not may_undo {
@@ -129,7 +126,7 @@ pub fn draft(chain: Chain, survey: Survey, ignore: [Text], may_undo: Bool) -> Li
 
   // A check wouldn't ignore these any longer, so the folder would fail.
   withdrawn = withdrawn_by(actions, chain.latest)
-  exposed = ignored.filter(path => verdicts.is_one_of(survey.entries[path], withdrawn))
+  exposed = aside.ignored.filter(path => is_nonempty_copy(survey.entries[path], withdrawn))
   if not exposed.is_empty() { fail Refusal.withdraws_ignored(exposed.sorted()) }
 
   actions
@@ -188,7 +185,7 @@ pub proof fn folder_passes(
       }
 
       prove every path: Text {
-        if is_excused(chain, survey, path) { is_excused(next, survey, path) }
+        if is_left_out(chain, survey, path) { is_left_out(next, survey, path) }
       }
     }
   }
@@ -225,24 +222,28 @@ proof fn difference_leads_there(
   counts_agree(amendment.changes, latest, evidence, path)
 }
 
-fn regular_files(entries: Entries, left_out: Set<Text>) -> Contents fails Refusal {
+// The files that aren't set aside. Fails if there's a link or the like, even one that's a document.
+fn regular_files(entries: Entries, aside: SetAside) -> Contents fails Refusal {
   claim succeeds == has_only_files(entries)
   claim succeeds or fails :not_files(_)
   claim if succeeds {
     every path: Text {
       result.get(path)
-        == if entries.get(path) is some(:file(file)) and not left_out.has(path) {
-          file
-        } else {
-          none
-        }
+        == if entries.get(path) is some(:file(file))
+            and not aside.left_out.has(path)
+            and not aside.ignored.has(path) {
+              file
+            } else {
+              none
+            }
     }
   }
 
+  aside_paths = Set.of(aside.paths())
   var files = Contents(), others = List<(Text, Entry)>()
   for path, entry in entries {
     match entry {
-      :file(file) => if not left_out.has(path) { files[path] = file }
+      :file(file) => if not aside_paths.has(path) { files[path] = file }
       :link | :special => others.push((path, entry))
     }
   }

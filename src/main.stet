@@ -10,6 +10,7 @@ import ./drafts
 import ./matching
 import ./names
 import ./reports
+import ./set_aside
 import ./surveys
 import ./verdicts
 
@@ -155,7 +156,7 @@ fn check(
     any read_chain(_, _, _) returned chain {
       any surveys.survey(_, _, _) returned survey {
         every path: Text {
-          if verdicts.is_ignored(chain, survey, ignore, path) {
+          if set_aside.is_ignored(chain, survey, ignore, path) {
             text.contains("  {names.spell(path)}\n")
           }
         }

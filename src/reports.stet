@@ -49,7 +49,7 @@ pub fn refusal(reason: Refusal) -> Text {
 
 // The report of a check. Its last line is the verdict.
 pub fn check_report(chain: Chain, verdict: Verdict) -> Text {
-  claim every path in verdict.ignored { result.contains("  {names.spell(path)}\n") }
+  claim every path in verdict.aside.ignored { result.contains("  {names.spell(path)}\n") }
 
   entries = verdict.evidence
   counts = matching.count_differences(chain.revisions, entries)
@@ -68,9 +68,9 @@ pub fn check_report(chain: Chain, verdict: Verdict) -> Text {
     ),
     section(
       "Left out, as documents of this check",
-      verdict.left_out.map(path => names.spell(path)),
+      verdict.aside.left_out.map(path => names.spell(path)),
     ),
-    section("Ignored", verdict.ignored.sorted().map(path => names.spell(path))),
+    section("Ignored", verdict.aside.ignored.sorted().map(path => names.spell(path))),
     "{if verdict.passes { "PASS" } else { "FAIL" }}: {summary(chain, counts)}\n",
   ]
 

@@ -1,4 +1,5 @@
 import ./samples { chain_of, entries_listed }
+import ./verdicts
 
 // Whether a file new/x that's listed as `contents` is ignored, after amendments that are parted by
 // " / ".
@@ -7,7 +8,7 @@ fn ignores(amendments: Str, contents: Str) -> Bool {
   for changes in amendments.split_text(" / ") { texts.push("{texts.size + 1}\n{changes}") }
   chain = chain_of("1 1 a\n2 2 b\n4294967295 0 empty", texts.map(text => text[..]))
   survey = Survey { entries: entries_listed("{contents} new/x"), documents: [] }
-  decide(chain, survey, ["x"]).ignored == ["new/x"]
+  for_chain(chain, survey, ["x"]).ignored == ["new/x"]
 }
 
 test "withdrawn contents aren't ignored, whatever becomes of them or of their path" {
@@ -31,6 +32,6 @@ test "only a valid amendment's withdraw line counts, and not for an empty file" 
 
 test "a document is left out, even with withdrawn contents" {
   survey = Survey { entries: entries_listed("1 1 x"), documents: ["x"] }
-  verdict = decide(chain_of("1 1 a", ["1\nwithdraw a"]), survey, ["x"])
-  expect verdict.passes and verdict.left_out == ["x"] and verdict.ignored == []
+  verdict = verdicts.decide(chain_of("1 1 a", ["1\nwithdraw a"]), survey, ["x"])
+  expect verdict.passes and verdict.aside.left_out == ["x"] and verdict.aside.ignored == []
 }
