@@ -16,8 +16,16 @@ pub type Refusal =
   | undos(List<Action>)
   | withdraws_ignored(paths: List<Text>)
 
+spec fn is_output_listed(chain: Chain, survey: Survey) -> Bool {
+  any path in survey.output { is_ever_listed(chain.revisions, path) }
+}
+
 spec fn has_only_files(entries: Entries) -> Bool {
   every _, entry in entries { entry is :file(_) }
+}
+
+spec fn has_no_undo(actions: [Action], chain: Chain) -> Bool {
+  every action in actions { not undos.is_undo(action, chain.revisions) }
 }
 
 // Whether `evidence` is all that the folder holds, apart from what a check would set aside.
@@ -63,9 +71,7 @@ pub fn draft(chain: Chain, survey: Survey, ignore: [Text], may_undo: Bool) -> Li
     }
   }
 
-  claim if succeeds and not may_undo {
-    every action in result { not undos.is_undo(action, chain.revisions) }
-  }
+  claim if succeeds and not may_undo { has_no_undo(result, chain) }
 
   // A folder that was left at an earlier revision gets no change drafted, unless that's asked for.
   claim if succeeds and not may_undo {
@@ -86,29 +92,29 @@ pub fn draft(chain: Chain, survey: Survey, ignore: [Text], may_undo: Bool) -> Li
     }
   }
 
-  // Each refusal is for its reason, and the first that applies is given.
-  claim if (any path in survey.output { is_ever_listed(chain.revisions, path) }) {
-    fails :output_listed(_)
-  } else if not has_only_files(survey.entries) {
-    fails :not_files(_)
-  } else {
-    succeeds
-      or (not may_undo
-        and fails :undos(lines)
-        and not lines.is_empty()
-        and any changes_between(_, _) returned actions {
-          lines == actions.filter(action => undos.is_undo(action, chain.revisions))
-        })
-      or (fails :withdraws_ignored(paths)
-        and not paths.is_empty()
-        and any changes_between(_, _) returned actions {
-          (may_undo or every action in actions { not undos.is_undo(action, chain.revisions) })
-            and every path: Text {
-              paths.has(path)
-                == (is_ignored(chain, survey, ignore, path)
-                  and withdraws_contents(actions, chain.latest, survey.entries.get(path)))
-            }
-        })
+  // There are four refusals, and the first that applies is given. Output at a listed path is first.
+  claim (fails :output_listed(_)) == is_output_listed(chain, survey)
+
+  // The second is for a link or the like.
+  claim (fails :not_files(_))
+    == (not is_output_listed(chain, survey) and not has_only_files(survey.entries))
+
+  // The third has every undo, and no other line.
+  claim if fails :undos(lines) {
+    not may_undo and not lines.is_empty() and any changes_between(_, _) returned actions {
+      lines == actions.filter(action => undos.is_undo(action, chain.revisions))
+    }
+  }
+
+  // The last has every ignored file whose contents would be withdrawn, and no other.
+  claim if fails :withdraws_ignored(paths) {
+    not paths.is_empty() and any changes_between(_, _) returned actions {
+      (may_undo or has_no_undo(actions, chain)) and every path: Text {
+        paths.has(path)
+          == (is_ignored(chain, survey, ignore, path)
+            and withdraws_contents(actions, chain.latest, survey.entries.get(path)))
+      }
+    }
   }
 
   if survey.output.first_where(path => chain.ever_lists(path)) is some(listed) {
