@@ -1,9 +1,10 @@
-// The command line: reads the documents, runs a command and chooses the exit code.
+// Reads the documents, runs a command and chooses the exit code.
 import cli
 import file_details
 import io
 import system
 import unix { Metadata }
+import ./arguments { Command, DraftOptions, RevisionNumber, texts }
 import ./chains { Chain }
 import ./documents { Amendment }
 import ./drafts
@@ -13,54 +14,6 @@ import ./reports
 import ./set_aside
 import ./surveys
 import ./verdicts
-
-// Checks a folder of test evidence against a manifest and its amendments.
-type Command =
-  // check a folder
-  | check(folder: cli.File, manifest: cli.File, amendments: List<cli.File>, CheckOptions)
-  // print a revision's files
-  | list(manifest: cli.File, amendments: List<cli.File>, ListOptions)
-  // print a folder's manifest
-  | freeze(folder: cli.File, FreezeOptions)
-  // print the amendment that takes the latest revision to what a folder holds
-  | draft(folder: cli.File, manifest: cli.File, amendments: List<cli.File>, DraftOptions)
-
-data CheckOptions {
-  latest: RevisionNumber?,  // the revision that the chain must end at; the manifest is 0
-  ignore: FileNames,        // ignore regular files of this name, unless a revision lists them
-}
-
-data ListOptions {
-  revision: RevisionNumber?,  // which one, if not the latest; the manifest is 0
-}
-
-data FreezeOptions {
-  ignore: FileNames,  // ignore regular files of this name
-}
-
-data DraftOptions {
-  latest: RevisionNumber?,  // the revision that the given chain must end at; the manifest is 0
-  undo: Bool,               // allow lines that reverse earlier amendments
-  ignore: FileNames,        // ignore regular files of this name, unless a revision lists them
-}
-
-type RevisionNumber = Int where it >= 0
-
-// AnyText lets a name begin with a dash.
-type FileNames = List<cli.AnyText>
-  where it.all(name => is_name_to_ignore(name.text())),
-    "takes a file's name, which can't be empty, have a slash or begin with two dashes"
-
-// What begins with two dashes is likely the next option, after a name that was forgotten.
-fn is_name_to_ignore(name: Str) -> Bool {
-  name != "" and not name.has('/') and not name.starts_with("--")
-}
-
-Command is cli.Cli
-CheckOptions is cli.Cli { latest as "--latest N", ignore as "--ignore NAME" }
-ListOptions is cli.Cli { revision as "-r --revision N" }
-FreezeOptions is cli.Cli { ignore as "--ignore NAME" }
-DraftOptions is cli.Cli { latest as "--latest N", ignore as "--ignore NAME" }
 
 const passed: u8 = 0
 const failed: u8 = 1
@@ -246,22 +199,6 @@ fn draft(folder: Path, manifest: cli.File, amendments: [cli.File], options: Draf
   passed
 }
 
-// If --ignore swallowed the next option, the parser may blame that one's value, as an extra
-// operand.
-fn refuse_arguments(error: cli.Error) -> u8 {
-  args = Env.args()
-  for at, arg in args {
-    if arg == "--" { break }
-    if arg == "--ignore" and args.get(at + 1) is some(name) and name.starts_with("--") {
-      return cli.report(
-        cli.invalid("evidence", "--ignore needs a name after it, which can't begin with two dashes")
-      )
-    }
-  }
-
-  cli.report(error)
-}
-
 fn refuse_broken_chain(reason: Str) -> u8 { complain(failed, "the chain is broken: {reason}") }
 
 fn refuse(refusal: drafts.Refusal) -> u8 {
@@ -278,8 +215,6 @@ fn complain(exit_code: u8, message: Str) -> u8 {
   io.report(exit_code, "evidence: {system.unquoted_line(message)}")
 }
 
-fn texts(given: FileNames) -> List<Text> { given.map(name => name.text()) }
-
 fn run(command: Command) -> u8 {
   match command {
     :check(folder, manifest, amendments, options) =>
@@ -295,7 +230,7 @@ fn run(command: Command) -> u8 {
 fn main() -> u8 {
   claim never uses files except [files.read]
 
-  command = cli.read<Command>("evidence") catch e { return refuse_arguments(e) }
+  command = arguments.read_command() catch e { return cli.report(e) }
   run(command) catch failure {
     match failure {
       Trouble(trouble) => complain(no_verdict, trouble.message)
