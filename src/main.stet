@@ -4,7 +4,9 @@ import file_details
 import io
 import system
 import unix { Metadata }
-import ./arguments { Command, DraftOptions, RevisionNumber, texts }
+import ./arguments {
+  CheckOptions, Command, DraftOptions, FreezeOptions, ListOptions, RevisionNumber, texts,
+}
 import ./chains { Chain }
 import ./documents { Amendment }
 import ./drafts
@@ -15,12 +17,15 @@ import ./set_aside
 import ./surveys
 import ./verdicts
 
-const passed: u8 = 0
-const failed: u8 = 1
-const no_verdict: u8 = 2
+const exit_ok: u8 = 0        // The folder passed, or the document was printed.
+const exit_rejected: u8 = 1  // The chain or the folder isn't as it should be.
+const exit_trouble: u8 = 2   // The command couldn't find out.
 
 // Something in the input that leaves the command without an answer.
 data Trouble { message: Text }
+
+// The chain breaks before the revision that the command needs.
+data BrokenChain { reason: Text }
 
 fn read_document(
   file: cli.File,
@@ -74,14 +79,8 @@ fn identify_output() -> Metadata? {
   if output.kind is :file { output } else { none }
 }
 
-fn check(
-  folder: Path,
-  manifest: cli.File,
-  amendments: [cli.File],
-  latest: RevisionNumber?,
-  ignore: [Text],
-) -> u8 {
-  claim if succeeds and result == passed { matching.passes returned true }
+fn check(folder: Path, manifest: cli.File, amendments: [cli.File], options: CheckOptions) -> u8 {
+  claim if succeeds and result == exit_ok { matching.passes returned true }
   claim before reports.check_report(_, verdict) {
     not verdict.passes or matching.passes returned true
   }
@@ -92,15 +91,16 @@ fn check(
       any surveys.survey(top, _, _) returned survey {
         identical(original, manifest)
           and identical(later, amendments)
-          and due == latest
+          and due == options.latest
           and top == folder
-          and result == if verdicts.should_pass(chain, survey, ignore) { 0 } else { 1 }
+          and result
+            == if verdicts.should_pass(chain, survey, texts(options.ignore)) { 0 } else { 1 }
       }
     }
   }
 
   // With --latest, the revision that a folder passes as is that one.
-  claim if succeeds and result == passed and latest is some(due) {
+  claim if succeeds and result == exit_ok and options.latest is some(due) {
     any read_chain(_, _, _) returned chain { chain.broken is none and chain.last() == due }
   }
 
@@ -109,7 +109,7 @@ fn check(
     any read_chain(_, _, _) returned chain {
       any surveys.survey(_, _, _) returned survey {
         every path: Text {
-          if set_aside.is_ignored(chain, survey, ignore, path) {
+          if set_aside.is_ignored(chain, survey, texts(options.ignore), path) {
             text.contains("  {names.spell(path)}\n")
           }
         }
@@ -121,17 +121,19 @@ fn check(
   claim surveys.survey.calls.size <= 1
   claim read_chain.calls.size <= 1
 
-  chain = read_chain(manifest, amendments, latest)
+  chain = read_chain(manifest, amendments, options.latest)
   survey = surveys.survey(folder, identify_documents(manifest, amendments))
-  verdict = verdicts.decide(chain, survey, ignore)
+  verdict = verdicts.decide(chain, survey, texts(options.ignore))
   print(reports.check_report(chain, verdict))
-  if verdict.passes { passed } else { failed }
+  if verdict.passes { exit_ok } else { exit_rejected }
 }
 
-fn list(chain: Chain, revision: RevisionNumber?) -> u8 {
+fn list(manifest: cli.File, amendments: [cli.File], options: ListOptions) -> u8 {
+  chain = read_chain(manifest, amendments, none)
+  revision = options.revision
   is_beyond_last = revision is some(wanted) and wanted > chain.last()
   if (revision is none or is_beyond_last) and chain.describe_break() is some(reason) {
-    return refuse_broken_chain(reason)
+    fail BrokenChain { reason }
   }
 
   if is_beyond_last {
@@ -139,14 +141,14 @@ fn list(chain: Chain, revision: RevisionNumber?) -> u8 {
   }
 
   print(reports.listing(chain.contents_at(revision else chain.last())))
-  passed
+  exit_ok
 }
 
-fn freeze(folder: Path, ignore: [Text]) -> u8 {
+fn freeze(folder: Path, options: FreezeOptions) -> u8 {
   // All that's printed is the manifest of what the survey found, and a refusal prints nothing.
   claim before print(text) {
     any surveys.survey(top, _, _) returned survey {
-      top == folder and text == reports.listing(drafts.freeze(survey, ignore))
+      top == folder and text == reports.listing(drafts.freeze(survey, texts(options.ignore)))
     }
   }
 
@@ -154,9 +156,9 @@ fn freeze(folder: Path, ignore: [Text]) -> u8 {
   claim never uses Stdout except [print]
   claim never uses Console except [print]
 
-  files = drafts.freeze(surveys.survey(folder, output: identify_output()), ignore)
+  files = drafts.freeze(surveys.survey(folder, output: identify_output()), texts(options.ignore))
   print(reports.listing(files))
-  passed
+  exit_ok
 }
 
 fn draft(folder: Path, manifest: cli.File, amendments: [cli.File], options: DraftOptions) -> u8 {
@@ -177,15 +179,13 @@ fn draft(folder: Path, manifest: cli.File, amendments: [cli.File], options: Draf
     }
   }
 
-  claim if succeeds {
-    print.calls.size == if result == 0 { 1 } else { 0 }
-  }
-
+  claim if succeeds { result == 0 and print.calls.size == 1 }
+  claim if fails BrokenChain(_) { print never called }
   claim never uses Stdout except [print]
   claim never uses Console except [print]
 
   chain = read_chain(manifest, amendments, options.latest)
-  if chain.describe_break() is some(reason) { return refuse_broken_chain(reason) }
+  if chain.describe_break() is some(reason) { fail BrokenChain { reason } }
 
   given = identify_documents(manifest, amendments)
   output = identify_output()
@@ -196,46 +196,49 @@ fn draft(folder: Path, manifest: cli.File, amendments: [cli.File], options: Draf
   survey = surveys.survey(folder, given, output)
   actions = drafts.draft(chain, survey, texts(options.ignore), options.undo)
   print(reports.amendment_text(chain.last() + 1, actions))
-  passed
-}
-
-fn refuse_broken_chain(reason: Str) -> u8 { complain(failed, "the chain is broken: {reason}") }
-
-fn refuse(refusal: drafts.Refusal) -> u8 {
-  io.print_error("evidence: {reports.refusal(refusal)}")
-  match refusal {
-    :output_listed(_) => no_verdict
-    :not_files(_) | :undos(_) | :withdraws_ignored(_) => failed
-  }
+  exit_ok
 }
 
 fn print(text: Str) { io.with_stdout(add => add(text)) }
 
-fn complain(exit_code: u8, message: Str) -> u8 {
-  io.report(exit_code, "evidence: {system.unquoted_line(message)}")
-}
-
 fn run(command: Command) -> u8 {
   match command {
     :check(folder, manifest, amendments, options) =>
-      check(folder.path(), manifest, amendments, options.latest, texts(options.ignore))
-    :list(manifest, amendments, options) =>
-      list(read_chain(manifest, amendments, none), options.revision)
-    :freeze(folder, options) => freeze(folder.path(), texts(options.ignore))
+      check(folder.path(), manifest, amendments, options)
+    :list(manifest, amendments, options) => list(manifest, amendments, options)
+    :freeze(folder, options) => freeze(folder.path(), options)
     :draft(folder, manifest, amendments, options) =>
       draft(folder.path(), manifest, amendments, options)
   }
 }
 
+// Any line break in the message is escaped, so that a file's name can't forge a second line.
+fn report_one_line(exit_code: u8, message: Str) -> u8 {
+  io.report(exit_code, "evidence: {system.unquoted_line(message)}")
+}
+
+fn exit_code_of(refusal: drafts.Refusal) -> u8 {
+  match refusal {
+    :output_listed(_) => exit_trouble
+    :not_files(_) | :undos(_) | :withdraws_ignored(_) => exit_rejected
+  }
+}
+
+// The only way to give up is to fail. Each failure gets its message and its exit code here.
 fn main() -> u8 {
   claim never uses files except [files.read]
 
-  command = arguments.read_command() catch e { return cli.report(e) }
-  run(command) catch failure {
+  run(arguments.read_command()) catch failure {
     match failure {
-      Trouble(trouble) => complain(no_verdict, trouble.message)
-      drafts.Refusal(refusal) => refuse(refusal)
-      io.Error(error) => complain(no_verdict, error.unquoted())
+      cli.Error(error) => cli.report(error)
+      io.Error(error) => report_one_line(exit_trouble, error.unquoted())
+      Trouble(trouble) => report_one_line(exit_trouble, trouble.message)
+      BrokenChain(broken) => report_one_line(exit_rejected, "the chain is broken: {broken.reason}")
+      drafts.Refusal(refusal) => {
+        // This may have a line for each path, and those paths are spelled safely already.
+        io.print_error("evidence: {reports.refusal(refusal)}")
+        exit_code_of(refusal)
+      }
     }
   }
 }
