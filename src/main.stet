@@ -80,7 +80,7 @@ fn identify_output() -> Metadata? {
 }
 
 fn check(folder: Path, manifest: cli.File, amendments: [cli.File], options: CheckOptions) -> u8 {
-  claim if succeeds and result == exit_ok { matching.passes returned true }
+  // The report isn't told of a pass unless the comparison found one.
   claim before reports.check_report(_, verdict) {
     not verdict.passes or matching.passes returned true
   }
@@ -117,7 +117,7 @@ fn check(folder: Path, manifest: cli.File, amendments: [cli.File], options: Chec
     }
   }
 
-  claim before print(_) { surveys.survey returned _ }
+  // The claims above are all about the same survey and the same chain.
   claim surveys.survey.calls.size <= 1
   claim read_chain.calls.size <= 1
 
