@@ -41,31 +41,24 @@ spec fn content_at(text: [u8], line: Int) -> [u8] {
   if raw.ends_with("\r") { raw[..raw.size - 1] } else { raw }
 }
 
-// The numbers of the lines, up to `last`, that are neither blank nor well-formed comments.
-spec fn lines_that_count(text: [u8], last: Int) -> [Int] {
-  claim every line in 1..=last {
-    result.has(line) or not is_split_comment(content_at(text, line))
-  } by {
-    prove range_list(1, last + 1)[line - 1] == line
-  }
-
+// The numbers of the lines, up to `last`, that are neither blank nor comments.
+spec fn statements(text: [u8], last: Int) -> [Int] {
   range_list(1, last + 1).filter(line => {
     content = content_at(text, line)
-    if content.first() == '#' { content.has('\r') } else { not content.trim().is_empty() }
+    content.first() != '#' and not content.trim().is_empty()
   })
 }
 
-// An editor may show a carriage return as a line break, so what follows one can't be a comment.
 spec fn is_split_comment(content: [u8]) -> Bool { content.first() == '#' and content.has('\r') }
 
 spec fn comments_hide_nothing(text: [u8]) -> Bool {
   every line in 1..=raw_lines(text).size { not is_split_comment(content_at(text, line)) }
 }
 
-// Each line that counts gives one change, in order. How a line is read is only tested.
+// Each statement gives one change, in order. How a line is read is only tested.
 pub fn parse_manifest(text: [u8]) -> Amendment fails Malformed {
   claim if succeeds {
-    result.changes.map(change => change.line) == lines_that_count(text, raw_lines(text).size)
+    result.changes.map(change => change.line) == statements(text, raw_lines(text).size)
   }
 
   claim if succeeds {
@@ -79,10 +72,10 @@ pub fn parse_manifest(text: [u8]) -> Amendment fails Malformed {
   Amendment { number: 0, changes: parse_changes(proof_only(text), lines_of(text), parse_addition) }
 }
 
-// The first line that counts is the header, and each of the others gives one change, in order.
+// The first statement is the header, and each of the others gives one change, in order.
 pub fn parse_amendment(text: [u8]) -> Amendment fails Malformed {
   claim if succeeds {
-    lines = lines_that_count(text, raw_lines(text).size)
+    lines = statements(text, raw_lines(text).size)
     lines.size > 0
       and result.number == parse_header(content_at(text, lines[0])).number
       and result.changes.map(change => change.line) == lines[1..]
@@ -97,7 +90,7 @@ pub fn parse_amendment(text: [u8]) -> Amendment fails Malformed {
 
   // With a count, it has just that many changes, and a line break follows each of them.
   claim if succeeds {
-    lines = lines_that_count(text, raw_lines(text).size)
+    lines = statements(text, raw_lines(text).size)
     lines.size > 0
       and if parse_header(content_at(text, lines[0])).count is some(count) {
         result.changes.size == count
@@ -113,7 +106,24 @@ pub fn parse_amendment(text: [u8]) -> Amendment fails Malformed {
   Amendment { number: header.number, changes }
 }
 
-data Line { number: Int, content: [u8], has_line_break: Bool }
+// A statement is a header or a change. A split comment is one with a carriage return inside, which
+// is refused, since an editor may show the rest of it as a line of its own.
+type LineKind = statement | split_comment
+
+data Line { number: Int, kind: LineKind, content: [u8], has_line_break: Bool }
+
+// Returns none for a line that's skipped: a blank one, or a comment that isn't split.
+fn kind_of(content: [u8]) -> LineKind? {
+  if content.starts_with("#") {
+    return if content.has('\r') { :split_comment } else { none }
+  }
+
+  if content.trim().is_empty() { none } else { :statement }
+}
+
+spec fn are_statements(lines: [Line]) -> Bool {
+  every line in lines { line.kind is :statement }
+}
 
 fn refuse_incomplete(header: Line, changes: [Line], count: Int) fails Malformed {
   claim succeeds == (changes.size == count and every line in changes { line.has_line_break })
@@ -131,10 +141,13 @@ fn refuse_incomplete(header: Line, changes: [Line], count: Int) fails Malformed 
   }
 }
 
-// The lines that aren't blank or comments. A comment with a carriage return in it is kept, for
-// `parse_line` to refuse in its turn.
+// The lines that have to be parsed or refused, in order, so that the first bad one is blamed.
 fn lines_of(text: [u8]) -> List<Line> {
-  claim result.map(line => line.number) == lines_that_count(text, raw_lines(text).size)
+  claim if are_statements(result) {
+    result.map(line => line.number) == statements(text, raw_lines(text).size)
+      and comments_hide_nothing(text)
+  }
+
   claim every line in result { line.content == content_at(text, line.number) }
   claim every line in result { line.has_line_break == (line.number < raw_lines(text).size) }
 
@@ -143,21 +156,17 @@ fn lines_of(text: [u8]) -> List<Line> {
   var lines = List<Line>(), number = 0
   for raw in body.split('\n') {
     invariant 0 <= number <= raw_lines(text).size and _rest.remaining() == raw_lines(text)[number..]
-    invariant lines.map(line => line.number) == lines_that_count(text, number)
     invariant every line in lines { line.content == content_at(text, line.number) }
+    invariant if are_statements(lines) {
+      lines.map(line => line.number) == statements(text, number)
+        and every line in 1..=number { not is_split_comment(content_at(text, line)) }
+    }
 
     number += 1
     content = raw.strip_suffix("\r") else raw
     prove content == content_at(text, number)
-    counts = if content.starts_with("#") {
-      content.has('\r')
-    } else {
-      not content.trim().is_empty()
-    }
-
-    if counts {
-      lines.push(Line { number, content, has_line_break: number < last })
-    }
+    kind = kind_of(content) else continue
+    lines.push(Line { number, kind, content, has_line_break: number < last })
   }
 
   lines
@@ -180,9 +189,7 @@ fn parse_changes(
     }
   }
 
-  claim if succeeds {
-    every change in result { content_at(text, change.line).first() != '#' }
-  }
+  claim if succeeds { are_statements(lines) }
 
   var changes = List<Change>()
   for done, line in lines {
@@ -194,10 +201,10 @@ fn parse_changes(
   changes
 }
 
-// Adds the line's number to any failure.
+// Parses a statement, or refuses a split comment. Any failure has the line's number.
 fn parse_line<T: Owned>(line: Line, parse: fn([u8]) -> T fails BadLine | names.BadPath) -> T
     fails Malformed {
-  if line.content.starts_with("#") {
+  if line.kind is :split_comment {
     fail Malformed { line: line.number, message: BadLine.split_comment.message }
   }
 
