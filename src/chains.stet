@@ -23,7 +23,8 @@ pub type Chain {
 // Whether each step starts from what the `earlier` revisions leave, and has a file on one side.
 pub spec fn follows(revision: Steps, earlier: [Steps]) -> Bool {
   every path, step in revision {
-    step.before == expected(earlier, path) and (step.before is not none or step.after is not none)
+    step.before() == expected(earlier, path)
+      and (step.before() is not none or step.after is not none)
   }
 }
 
@@ -35,7 +36,7 @@ pub spec fn is_ever_listed(revisions: [Steps], path: Str) -> Bool {
 // Whether any of `revisions` withdrew a file that was listed as `file`.
 pub spec fn is_withdrawn(revisions: [Steps], file: Fingerprint) -> Bool {
   any revision in revisions {
-    any _, step in revision { step.is_withdrawal and step.before == file }
+    any _, step in revision { step.old_file == :withdrawn(file) }
   }
 }
 
@@ -205,7 +206,7 @@ pub fn Chain.withdrawn_files(self) -> Set<Fingerprint> {
   var files = Set<Fingerprint>()
   for revision in @revisions {
     for _, step in revision {
-      if step.is_withdrawal and step.before is some(file) { files.add(file) }
+      if step.old_file is :withdrawn(file) { files.add(file) }
     }
   }
 

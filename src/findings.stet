@@ -22,7 +22,7 @@ spec fn is_gone_since(revisions: [Steps], number: Int, path: Str, moved_to: Text
     and expected(revisions[..number], path) is not none
     and (every later in number..revisions.size { expected(revisions[..later + 1], path) is none })
     and revisions[number].get(path) is some(step)
-    and step.moved_to == moved_to
+    and if step.old_file is :moved(_, to) { moved_to == to } else { moved_to is none }
 }
 
 spec fn is_true(finding: Finding, revisions: [Steps], entries: Entries) -> Bool {
@@ -99,7 +99,7 @@ fn unwanted_entry(chain: Chain, path: Str, changed_in: Int?) -> Problem {
 
   proof stays_after_last_change(chain.revisions, path, changed_in)
   amendment = changed_in else return :unlisted
-  if chain.revisions[amendment][path].moved_to is some(to) {
+  if chain.revisions[amendment][path].old_file is :moved(_, to) {
     :left_behind(amendment, to)
   } else {
     :withdrawn(amendment)

@@ -119,13 +119,13 @@ pub fn judge(revisions: [Steps], entries: Entries, closest: Int) -> List<Progres
         }
 
       found = entries.get(path)
-      if agrees(found, step.before) { seen_before.add(path) }
+      if agrees(found, step.before()) { seen_before.add(path) }
       trail = followed[(number, path)]
       judged.push(Judged {
         path,
         outcome: outcome(
           trail.standing,
-          step.before != step.after,
+          step.before() != step.after,
           seen_before.has(path),
           agrees(found, step.after),
         ),

@@ -141,7 +141,7 @@ fn work_left(revisions: [Steps], number: Size, judged: Judged) -> Text {
 
   step = revisions[number][judged.path]
   if step.after is not none {
-    "{if step.before is none { "add" } else { "replace" }}: {whereabouts(judged)}"
+    "{if step.before() is none { "add" } else { "replace" }}: {whereabouts(judged)}"
   } else if judged.refilled_by is some(amendment) {
     "check: {names.spell(judged.path)}, filled again by amendment {amendment}"
   } else {

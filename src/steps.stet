@@ -6,12 +6,22 @@ import ./fingerprints { Fingerprint }
 // The files of one revision, by path.
 pub type Contents = Map<Text, Fingerprint>
 
-// What a path holds in the previous revision and in the new one. A move takes two steps.
-pub data Step {
-  before: Fingerprint?,
-  after: Fingerprint?,
-  moved_to: Text? = none,
-  is_withdrawal: Bool = false,  // by a withdraw line, even if another line fills the path
+// The file that the previous revision has at a path, and what the amendment does with it. That's
+// the same whether or not another line then fills the path.
+pub type OldFile =
+  | absent
+  | replaced(Fingerprint)
+  | moved(Fingerprint, to: Text)
+  | withdrawn(Fingerprint)
+
+// `after` is what the new revision has at the path. A move takes two steps.
+pub data Step { old_file: OldFile, after: Fingerprint? }
+
+pub fn Step.before(self) -> Fingerprint? {
+  match @old_file {
+    :absent => none
+    :replaced(file) | :moved(file, _) | :withdrawn(file) => file
+  }
 }
 
 pub type Steps = Map<Text, Step>
@@ -89,7 +99,7 @@ pub spec fn takes(action: Action, path: Str) -> Bool {
 
 pub spec fn marks_withdrawals(steps: Steps, changes: [Change]) -> Bool {
   every path: Text {
-    (steps.get(path) is some(step) and step.is_withdrawal)
+    (steps.get(path) is some(step) and step.old_file is :withdrawn(_))
       == any change in changes { change.action is :withdraw(taken) and taken == path }
   }
 }
@@ -131,7 +141,7 @@ pub fn work_out(previous: Contents, changes: [Change]) -> Steps fails Invalid {
   // Each step starts from what the previous revision has, and is about a real file.
   claim if succeeds {
     every path, step in result {
-      step.before == previous.get(path) and (step.before is not none or step.after is not none)
+      step.before() == previous.get(path) and (step.before() is not none or step.after is not none)
     }
   }
 
@@ -164,7 +174,7 @@ pub fn work_out(previous: Contents, changes: [Change]) -> Steps fails Invalid {
       fail Invalid { line: change.line, path, fault: :occupied }
     }
 
-    edit step = steps.get_or_insert(path, Step { before: none, after: none })
+    edit step = steps.get_or_insert(path, Step { old_file: :absent, after: none })
     step.after = new_file(previous, change.action)
   }
 
@@ -186,7 +196,7 @@ fn take_sources(previous: Contents, changes: [Change]) -> Steps fails Invalid {
   }
 
   claim if succeeds {
-    every path, step in result { previous.has(path) and step.before == previous.get(path) }
+    every path, step in result { previous.has(path) and step.before() == previous.get(path) }
   }
 
   claim succeeds == every path: Text { times_taken(changes, path) <= files_at(previous, path) }
@@ -210,12 +220,19 @@ fn take_sources(previous: Contents, changes: [Change]) -> Steps fails Invalid {
       fail Invalid { line: change.line, path, fault: :taken_twice }
     }
 
-    moved_to: Text? = if change.action is :move(_, to) { to } else { none }
-    is_withdrawal = change.action is :withdraw(_)
-    steps[path] = Step { before: file, after: none, moved_to, is_withdrawal }
+    steps[path] = Step { old_file: taken_by(change.action, file), after: none }
   }
 
   steps
+}
+
+fn taken_by(action: Action, file: Fingerprint) -> OldFile {
+  match action {
+    :add(_, _) => :absent
+    :replace(_, _) => :replaced(file)
+    :move(_, to) => :moved(file, to)
+    :withdraw(_) => :withdrawn(file)
+  }
 }
 
 fn new_file(previous: Contents, action: Action) -> Fingerprint? {

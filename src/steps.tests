@@ -9,13 +9,14 @@ fn steps_of(lines: Str) -> Steps {
 }
 
 test "each kind of change" {
-  expect steps_of("add 3 3 c") == Map.of_pairs([("c", Step { before: none, after: three })])
-  expect steps_of("replace 3 3 a") == Map.of_pairs([("a", Step { before: one, after: three })])
+  expect steps_of("add 3 3 c") == Map.of_pairs([("c", Step { old_file: :absent, after: three })])
+  expect steps_of("replace 3 3 a")
+    == Map.of_pairs([("a", Step { old_file: :replaced(one), after: three })])
   expect steps_of("withdraw a")
-    == Map.of_pairs([("a", Step { before: one, after: none, is_withdrawal: true })])
+    == Map.of_pairs([("a", Step { old_file: :withdrawn(one), after: none })])
   expect steps_of("move a -> c") == Map.of_pairs([
-    ("a", Step { before: one, after: none, moved_to: "c" }),
-    ("c", Step { before: none, after: one }),
+    ("a", Step { old_file: :moved(one, "c"), after: none }),
+    ("c", Step { old_file: :absent, after: one }),
   ])
 }
 

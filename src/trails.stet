@@ -18,7 +18,7 @@ spec fn next_move(revisions: [Steps], number: Int, path: Str) -> (Int, Text)? {
 
   next = revisions.get(number + 1) else return none
   step = next.get(path) else return next_move(revisions, number + 1, path)
-  (number + 1, try step.moved_to)
+  if step.old_file is :moved(_, to) { (number + 1, to) } else { none }
 }
 
 // Where later moves leave that file, until it's replaced or withdrawn. It's none if nothing moves
@@ -140,7 +140,7 @@ pub fn follow(revisions: [Steps], entries: Entries) -> Map<(Int, Text), Trail> {
       trail = Trail { standing, destination, refilled_by: next_fills.get(path) }
       prove is_true(trail, revisions, entries, number, path)
       trails[(number, path)] = trail
-      if step.moved_to is some(to) { next_moves[path] = (number, to) }
+      if step.old_file is :moved(_, to) { next_moves[path] = (number, to) }
       if step.after is not none { next_fills[path] = number }
     }
   }
