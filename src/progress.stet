@@ -2,7 +2,7 @@
 import ./matching { agrees }
 import ./steps { Steps }
 import ./surveys { Entries }
-import ./trails { Standing, is_settled, last_move, next_fill }
+import ./trails { Standing, Trail, is_settled, last_move }
 
 // What the folder shows of one step. It's superseded if the path has moved on to what a later
 // amendment asks for, and unclear if the path would look the same had the step never been taken.
@@ -10,9 +10,8 @@ pub type Outcome = done | outstanding | superseded | unclear
 
 pub type Status = fully | partly | not_at_all
 
-// `destination` is where later amendments move the step's file, if they do. `refilled_by` is the
-// next amendment that puts a file at `path`.
-pub data Judged { path: Text, outcome: Outcome, destination: Text?, refilled_by: Int? }
+// One step, as it was judged.
+pub data Judged { path: Text, outcome: Outcome, trail: Trail }
 
 pub data Progress { status: Status, steps: List<Judged> }
 
@@ -89,8 +88,7 @@ pub fn judge(revisions: [Steps], entries: Entries, closest: Int) -> List<Progres
 
   claim every index, amendment in result {
     every step in amendment.steps {
-      step.destination == last_move(revisions, index + 1, step.path)
-        and step.refilled_by == next_fill(revisions, index + 1, step.path)
+      step.trail.destination == last_move(revisions, index + 1, step.path)
     }
   }
 
@@ -129,8 +127,7 @@ pub fn judge(revisions: [Steps], entries: Entries, closest: Int) -> List<Progres
           seen_before.has(path),
           agrees(found, step.after),
         ),
-        destination: trail.destination,
-        refilled_by: trail.refilled_by,
+        trail,
       })
     }
 

@@ -6,9 +6,9 @@ import ./findings { Finding }
 import ./matching
 import ./names
 import ./progress { Judged, Outcome, Progress }
+import ./refills { Refills }
 import ./steps { Contents, Steps }
 import ./surveys { Entries, Entry }
-import ./trails
 import ./verdicts { Verdict }
 
 // A revision's files, as a manifest.
@@ -95,6 +95,7 @@ fn revision_lines(counts: [Size]) -> List<Text> {
 fn differences(count: Size) -> Text { count.with_noun("difference", "differences") }
 
 fn amendment_lines(chain: Chain, entries: Entries, closest: Int) -> List<Text> {
+  refilled = refills.find(chain.revisions)
   var lines = List<Text>()
   for index, amendment in progress.judge(chain.revisions, entries, closest) {
     number = index + 1
@@ -102,7 +103,7 @@ fn amendment_lines(chain: Chain, entries: Entries, closest: Int) -> List<Text> {
     if amendment.is_flatly_never() { continue }  // That says that every step is outstanding.
     outstanding = amendment.steps.filter(step => step.outcome is :outstanding)
     for step in outstanding.sorted_by(step => step.path[..]) {
-      lines.push("  still to {work_left(chain.revisions, number, step)}")
+      lines.push("  still to {work_left(chain.revisions, refilled, number, step)}")
     }
   }
 
@@ -131,8 +132,10 @@ fn describe_progress(amendment: Progress) -> Text {
 }
 
 // What's still to do for an outstanding step of amendment `number`.
-fn work_left(revisions: [Steps], number: Size, judged: Judged) -> Text {
-  proved require judged.refilled_by == trails.next_fill(revisions, number, judged.path)
+fn work_left(revisions: [Steps], refilled: Refills, number: Size, judged: Judged) -> Text {
+  proved require if refills.empties(revisions, number, judged.path) {
+    refilled.get((number, judged.path)) == refills.next_fill(revisions, number, judged.path)
+  }
 
   // Nobody is told to remove what may be a later amendment's file.
   claim if result.starts_with("remove") {
@@ -142,7 +145,7 @@ fn work_left(revisions: [Steps], number: Size, judged: Judged) -> Text {
   step = revisions[number][judged.path]
   if step.after is not none {
     "{if step.before() is none { "add" } else { "replace" }}: {whereabouts(judged)}"
-  } else if judged.refilled_by is some(amendment) {
+  } else if refilled.get((number, judged.path)) is some(amendment) {
     "check: {names.spell(judged.path)}, filled again by amendment {amendment}"
   } else {
     "remove: {names.spell(judged.path)}"
@@ -151,7 +154,7 @@ fn work_left(revisions: [Steps], number: Size, judged: Judged) -> Text {
 
 // A step's own path may have to stay empty, if a later amendment moves its file.
 fn whereabouts(step: Judged) -> Text {
-  if step.destination is some(to) and to != step.path {
+  if step.trail.destination is some(to) and to != step.path {
     return "{names.spell(step.path)}, later moved to {names.spell(to)}"
   }
 

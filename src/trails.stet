@@ -1,4 +1,4 @@
-// Follows each step through the later amendments that move its file, or fill its path again.
+// Follows each step through the later amendments that move its file.
 import ./matching { agrees, holds, is_first_arrival }
 import ./steps { Steps, expected }
 import ./surveys { Entries }
@@ -7,8 +7,8 @@ import ./surveys { Entries }
 pub type Standing = moved_on | settled | unsettled
 
 // What became of a step's file. `destination` is where the last of the later moves put it, if any
-// did. `refilled_by` is the next amendment that puts a file at the step's own path.
-pub data Trail { standing: Standing, destination: Text?, refilled_by: Int? }
+// did.
+pub data Trail { standing: Standing, destination: Text? }
 
 // The revision that next moves the file that revision `number` has at `path`, and where to. It's
 // none if the file stays, or is replaced or withdrawn first.
@@ -28,18 +28,6 @@ pub spec fn last_move(revisions: [Steps], number: Int, path: Str) -> Text? {
 
   (later, to) = try next_move(revisions, number, path)
   last_move(revisions, later, to) else to
-}
-
-// The first revision after `number` that puts a file at `path`.
-pub spec fn next_fill(revisions: [Steps], number: Int, path: Str) -> Int? {
-  claim (result is none) == every later, revision in revisions {
-    number < -1 or later <= number or revision.get(path)?.after is none
-  }
-
-  decreases max(revisions.size - number, 0)
-
-  next = revisions.get(number + 1) else return none
-  if next.get(path)?.after is none { next_fill(revisions, number + 1, path) } else { number + 1 }
 }
 
 // Whether the folder has the file where later moves take it, and no earlier revision had it there.
@@ -81,7 +69,6 @@ spec fn is_true(
   (trail.standing is :moved_on) == has_moved_on(revisions, entries, number, path)
     and (trail.standing is not :unsettled) == is_settled(revisions, entries, number, path)
     and trail.destination == last_move(revisions, number, path)
-    and trail.refilled_by == next_fill(revisions, number, path)
 }
 
 // A path that's as revision `number` or a later one has it got that way by one of their steps.
@@ -103,14 +90,12 @@ pub fn follow(revisions: [Steps], entries: Entries) -> Map<(Int, Text), Trail> {
   first_arrivals = matching.first_arrivals(revisions, entries)
   last_arrivals = matching.last_arrivals(revisions, entries)
   var trails = Map<(Int, Text), Trail>(), next_moves = Map<Text, (Int, Text)>()
-  var next_fills = Map<Text, Int>()
 
   // A step's trail depends on that of the move which takes its file, so later ones come first.
   for number in reverse 1..revisions.size {
     invariant every key, trail in trails { is_true(trail, revisions, entries, key.0, key.1) }
     invariant every path: Text {
       next_moves.get(path) == next_move(revisions, number - 1, path)
-        and next_fills.get(path) == next_fill(revisions, number - 1, path)
     }
 
     revision = revisions[number]
@@ -119,7 +104,6 @@ pub fn follow(revisions: [Steps], entries: Entries) -> Map<(Int, Text), Trail> {
       invariant every other: Text {
         since = if _rest.has(other) { number } else { number - 1 }
         next_moves.get(other) == next_move(revisions, since, other)
-          and next_fills.get(other) == next_fill(revisions, since, other)
       }
 
       var onward: Standing? = none, destination: Text? = none
@@ -137,11 +121,10 @@ pub fn follow(revisions: [Steps], entries: Entries) -> Map<(Int, Text), Trail> {
       }
 
       standing = standing_of(agrees(entries.get(path), step.after), as_later, onward)
-      trail = Trail { standing, destination, refilled_by: next_fills.get(path) }
+      trail = Trail { standing, destination }
       prove is_true(trail, revisions, entries, number, path)
       trails[(number, path)] = trail
       if step.old_file is :moved(_, to) { next_moves[path] = (number, to) }
-      if step.after is not none { next_fills[path] = number }
     }
   }
 
