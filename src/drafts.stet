@@ -199,7 +199,7 @@ pub proof fn folder_passes(
 
 // A true line takes a path that it names if a file was there, and fills it if one is there now.
 proof fn counts_agree(changes: [Change], latest: Contents, evidence: Contents, path: Str) {
-  require every change in changes { is_true(change.action, latest, evidence) }
+  require every change in changes { really_happened(change.action, latest, evidence) }
   claim changes.count(change => takes(change.action, path))
     == if latest.has(path) { times_named(changes.map(change => change.action), path) } else { 0 }
   claim changes.count(change => fills(change.action, path))
@@ -262,7 +262,7 @@ fn regular_files(entries: Entries, aside: SetAside) -> Contents fails Refusal {
 }
 
 // Whether the line says what really became of its paths.
-spec fn is_true(action: Action, latest: Contents, evidence: Contents) -> Bool {
+spec fn really_happened(action: Action, latest: Contents, evidence: Contents) -> Bool {
   match action {
     :add(path, file) => not latest.has(path) and evidence.get(path) == file
     :replace(path, file) => latest.has(path) and evidence.get(path) == file
@@ -280,7 +280,7 @@ spec fn times_named(actions: [Action], path: Str) -> Int {
 
 // Whether each path that differs is in just one line, no other is in any, and each line is true.
 spec fn is_difference(actions: [Action], latest: Contents, evidence: Contents) -> Bool {
-  (every action in actions { is_true(action, latest, evidence) }) and every path: Text {
+  (every action in actions { really_happened(action, latest, evidence) }) and every path: Text {
     times_named(actions, path) == if latest.get(path) == evidence.get(path) { 0 } else { 1 }
   }
 }
@@ -293,7 +293,7 @@ fn changes_between(latest: Contents, evidence: Contents) -> List<Action> {
   arrived = only_in(evidence, latest)
   var actions = List<Action>()
   for rank, from in gone {
-    invariant every action in actions { is_true(action, latest, evidence) }
+    invariant every action in actions { really_happened(action, latest, evidence) }
     invariant every at, path in gone {
       times_named(actions, path) == if _rest.has(at) { 0 } else { 1 }
     }
@@ -310,7 +310,7 @@ fn changes_between(latest: Contents, evidence: Contents) -> List<Action> {
   }
 
   for rank, path in arrived {
-    invariant every action in actions { is_true(action, latest, evidence) }
+    invariant every action in actions { really_happened(action, latest, evidence) }
     invariant every at, other in arrived {
       times_named(actions, other) == if gone.has(at) or not _rest.has(at) { 1 } else { 0 }
     }
@@ -325,7 +325,7 @@ fn changes_between(latest: Contents, evidence: Contents) -> List<Action> {
   }
 
   for path, file in evidence {
-    invariant every action in actions { is_true(action, latest, evidence) }
+    invariant every action in actions { really_happened(action, latest, evidence) }
     invariant every other: Text {
       times_named(actions, other)
         == if latest.get(other) == evidence.get(other) or (latest.has(other) and _rest.has(other)) {

@@ -25,7 +25,7 @@ spec fn is_gone_since(revisions: [Steps], number: Int, path: Str, moved_to: Text
     and if step.old_file is :moved(_, to) { moved_to == to } else { moved_to is none }
 }
 
-spec fn is_true(finding: Finding, revisions: [Steps], entries: Entries) -> Bool {
+spec fn explains_difference(finding: Finding, revisions: [Steps], entries: Entries) -> Bool {
   path = finding.path
   required = expected(revisions, path)
   not holds(entries, path, required) and match finding.problem {
@@ -47,7 +47,7 @@ spec fn is_true(finding: Finding, revisions: [Steps], entries: Entries) -> Bool 
 
 // Sorted by path.
 pub fn differences(chain: Chain, entries: Entries) -> List<Finding> {
-  claim every finding in result { is_true(finding, chain.revisions, entries) }
+  claim every finding in result { explains_difference(finding, chain.revisions, entries) }
   claim every path: Text {
     holds(entries, path, expected(chain.revisions, path))
       or any finding in result { finding.path == path }
@@ -57,7 +57,7 @@ pub fn differences(chain: Chain, entries: Entries) -> List<Finding> {
   listed_in = matching.last_arrivals(chain.revisions, entries)
   var findings = List<Finding>()
   for path, _ in chain.latest {
-    invariant every finding in findings { is_true(finding, chain.revisions, entries) }
+    invariant every finding in findings { explains_difference(finding, chain.revisions, entries) }
     invariant every other, _ in chain.latest {
       _rest.has(other) or entries.has(other) or any finding in findings { finding.path == other }
     }
@@ -66,7 +66,7 @@ pub fn differences(chain: Chain, entries: Entries) -> List<Finding> {
   }
 
   for path, found in entries {
-    invariant every finding in findings { is_true(finding, chain.revisions, entries) }
+    invariant every finding in findings { explains_difference(finding, chain.revisions, entries) }
     invariant every other: Text {
       _rest.has(other)
         or holds(entries, other, expected(chain.revisions, other))
@@ -80,7 +80,7 @@ pub fn differences(chain: Chain, entries: Entries) -> List<Finding> {
       unwanted_entry(chain, path, changed_in.get(path))
     }
 
-    prove is_true(Finding { path, problem }, chain.revisions, entries)
+    prove explains_difference(Finding { path, problem }, chain.revisions, entries)
     findings.push(Finding { path, problem })
   }
 

@@ -59,7 +59,7 @@ pub spec fn is_settled(revisions: [Steps], entries: Entries, number: Int, path: 
       or is_settled(revisions, entries, later, to))
 }
 
-spec fn is_true(
+spec fn is_trail_of(
   trail: Trail,
   revisions: [Steps],
   entries: Entries,
@@ -85,7 +85,7 @@ proof fn reached_by_a_step(revisions: [Steps], entries: Entries, number: Int, pa
 
 // The trail of each amendment's steps, by its number and their paths.
 pub fn follow(revisions: [Steps], entries: Entries) -> Map<(Int, Text), Trail> {
-  claim every key, trail in result { is_true(trail, revisions, entries, key.0, key.1) }
+  claim every key, trail in result { is_trail_of(trail, revisions, entries, key.0, key.1) }
 
   first_arrivals = matching.first_arrivals(revisions, entries)
   last_arrivals = matching.last_arrivals(revisions, entries)
@@ -93,14 +93,14 @@ pub fn follow(revisions: [Steps], entries: Entries) -> Map<(Int, Text), Trail> {
 
   // A step's trail depends on that of the move which takes its file, so later ones come first.
   for number in reverse 1..revisions.size {
-    invariant every key, trail in trails { is_true(trail, revisions, entries, key.0, key.1) }
+    invariant every key, trail in trails { is_trail_of(trail, revisions, entries, key.0, key.1) }
     invariant every path: Text {
       next_moves.get(path) == next_move(revisions, number - 1, path)
     }
 
     revision = revisions[number]
     for path, step in revision {
-      invariant every key, trail in trails { is_true(trail, revisions, entries, key.0, key.1) }
+      invariant every key, trail in trails { is_trail_of(trail, revisions, entries, key.0, key.1) }
       invariant every other: Text {
         since = if _rest.has(other) { number } else { number - 1 }
         next_moves.get(other) == next_move(revisions, since, other)
@@ -122,7 +122,7 @@ pub fn follow(revisions: [Steps], entries: Entries) -> Map<(Int, Text), Trail> {
 
       standing = standing_of(agrees(entries.get(path), step.after), as_later, onward)
       trail = Trail { standing, destination }
-      prove is_true(trail, revisions, entries, number, path)
+      prove is_trail_of(trail, revisions, entries, number, path)
       trails[(number, path)] = trail
       if step.old_file is :moved(_, to) { next_moves[path] = (number, to) }
     }
