@@ -1,5 +1,5 @@
 // Works out the documents that `freeze` and `draft` print, or why they can't.
-import ./chains { Chain, is_ever_listed }
+import ./chains { Chain, is_ever_listed, is_withdrawn }
 import ./documents { Action, Amendment, Change }
 import ./fingerprints { Fingerprint }
 import ./matching { holds }
@@ -192,6 +192,18 @@ pub proof fn folder_passes(
 
       prove every path: Text {
         if is_left_out(chain, survey, path) { is_left_out(next, survey, path) }
+      }
+
+      prove every file: Fingerprint {
+        if is_withdrawn(next.revisions, file) {
+          is_withdrawn(chain.revisions, file) or any action in actions {
+            action is :withdraw(path) and chain.latest.get(path) == file
+          }
+        }
+      }
+
+      prove every path: Text {
+        if is_ignored(chain, survey, ignore, path) { is_ignored(next, survey, ignore, path) }
       }
     }
   }

@@ -5,7 +5,7 @@ import ./steps { Steps }
 pub type Refills = Map<(Int, Text), Int>
 
 // The first revision after `number` that puts a file at `path`.
-pub spec fn next_fill(revisions: [Steps], number: Int, path: Str) -> Int? {
+spec fn next_fill(revisions: [Steps], number: Int, path: Str) -> Int? {
   claim (result is none) == every later, revision in revisions {
     number < -1 or later <= number or revision.get(path)?.after is none
   }
@@ -16,15 +16,15 @@ pub spec fn next_fill(revisions: [Steps], number: Int, path: Str) -> Int? {
   if next.get(path)?.after is none { next_fill(revisions, number + 1, path) } else { number + 1 }
 }
 
-pub spec fn empties(revisions: [Steps], number: Int, path: Str) -> Bool {
-  number > 0 and revisions.get(number)?.get(path) is some(step) and step.after is none
+// The same if amendment `number` empties `path`, and otherwise none.
+pub spec fn refill(revisions: [Steps], number: Int, path: Str) -> Int? {
+  step = try revisions.get(number)?.get(path)
+  if number > 0 and step.after is none { next_fill(revisions, number, path) } else { none }
 }
 
 pub fn find(revisions: [Steps]) -> Refills {
   claim every number: Int, path: Text {
-    if empties(revisions, number, path) {
-      result.get((number, path)) == next_fill(revisions, number, path)
-    }
+    result.get((number, path)) == refill(revisions, number, path)
   }
 
   var refills = Refills(), next_fills = Map<Text, Int>()
@@ -33,7 +33,10 @@ pub fn find(revisions: [Steps]) -> Refills {
       next_fills.get(path) == next_fill(revisions, number - 1, path)
     }
 
-    invariant every key, filler in refills { next_fill(revisions, key.0, key.1) == filler }
+    invariant every later: Int, path: Text {
+      refills.get((later, path))
+        == if later >= number { refill(revisions, later, path) } else { none }
+    }
 
     revision = revisions[number]
     for path, step in revision {
@@ -42,7 +45,10 @@ pub fn find(revisions: [Steps]) -> Refills {
         next_fills.get(other) == next_fill(revisions, since, other)
       }
 
-      invariant every key, filler in refills { next_fill(revisions, key.0, key.1) == filler }
+      invariant every later: Int, other: Text {
+        is_done = later > number or (later == number and not _rest.has(other))
+        refills.get((later, other)) == if is_done { refill(revisions, later, other) } else { none }
+      }
 
       if step.after is not none {
         next_fills[path] = number

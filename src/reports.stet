@@ -133,9 +133,9 @@ fn describe_progress(amendment: Progress) -> Text {
 
 // What's still to do for an outstanding step of amendment `number`.
 fn work_left(revisions: [Steps], refilled: Refills, number: Size, judged: Judged) -> Text {
-  proved require if refills.empties(revisions, number, judged.path) {
-    refilled.get((number, judged.path)) == refills.next_fill(revisions, number, judged.path)
-  }
+  proved require number > 0
+  proved require refilled.get((number, judged.path))
+    == refills.refill(revisions, number, judged.path)
 
   // Nobody is told to remove what may be a later amendment's file.
   claim if result.starts_with("remove") {
