@@ -60,7 +60,7 @@ type SmallNumber = Int where 1 <= it <= 4
 test "the chain ends before the first number that isn't given just once" (
   numbers: List<SmallNumber>,
 ) {
-  chain = chain_of("", numbers.map(number => "{number}\nadd 1 1 {number}").map(text => text[..]))
+  chain = chain_of("", numbers.map(number => "{number}\nadd 1 1 {number}"))
   var last = 0
   while numbers.count(number => number == last + 1) == 1 { last += 1 }
   expect chain.last() == last and chain.latest.size == last

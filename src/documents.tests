@@ -1,5 +1,5 @@
 import system
-import ./samples { Piece, bytes_of, path_of }
+import ./samples { Few, Piece, bytes_of, path_of }
 
 const small = Fingerprint { checksum: 7, size: 3 }
 const largest = Fingerprint { checksum: 4_294_967_295, size: Int.max_value() }
@@ -230,12 +230,10 @@ test "each line of a drawn amendment is read as it was meant" (
   expect parse_amendment(page.text(ends)) == Amendment { number, changes }
 }
 
-type Few<T> = List<T> where 1 <= it.size <= 3
-
 test "a drawn amendment with a count is read whole, and refused wherever it's cut short" (
   number: Number,
   top: Framing,
-  drawn: Few<(Drawn, Framing)>,
+  drawn: Few<(Drawn, Framing), 1, 3>,
   has_byte_order_mark: Bool,
 ) {
   var page = Page {}, changes = List<Change>()

@@ -1,6 +1,6 @@
 // Compares drafts with a slow model, which keeps a full copy of every revision.
 import ./reports
-import ./samples { chain_of }
+import ./samples { Few, chain_of }
 
 // In list's order. With so few names and contents, files often move, tie or come back.
 table Name | path: Str {
@@ -14,7 +14,6 @@ table Name | path: Str {
 
 type Content = u32 where it <= 3  // It's the size too, so 0 is an empty file.
 type Files = Map<Name, Content>
-type Few<T> = List<T> where it.size <= 4
 
 // Each edit sets or removes one file. No folder could hold both a and a/x.
 fn edited(files: Files, edits: [(Name, Content?)]) -> Files {
@@ -87,7 +86,7 @@ fn expect_agreement(first: [(Name, Content?)], later: [List<(Name, Content?)>], 
   var copies: List<Files> = [edited(Files(), first)], amendments = List<Text>()
   var withdrawn = List<Content>()
   for edits in later {
-    chain = chain_of(manifest_of(copies[0]), amendments.map(text => text[..]))
+    chain = chain_of(manifest_of(copies[0]), amendments)
     whole = edited(copies[copies.size - 1], edits)
     var folder = copy whole
     folder.retain((name, n) => {
@@ -126,8 +125,8 @@ fn expect_agreement(first: [(Name, Content?)], later: [List<(Name, Content?)>], 
 
 test "each draft of a drawn history is as the model has it, and so are its undos" (
   first: List<(Name, Content?)>,
-  later: Few<List<(Name, Content?)>>,
-  ignored: Few<Name>,
+  later: Few<List<(Name, Content?)>, 0, 4>,
+  ignored: Few<Name, 0, 4>,
 ) {
   expect_agreement(first, later, [])
   expect_agreement(first, later, ignored)

@@ -5,7 +5,7 @@ import ./surveys { Survey }
 import ./verdicts
 
 // The manifest lists "1 1 a" and "2 2 b". A presumed status ends with a question mark.
-fn statuses(amendments: [Str], listing: Str) -> Text {
+fn statuses(amendments: [Text], listing: Str) -> Text {
   chain = chain_of("1 1 a\n2 2 b", amendments)
   entries = entries_listed(listing)
   closest = matching.closest(matching.count_differences(chain.revisions, entries))
@@ -15,7 +15,7 @@ fn statuses(amendments: [Str], listing: Str) -> Text {
 }
 
 test "an amendment is carried out fully, partly or never" {
-  amendments = ["1\nreplace 3 3 a\nwithdraw b"]
+  amendments: List<Text> = ["1\nreplace 3 3 a\nwithdraw b"]
   expect statuses(amendments, "3 3 a") == "fully"
   expect statuses(amendments, "3 3 a\n2 2 b") == "partly"
   expect statuses(amendments, "9 9 a") == "partly"
@@ -32,7 +32,7 @@ test "an amendment can be skipped while a later one is carried out" {
 }
 
 test "a superseded step counts neither for nor against an amendment" {
-  amendments = ["1\nreplace 3 3 a\nadd 5 5 c", "2\nreplace 4 4 a"]
+  amendments: List<Text> = ["1\nreplace 3 3 a\nadd 5 5 c", "2\nreplace 4 4 a"]
   expect statuses(amendments, "4 4 a\n2 2 b\n5 5 c") == "fully fully"
   expect statuses(amendments, "4 4 a\n2 2 b") == "not_at_all? fully"
   expect statuses(["1\nreplace 3 3 a", "2\nreplace 4 4 a"], "4 4 a\n2 2 b") == "fully? fully"
@@ -44,13 +44,13 @@ test "a file that was never added doesn't count as withdrawn" {
 }
 
 test "an amendment gets the credit for undoing one that was carried out fully" {
-  amendments = ["1\nadd 3 3 c\nadd 4 4 d", "2\nwithdraw c\nadd 5 5 e"]
+  amendments: List<Text> = ["1\nadd 3 3 c\nadd 4 4 d", "2\nwithdraw c\nadd 5 5 e"]
   expect statuses(amendments, "1 1 a\n2 2 b\n4 4 d") == "fully partly"
   expect statuses(amendments, "1 1 a\n2 2 b") == "not_at_all? not_at_all?"
 }
 
 test "where the folder would look the same either way, the closest revision decides" {
-  amendments = ["1\nadd 3 3 c\nadd 4 4 d", "2\nwithdraw c"]
+  amendments: List<Text> = ["1\nadd 3 3 c\nadd 4 4 d", "2\nwithdraw c"]
   expect statuses(amendments, "1 1 a\n2 2 b") == "not_at_all? not_at_all?"
   expect statuses(amendments, "1 1 a\n2 2 b\n4 4 d") == "fully fully"
   expect statuses(["1\nadd 3 3 c", "2\nwithdraw c"], "1 1 a\n2 2 b") == "fully? fully"
@@ -145,9 +145,7 @@ fn listing_of(files: Files) -> Text {
   files.map((place, contents) => "{contents} 1 {place.name}").join("\n")
 }
 
-fn History.chain(self) -> Chain {
-  chain_of(listing_of(@copies[0]), @texts.map(text => text[..]))
-}
+fn History.chain(self) -> Chain { chain_of(listing_of(@copies[0]), @texts) }
 
 fn History.entries(self) -> Entries { entries_listed(listing_of(@folder)) }
 

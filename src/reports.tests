@@ -64,11 +64,11 @@ fn line_of(change: Edit) -> Text {
 }
 
 // Most random edits are invalid, so those are dropped unless `is_careless` is true.
-data Draft { edits: List<Edit>, is_careless: Bool }
+data DrawnAmendment { edits: List<Edit>, is_careless: Bool }
 
 data Model { copies: List<Files>, edits: List<List<Edit>>, texts: List<Text>, is_broken: Bool }
 
-fn model_of(drafts: [Draft]) -> Model {
+fn model_of(drawn: [DrawnAmendment]) -> Model {
   original: Files = Map.of_pairs([(Name.a, Item.file(1)), (Name.b, Item.file(2))])
   var model = Model {
     copies: [original],
@@ -77,11 +77,13 @@ fn model_of(drafts: [Draft]) -> Model {
     is_broken: false,
   }
 
-  for index, draft in drafts {
+  for index, amendment in drawn {
     previous = copy model.copies[model.copies.size - 1]
     var edits = List<Edit>()
-    for change in draft.edits {
-      if draft.is_careless or amended(previous, edits + [change]) is not none { edits.push(change) }
+    for change in amendment.edits {
+      if amendment.is_careless or amended(previous, edits + [change]) is not none {
+        edits.push(change)
+      }
     }
 
     model.texts.push("{index + 1}\n{edits.map(line_of).join("\n")}")
@@ -184,13 +186,13 @@ fn paths_where(test_name: fn(Name) -> Bool) -> List<Text> {
 }
 
 test "the check agrees with a slow model" (
-  drafts: List<Draft>,
+  drawn: List<DrawnAmendment>,
   start: u8,
   slips: List<(Name, Item)>,
   ignore: List<Name>,
 ) {
-  model = model_of(drafts)
-  chain = chain_of("1 1 a\n2 2 b", model.texts.map(text => text[..]))
+  model = model_of(drawn)
+  chain = chain_of("1 1 a\n2 2 b", model.texts)
   expect (chain.broken is not none) == model.is_broken
   expect chain.revisions.size == model.copies.size
 

@@ -8,17 +8,27 @@ import ./surveys { Entries, Entry }
 pub fn file(n: u32) -> Fingerprint { Fingerprint { checksum: n, size: n } }
 
 // Each amendment is its text after the word "amendment".
-pub fn chain_of(manifest: Str, amendments: [Str]) -> Chain {
+pub fn chain_of(manifest: Str, amendments: [Text]) -> Chain {
   chains.build(
     documents.parse_manifest(manifest),
     amendments.map(text => documents.parse_amendment("amendment {text}")),
   )
 }
 
+// The same for amendments 1, 2 and so on, whose changes are parted by " / " in `amendments`.
+pub fn chain_after(manifest: Str, amendments: Str) -> Chain {
+  var texts = List<Text>()
+  for changes in amendments.split_text(" / ") { texts.push("{texts.size + 1}\n{changes}") }
+  chain_of(manifest, texts)
+}
+
 // A folder of regular files, written as a manifest.
 pub fn entries_listed(listing: Str) -> Entries {
   Map.of_pairs(chain_of(listing, []).latest.map((path, found) => (copy path, Entry.file(found))))
 }
+
+// A drawn list that's short enough for a slow test.
+pub type Few<T, least, most> = List<T> where least <= it.size <= most
 
 // Part of a drawn name. Random bytes would seldom make the ones that mean something in a document.
 pub type Piece =

@@ -1,12 +1,10 @@
-import ./samples { chain_of, entries_listed }
+import ./samples { chain_after, chain_of, entries_listed }
 import ./verdicts
 
 // Whether a file new/x that's listed as `contents` is ignored, after amendments that are parted by
 // " / ".
 fn ignores(amendments: Str, contents: Str) -> Bool {
-  var texts = List<Text>()
-  for changes in amendments.split_text(" / ") { texts.push("{texts.size + 1}\n{changes}") }
-  chain = chain_of("1 1 a\n2 2 b\n4294967295 0 empty", texts.map(text => text[..]))
+  chain = chain_after("1 1 a\n2 2 b\n4294967295 0 empty", amendments)
   survey = Survey { entries: entries_listed("{contents} new/x"), documents: [] }
   for_chain(chain, survey, ["x"]).ignored == ["new/x"]
 }

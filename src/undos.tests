@@ -1,11 +1,9 @@
 import ./documents
-import ./samples { chain_of }
+import ./samples { chain_after, chain_of }
 
 // Whether `line` is an undo, after amendments that are parted by " / ".
 fn undoes(amendments: Str, line: Str) -> Bool {
-  var texts = List<Text>()
-  for changes in amendments.split_text(" / ") { texts.push("{texts.size + 1}\n{changes}") }
-  chain = chain_of("1 1 a\n2 2 b", texts.map(text => text[..]))
+  chain = chain_after("1 1 a\n2 2 b", amendments)
   expect chain.broken is none
   actions = documents.parse_amendment("amendment 9\n{line}").changes.map(change => change.action)
   among(actions, chain) == actions

@@ -6,10 +6,11 @@ import server/scenarios { CommandResult, run_command, write_file }
 import ../fingerprints { Summer }
 import ../main { on_empty_machine }
 import ../names
-import ../samples { Piece, path_of }
+import ../samples { Few, Piece, path_of }
 import ./fixtures { refusal_of_ignored }
 
-type Few<T> = List<T> where it.size <= 5
+// Each file has a path and its contents.
+type DrawnFiles<T> = Few<(List<Piece>, T), 0, 5>
 
 // Leaves out a drawn file that no disk could hold, since it has a name of over 255 bytes, or an
 // earlier file is at its path, above it or below it.
@@ -31,7 +32,7 @@ fn in_hex(path: Str) -> Text {
 }
 
 test "what list prints is a manifest of the same files, whatever their names" (
-  drawn: Few<(List<Piece>, List<u8>)>,
+  drawn: DrawnFiles<List<u8>>,
 ) with scenarios {
   on_empty_machine(() => {
     io.make_folders("run")
@@ -57,7 +58,7 @@ test "what list prints is a manifest of the same files, whatever their names" (
 }
 
 test "a folder passes with what freeze prints, whatever its files are called" (
-  drawn: Few<(List<Piece>, List<u8>)>,
+  drawn: DrawnFiles<List<u8>>,
 ) with scenarios {
   on_empty_machine(() => {
     io.make_folders("run")
@@ -83,8 +84,8 @@ fn fill_folder(drawn: [(List<Piece>, Contents)]) {
 }
 
 test "a folder passes with each draft, whatever its files are called" (
-  first: Few<(List<Piece>, Contents)>,
-  second: Few<(List<Piece>, Contents)>,
+  first: DrawnFiles<Contents>,
+  second: DrawnFiles<Contents>,
 ) with scenarios {
   on_empty_machine(() => {
     fill_folder(first)
@@ -105,8 +106,8 @@ test "a folder passes with each draft, whatever its files are called" (
 }
 
 test "a folder passes with the same names ignored, and each file is listed or named as ignored" (
-  first: Few<(List<Piece>, Contents)>,
-  second: Few<(List<Piece>, Contents)>,
+  first: DrawnFiles<Contents>,
+  second: DrawnFiles<Contents>,
 ) with scenarios {
   expect_pass_after_each_document(first, second)
 }
