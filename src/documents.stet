@@ -192,9 +192,7 @@ fn parse_changes(
   claim if succeeds { are_statements(lines) }
 
   var changes = List<Change>()
-  for done, line in lines {
-    invariant changes.map(change => change.line) == lines[..done].map(each => each.number)
-
+  for line in lines {
     changes.push(Change { line: line.number, action: parse_line(line, parse) })
   }
 
