@@ -28,6 +28,7 @@
 ## Other rules that a user would notice
 Of the documents:
 - Amendments go by the numbers in them, not by their file names or their order on the command line.
+  Of two with the same number, neither is applied.
 - A document with a line that can't be parsed, or an invalid manifest, gives exit code 2 and no
   report. Of several such lines, the first is blamed, whether or not it's a comment.
 - A count is checked once all of the amendment's lines have been parsed. No line break is needed
@@ -37,7 +38,8 @@ Of the documents:
 - A byte-order mark is accepted. A line break is LF or CR LF, and not CR alone.
 - Paths are compared byte for byte, apart from a leading `./`. Spaces at the end of a line are part
   of its path.
-- An amendment may be empty, or replace a file with the same contents.
+- An amendment may be empty, or replace a file with the same contents. Each of its lines is measured
+  against the previous revision, so adding a file and replacing it takes two amendments.
 
 Of the folder:
 - Folders themselves aren't evidence. An empty one makes no difference, and one at a file's path
@@ -45,8 +47,6 @@ Of the folder:
   below.
 - A link, pipe, socket or device in the folder always fails the check. The folder itself may be
   named through a link.
-- The documents may be kept in the folder. One that's named on the command line is left out of the
-  comparison, and the report says so, unless some revision lists its path.
 - A hard link to a document, or to the output of `freeze` or `draft`, is the same file. So it's left
   out too, and a draft is refused if some revision lists any of the output's paths. A copy or a
   symbolic link isn't left out, and nor is a named pipe, even as the output.

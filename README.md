@@ -1,33 +1,53 @@
 # evidence
 
-Checks a folder of test evidence against a manifest and its chain of amendments. It says which
-revision the folder really matches, which amendments were carried out fully, partly or never, and
-which files no revision explains. It can also print those documents for you. It runs on Linux, and
-only reads.
+`evidence` checks that a folder of test evidence still holds the files that its records say it
+should. It's a command-line program for Linux, and it only reads your files.
 
-    evidence check [--latest N] [--ignore NAME]... FOLDER MANIFEST [AMENDMENT...]
-    evidence list [--revision N] MANIFEST [AMENDMENT...]
-    evidence freeze [--ignore NAME]... FOLDER
-    evidence draft [--latest N] [--undo] [--ignore NAME]... FOLDER MANIFEST [AMENDMENT...]
+There are two kinds of record, which this page calls *documents*. A *manifest* lists the path, size
+and checksum of each file at the time that the evidence was frozen. An *amendment* is a numbered
+list of later changes, which add, replace, move or withdraw files. Together they form a *chain*. A
+*revision* is what the folder should hold at one point in that chain: the manifest gives revision 0,
+and amendment N gives revision N.
 
-`check` exits with 0 if the chain is valid and the folder is exactly its latest revision, and with 1
-if not. `list` needs no folder. It prints a revision's files as a manifest, or exits with 1 if the
-chain breaks before that revision. Both exit with 2 if they can't give an answer.
+The program tells a reviewer which revision the folder really matches, which amendments were carried
+out fully, partly or never, and which files no revision explains. It can also print the documents
+for you.
 
-`--latest N` says which revision is due. An unbroken chain that ends before N is then broken at the
-next amendment, which is missing. If any amendment's number is above N, there's no report, and
-`check` exits with 2.
+## Building it
 
-To build it, run `stet build`, and put tmp/main on your PATH as `evidence`.
+With the Stet toolchain installed, run this at the top of the project. It builds the program, and
+puts it on this shell's PATH as `evidence`.
+
+```sh
+stet build -o tmp/evidence
+export PATH="$PWD/tmp:$PATH"
+```
 
 ## An example
+
+In an empty folder, make some evidence, freeze it and check it:
 
 ```sh
 mkdir run
 echo 'plan' > run/plan.txt
 echo 'draft' > run/draft.txt
 evidence freeze run > run/manifest
+evidence check run run/manifest
+```
 
+```text
+Revisions
+  0: matches
+
+Left out, as documents of this check
+  manifest
+
+PASS: the folder matches revision 0. The latest is 0.
+```
+
+Now change the folder, and have the program draft the amendment that records the change:
+
+```sh
 echo 'better plan' > run/plan.txt
 rm run/draft.txt
 evidence draft run run/manifest > run/amendment-1
@@ -40,7 +60,7 @@ withdraw draft.txt
 replace 1126285821 12 plan.txt
 ```
 
-Later, the withdrawn file comes back, with a stray one:
+If the withdrawn file later comes back, along with a stray one, the check fails and says why:
 
 ```sh
 echo 'draft' > run/draft.txt
@@ -81,6 +101,65 @@ evidence draft run run/manifest run/amendment-1
 evidence: these lines would reverse earlier amendments, so they need --undo:
 add 1917095873 6 draft.txt
 ```
+
+## What's proved, and what's only tested
+
+`stet prove` proves these rules for every input, once the program has read it. Contents count as the
+same if their checksums and sizes are.
+
+- **The chain.** Each line of a document, apart from blank lines, comments and the header, gives one
+  change, and an amendment with a count has just that many. Each revision is the one before it,
+  changed as its amendment says. None comes from or after an amendment that replaces, moves or
+  withdraws something absent, and no amendment is dropped without breaking the chain.
+- **The verdict.** A folder passes exactly when the chain is unbroken and the folder is its latest
+  revision, apart from files that are left out or ignored. With `--latest N`, that's revision N. So
+  nothing passes with a missing or altered file, a link, or a withdrawn file at its old path. If
+  `check` gives a verdict, its exit code is 0 for a pass and 1 otherwise.
+- **Files that are set aside.** Just the files described below are left out or ignored, and the
+  report names each ignored one.
+- **The findings.** A revision has no differences exactly when the rest of the folder matches it. A
+  file there is unexplained exactly when no valid revision lists those contents at that path.
+- **The amendments.** One is judged fully carried out only if none of its work is left, and flatly
+  never carried out only if all of it is. The work that's left is never to remove a path that a
+  later valid amendment fills.
+- **Freezing and drafting.** A manifest has just the folder's files, apart from those set aside.
+  Once a draft's changes have made the next revision, the folder passes with the same names ignored.
+  Without `--undo`, no draft has an undo.
+- **Your files.** The program changes none, apart from writing its standard output and error.
+
+These jobs are only tested, by `stet test --scripts`:
+
+- Reading the command line, the documents' files and the folder. That includes computing checksums,
+  following no link, finding a path's last part, and telling which files are documents or output.
+- Reading what a line or a count means, refusing every cut in an amendment that has a count, and
+  finding a name that's both a file and a folder.
+- Recording where each move goes, choosing the closest revision, and calling a step done, superseded
+  or unclear.
+- Finding a draft's moves, and printing a manifest or a draft that reads back as it was meant.
+- The `list` command, the words and exit codes of refusals, and the report's wording and order, even
+  its PASS or FAIL.
+
+The tests use examples, generated inputs and slow models. They run on a real disk, and on a
+simulated one that fails or changes during the survey of the folder. For the exact claims, and some
+finer ones, run `stet prove --list-claims`.
+
+## The commands
+
+    evidence check [--latest N] [--ignore NAME]... FOLDER MANIFEST [AMENDMENT...]
+    evidence list [--revision N] MANIFEST [AMENDMENT...]
+    evidence freeze [--ignore NAME]... FOLDER
+    evidence draft [--latest N] [--undo] [--ignore NAME]... FOLDER MANIFEST [AMENDMENT...]
+
+`check` exits with 0 if the chain is valid and the folder is exactly its latest revision, and with 1
+if not. `list` needs no folder. It prints a revision's files as a manifest, or exits with 1 if the
+chain breaks before that revision. Both exit with 2 if they can't give an answer.
+
+`--latest N` says which revision is due. An unbroken chain that ends before N is then broken at the
+next amendment, which is missing. If any amendment's number is above N, there's no report, and
+`check` exits with 2.
+
+The documents may be kept in the folder, as regular files. One that's named on the command line is
+*left out* of the comparison, and the report says so, unless a valid revision lists its path.
 
 ## The documents
 
@@ -184,35 +263,16 @@ Whatever their names, these aren't ignored:
 - A folder, whose files count as usual, or a link, pipe, socket or device.
 - A document that's left out, which the report lists only as that.
 
-## What can go unnoticed
-
-- Without `--latest`, nothing shows that the last amendments were left off. A folder that still
-  holds a file that they withdrew passes.
-- Without a count, nothing shows that an amendment lost its last lines, or the end of its last path.
-  The same folder passes. An amendment that's cut off at its number has lost its count too, and
-  reads as one with no changes.
-- A manifest has no count. If it loses its last lines, a folder that lacks those files passes, and
-  an empty folder passes with an empty manifest.
-- A file that ends in its own CRC may be swapped for another like it, as "The documents" explains.
-- A draft records what's there. A lost or damaged file is drafted as withdrawn or replaced, unless
-  that's an undo.
-- Not all forgotten work makes an undo. For example, if a replacement is forgotten and the file is
-  then moved, a draft accepts the old contents as long as another listed file has them too. So run
-  `check` before you draft.
-- A withdrawn file is known only by its path and its contents. So at a new path with a name that's
-  given to `--ignore`, an empty or edited withdrawn file still passes. The report lists it under
-  `Ignored`.
-
 ## How an amendment is judged
 
 Each path that it names is a step, so a move is two. A step is *done*, *outstanding*, *superseded*
 (the path is as a later amendment has it) or *unclear* (the path would look the same either way).
 
 If later amendments move a step's file, it's followed. The step is done if the file is at its new
-path, unless an earlier revision had the same contents there. It's outstanding if the file is lost or
-wrong there, and no later amendment accounts for that. The report names a step by its own path, and
-adds where the last of those moves puts the file, if that's elsewhere, as in
-`still to replace: a, later moved to d`. A file is followed until it's replaced or withdrawn.
+path, unless an earlier revision had the same contents there. It's outstanding if the file is lost
+or wrong there, and no later amendment accounts for that. The report names a step by its own path,
+and adds where the last of those moves puts the file, if that's elsewhere, as in `still to replace:
+a, later moved to d`. A file is followed until it's replaced or withdrawn.
 
 If a step empties a path, and a later valid amendment adds or moves a file there, what's at the path
 may be that file. So the report doesn't say to remove it. It names the first such amendment, as in
@@ -224,111 +284,39 @@ and otherwise never. The report says "presumably" if no step is done or outstand
 amendments up to the closest revision were carried out. It lists the outstanding steps, except
 after a flat "never".
 
-## What's proved
+## Limits
 
-The rules below are proved of what the program has read. The reading is only tested: that of the
-command line, the documents' files and the folder, including its checksums and which of its files
-are documents or the output. The `list` command and the report's wording, even its PASS or FAIL, are
-only tested too. Contents count as the same if their checksums and sizes are.
+These problems can go unnoticed:
 
-Of the documents:
+- Without `--latest`, nothing shows that the last amendments were left off. A folder that still
+  holds a file that they withdrew passes.
+- Without a count, nothing shows that an amendment lost its last lines, or the end of its last path.
+  The same folder passes. An amendment that's cut off at its number has lost its count too, and
+  reads as one with no changes.
+- A manifest has no count. If it loses its last lines, a folder that lacks those files passes, and
+  an empty folder passes with an empty manifest.
+- A file that ends in its own CRC may be swapped for another like it, as "The documents" explains.
+- A draft records what's there. A lost or damaged file is drafted as withdrawn or replaced, unless
+  that's an undo.
+- Against a manifest alone, a draft of an empty or wrong folder, such as a disk that isn't mounted,
+  can withdraw everything, and exits with 0.
+- Not all forgotten work makes an undo. For example, if a replacement is forgotten and the file is
+  then moved, a draft accepts the old contents as long as another listed file has them too. So run
+  `check` before you draft.
+- A withdrawn file is known only by its path and its contents. So at a new path with a name that's
+  given to `--ignore`, an empty or edited withdrawn file still passes. The report lists it under
+  `Ignored`.
+- That the folder stayed still during the survey is checked on every run, from sizes and times of
+  change. That can miss a change within one tick of the disk's clock, or one by a program that has
+  the file mapped into memory.
+- The documents are read before the survey, and one that's edited in between is used as it was.
 
-- If one is accepted, each line that isn't blank, a comment or the header gives one change, in
-  order, and nothing else does. What a line means is only tested.
-- If one is accepted, none of its comments has a carriage return before the last byte of its line.
-- If an amendment with a count is accepted, it has just that many changes, and a line break follows
-  each. That the count is read rightly, and that every cut is refused, are only tested.
-- Each revision is the one before it, changed just as the amendment of its number says. None comes
-  from or after an amendment that replaces, moves or withdraws something absent, takes a file twice
-  or leaves two at one path. No amendment is dropped without breaking the chain.
-- The chain breaks only at such an amendment, at a number that's really missing or repeated, or at a
-  name that was found to be both a file and a folder. Finding those names is only tested.
+These answers may surprise you:
 
-Of the folder:
+- A damaged file can make every amendment to its path flatly "never carried out", even if they all
+  were carried out.
+- An ignored file that can't be read, or that changes during the survey, still gives exit code 2.
+- Two Unicode spellings of a name, such as `café` with and without a combining accent, are two
+  paths, though they look the same in a report.
 
-- A file is left out exactly when it's a document, is a regular file, and is at a path that no valid
-  revision lists.
-- A file is ignored exactly when it's a regular file with one of the given names, isn't a document,
-  is at a path that no valid revision lists, and is empty or has contents that no valid amendment's
-  `withdraw` line took away. Finding a path's last part is only tested.
-- The printed report has each ignored file's path. That it's under `Ignored`, once and in order, and
-  how it's spelled, are only tested.
-- The verdict is a pass exactly when the chain is unbroken and the rest of the folder is the latest
-  revision. So nothing passes with a missing or altered file, a link, a pipe, or a withdrawn file at
-  its old path, even if that's one of the documents or has a name to ignore. At any path, a file
-  with a withdrawn file's contents passes only if it's empty, is a document, or is what the latest
-  revision has there.
-- If `check` gives a verdict, its code is 0 for a pass and 1 otherwise.
-- With `--latest N`, a pass needs an unbroken chain that ends at revision N. What's reported if the
-  chain ends elsewhere is only tested.
-
-Of the findings that go into the report, about the files that aren't left out or ignored:
-
-- A revision has no differences exactly when the folder has its files and nothing else.
-- Each path that differs from the last valid revision has a finding, and no other does. An outdated
-  file is as the revision that's named has it. A file that's still present was taken away by the
-  amendment that's named, and never put back. One that's "not listed" is in no valid revision.
-- A file is unexplained exactly when no valid revision lists those contents at that path.
-- An amendment is judged fully carried out only if nothing is left to do for any of its steps. That
-  means that each path it names is as that revision or a later one has it, or that the file is where
-  later moves took it. If a later amendment moves the file, its being gone from the old path isn't
-  enough: the same test applies to the new one.
-- If nothing is left to do, it's judged fully carried out, unless it comes after the closest
-  revision and all its steps are unclear. Which revision is closest, and whether a step is called
-  done, superseded or unclear, are only tested.
-- It's judged never carried out, and not just presumably, exactly when it has steps and all of them
-  are left to do.
-- The path that a step's file is "later moved to" is where the last of those moves puts it. That
-  each single move is recorded with the right path is only tested, here and above.
-- The work that's left for a step is never to remove a path that a later valid amendment fills. The
-  amendment that's found to fill it again is the first that does. Printing that is only tested.
-
-Of `freeze` and `draft`:
-
-- The manifest's files are just the folder's, apart from the output and those with a name to ignore.
-  It's refused exactly when there's a link, pipe, socket or device.
-- Each path at which the folder differs from the latest revision is in just one of a draft's
-  changes, and no other is in any. A file that's left out or ignored is no difference. Each change
-  is true of the folder, and a move is from a path that's gone to a new one with the same contents.
-  That every possible move is found, which paths are paired, and the lines' order are only tested.
-- A draft takes no file that's absent, takes none twice and leaves no two at one path. Once those
-  changes have made the next revision, the folder passes with the same names ignored. That the
-  printed text of either document reads back as it was meant, and has no name that's both a file and
-  a folder, is only tested.
-- Without `--undo`, no draft has an undo, and a folder that's exactly an earlier revision gets no
-  draft with any change.
-- Once the folder has been read, a draft is refused for just four reasons, in this order: output at
-  a listed path, a link or the like, undos without `--undo`, and withdrawing the contents of an
-  ignored file that isn't empty. The third has every undo and no other line, and the fourth every
-  such file and no other. The order of those files, other refusals, and all refusals' words and exit
-  codes are only tested.
-- Nothing is printed on standard output but that manifest, or that draft for an unbroken chain.
-
-The program never changes a file, apart from writing its standard output and error.
-
-## What's only tested
-
-- On drawn documents, with odd names in every spelling: that they're accepted and each line is read
-  as it was meant, that a line with a mistake at its start is refused, that an amendment with a
-  count is refused if it's cut at any byte from there to its last line break, and that what `list`
-  prints reads back as the same files.
-- Against slow models: which names are both a file and a folder, and the report's whole text, apart
-  from why a chain is broken and what's left out. That covers the counts of differences, partly or
-  never, moved or withdrawn, and that the words agree with the findings and the verdict.
-- On drawn amendments that are acted out with some lines forgotten: that one isn't called fully
-  carried out while its file is required and nowhere to be found, or never carried out while its
-  file is where a revision has it. Also that the report asks for a file where it last belongs.
-- On drawn histories, against a slow model: a draft's whole text, and the undos that are refused. On
-  drawn folders with odd names: that the folder passes `check` with what `freeze` and `draft` print.
-  These, and the report's model, are tried with and without names to ignore.
-- By examples: the rest of the report, that a name can't forge a line of it, which line is blamed
-  for an invalid document, and the command line and its exit codes. Checksums are compared with GNU
-  `cksum`'s. Telling which file is the output is tried on a simulated disk and on a real one.
-- On a simulated disk: that the survey finds everything, follows no link and tells documents by disk
-  and inode. It's tried with failing calls, and with files that are rewritten, added, removed or
-  swapped at each of its steps. Links, pipes and odd names are also tried on a real disk.
-
-That the folder stayed still during the survey is checked on every run, from sizes and times of
-change. That can miss a change within one tick of the disk's clock, or one by a program that has
-the file mapped into memory. The documents are read before the survey, and one that's edited in
-between is used as it was.
+NOTES.md has the remaining rules, for odd cases such as hard links and line endings.
